@@ -1,0 +1,75 @@
+// All that happened to the cliff: beds settled, moved, and were worn down. Nothing stores a picture
+// of the result. Each question about it is answered by running this history backward.
+import ./column { Column }
+import ./movement { Fault, Movement, eased }
+import ./units { Point, foot }
+
+pub const skyline_spacing = 160 * foot
+
+// The height that erosion left, at each multiple of `skyline_spacing`.
+pub data Skyline { heights: List<Int> } where heights.size > 0
+
+pub data History { column: Column, movements: List<Movement>, skyline: Skyline }
+
+// The land is level beyond the first and last heights.
+pub fn Skyline.height_at(self, x: Int) -> Int {
+  if x < 0 { return @heights[0] }
+  index = x / skyline_spacing
+  if index >= @heights.size - 1 { return @heights[@heights.size - 1] }
+  eased(@heights[index], @heights[index + 1], x % skyline_spacing, skyline_spacing)
+}
+
+// Returns where the rock that settled at this point has ended up.
+pub fn History.carry(self, settled: Point) -> Point {
+  claim result == carried(@movements, settled)
+
+  var point = settled
+  for done, step in @movements {
+    invariant carried(@movements[done..], point) == carried(@movements, settled)
+
+    point = step.apply(point)
+  }
+
+  point
+}
+
+// Returns where the rock at this point first settled.
+pub fn History.origin(self, today: Point) -> Point {
+  claim carried(@movements, result) == today
+
+  var point = today
+  for left, step in reverse @movements {
+    invariant carried(@movements[left..], point) == today
+
+    point = step.undo(point)
+  }
+
+  point
+}
+
+spec fn carried(movements: [Movement], settled: Point) -> Point {
+  first = movements.first() else return settled
+  carried(movements[1..], first.apply(settled))
+}
+
+// Returns the position in the column of the bed at this point, or none if there's no rock there.
+pub fn History.bed_at(self, point: Point) -> Size? {
+  claim if result is some(found) { found < @column.beds.size }
+
+  // A bed is found just where its own rock was carried, and hasn't been worn away.
+  claim every index, bed in @column.beds {
+    (result == index) == (point.y < @skyline.height_at(point.x) and bed.holds(@origin(point).y))
+  }
+
+  if point.y >= @skyline.height_at(point.x) { return none }
+  @column.bed_at(@origin(point).y)
+}
+
+// Returns the faults, oldest first.
+pub fn History.faults(self) -> List<Fault> {
+  claim every step in @movements {
+    if step is :fault(fault) { result.has(fault) }
+  }
+
+  @movements.filter_map(step => if step is :fault(fault) { fault } else { none })
+}

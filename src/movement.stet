@@ -1,0 +1,71 @@
+// The ways in which rock moves after it has settled. Each can be undone exactly.
+import ./units { Point, mile }
+
+// Raises the east by `rise` for each mile.
+pub data Tilt { rise: Int }
+
+// Bends the beds into waves, with a crest at `crest` that's raised by `height`.
+pub data Fold { crest: Int, half_wave: Int, height: Int } where half_wave > 0
+
+// A crack that meets sea level at `x`, and leans east by `lean` for each 100 of height. The rock to
+// its east slides along it, and ends up higher by `throw`.
+pub data Fault { x: Int, lean: Int, throw: Int }
+
+pub type Movement = tilt(Tilt) | fold(Fold) | fault(Fault)
+
+fn Tilt.lift(self, x: Int) -> Int { (x * @rise).floor_div(mile) }
+
+fn Fold.lift(self, x: Int) -> Int {
+  from_trough = ((x - @crest).floor_mod(2 * @half_wave) - @half_wave).abs()
+  eased(-@height, @height, from_trough, @half_wave)
+}
+
+// Returns the value that's `done` of `total` along an S-shaped curve from `from` to `to`.
+pub fn eased(from: Int, to: Int, done: Int, total: Int) -> Int {
+  require total > 0
+
+  share = done * 4096 / total
+  from + (to - from) * share * share * (3 * 4096 - 2 * share) / (4096 * 4096 * 4096)
+}
+
+// Returns where the crack is at this height.
+pub fn Fault.x_at(self, y: Int) -> Int { @x + (y * @lean).floor_div(100) }
+
+// Returns how far east of the crack a point is, which is negative to its west.
+pub fn Fault.distance(self, point: Point) -> Int { point.x - @x_at(point.y) }
+
+pub fn Fault.moves(self, point: Point) -> Bool { @distance(point) >= 0 }
+
+fn Fault.slide(self, point: Point, rise: Int) -> Point {
+  // Rock never crosses the crack.
+  claim @distance(result) == @distance(point)
+  claim result.y == point.y + if @moves(point) { rise } else { 0 }
+
+  if not @moves(point) { return point }
+  y = point.y + rise
+  Point { x: @x_at(y) + @distance(point), y }
+}
+
+// Returns where the movement takes the rock at this point.
+pub fn Movement.apply(self, point: Point) -> Point {
+  match self {
+    :tilt(tilt) => Point { ..point, y: point.y + tilt.lift(point.x) }
+    :fold(fold) => Point { ..point, y: point.y + fold.lift(point.x) }
+    :fault(fault) => fault.slide(point, fault.throw)
+  }
+}
+
+// Returns where the rock at this point was before the movement.
+pub fn Movement.undo(self, point: Point) -> Point {
+  match self {
+    :tilt(tilt) => Point { ..point, y: point.y - tilt.lift(point.x) }
+    :fold(fold) => Point { ..point, y: point.y - fold.lift(point.x) }
+    :fault(fault) => fault.slide(point, -fault.throw)
+  }
+}
+
+// No movement loses rock, makes any, or puts two pieces in one place.
+pub proof fn movements_are_reversible(movement: Movement, point: Point) {
+  claim movement.undo(movement.apply(point)) == point
+  claim movement.apply(movement.undo(point)) == point
+}
