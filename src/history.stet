@@ -1,7 +1,8 @@
 // All that happened to the cliff: beds settled, moved, and were worn down. Nothing stores a picture
 // of the result. Each question about it is answered by running this history backward.
 import ./column { Column }
-import ./movement { Fault, Movement, eased }
+import ./curves { eased }
+import ./movement { Fault, Movement }
 import ./units { Point, foot }
 
 pub const skyline_spacing = 160 * foot
@@ -72,4 +73,22 @@ pub fn History.faults(self) -> List<Fault> {
   }
 
   @movements.filter_map(step => if step is :fault(fault) { fault } else { none })
+}
+
+pub fn History.fault_count(self) -> Int { @movements.count(step => step is :fault(_)) }
+
+// The faults cut the cliff into blocks, which are numbered from 0 in the west.
+pub fn History.block_at(self, point: Point) -> Int {
+  @movements.count(step => step is :fault(fault) and fault.moves(point))
+}
+
+// Whether a crack passes within `reach` of this point, to its east or west.
+pub fn History.is_near_fault(self, point: Point, reach: Int) -> Bool {
+  @movements.any(step => step is :fault(fault) and -reach <= fault.distance(point) < reach)
+}
+
+// Returns the point that's straight above or below `near` and has this level, supposing that no
+// fault lies between them.
+pub fn History.point_at_level(self, level: Int, near: Point) -> Point {
+  Point { ..near, y: near.y + level - @origin(near).y }
 }

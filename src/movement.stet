@@ -1,4 +1,5 @@
 // The ways in which rock moves after it has settled. Each can be undone exactly.
+import ./curves { eased }
 import ./units { Point, mile }
 
 // Raises the east by `rise` for each mile.
@@ -18,14 +19,6 @@ fn Tilt.lift(self, x: Int) -> Int { (x * @rise).floor_div(mile) }
 fn Fold.lift(self, x: Int) -> Int {
   from_trough = ((x - @crest).floor_mod(2 * @half_wave) - @half_wave).abs()
   eased(-@height, @height, from_trough, @half_wave)
-}
-
-// Returns the value that's `done` of `total` along an S-shaped curve from `from` to `to`.
-pub fn eased(from: Int, to: Int, done: Int, total: Int) -> Int {
-  require total > 0
-
-  share = done * 4096 / total
-  from + (to - from) * share * share * (3 * 4096 - 2 * share) / (4096 * 4096 * 4096)
 }
 
 // Returns where the crack is at this height.

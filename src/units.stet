@@ -11,3 +11,12 @@ pub fn in_feet(length: Int) -> Text { "{(length + foot / 2).floor_div(foot).with
 
 expect in_feet(17) == "1 ft" and in_feet(18) == "2 ft" and in_feet(mile) == "5,280 ft"
 expect in_feet(-5) == "0 ft" and in_feet(-24) == "-2 ft"
+
+// A range of lengths, which includes `low` but not `high`.
+pub data Span { low: Int, high: Int }
+
+pub fn Span.has(self, value: Int) -> Bool { @low <= value < @high }
+
+pub fn Span.size(self) -> Int { @high - @low }
+
+pub fn Span.middle(self) -> Int { @low + @size() / 2 }
