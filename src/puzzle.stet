@@ -1,0 +1,91 @@
+// A Puzzle is a cliff that has been checked to be fair. The game accepts nothing else, so the
+// generator is free to propose whatever it likes.
+import ./cliff { Cliff, cliff_height }
+import ./movement { Fault }
+import ./units { Point, foot }
+
+// A marker has to show at each of these distances from a fault, so that it's more than a speck.
+const marker_distances = [5 * foot, 20 * foot, 40 * foot]
+
+// Beds are looked for at every foot of height, and none is thinner than that.
+const heights = cliff_height / foot
+
+const meadow_step = 10 * foot
+const trail_step = 60 * foot
+
+pub type Puzzle { pub readonly cliff: Cliff }
+  claim every step in @cliff.history.movements {
+    if step is :fault(fault) { has_marker(@cliff, fault) }
+  }
+  claim is_seam_under_meadow(@cliff)
+  claim has_trail(@cliff)
+
+pub fn Puzzle.of(take cliff: Cliff) -> Puzzle? {
+  claim if result is some(puzzle) { puzzle.cliff == cliff }
+
+  is_fair = is_seam_under_meadow(cliff)
+    and cliff.history.faults().all(fault => has_marker(cliff, fault))
+    and has_trail(cliff)
+  if is_fair { Puzzle { cliff } } else { none }
+}
+
+// Whether one bed, which can't be mistaken for any other, is bare on both sides of the fault.
+fn has_marker(cliff: Cliff, fault: Fault) -> Bool {
+  any bed in 0..cliff.history.column.beds.size {
+    cliff.history.column.is_unmistakable(bed) and marker_distances.all(distance => {
+      shows_beside(cliff, bed, fault, -distance) and shows_beside(cliff, bed, fault, distance)
+    })
+  }
+}
+
+fn shows_beside(cliff: Cliff, bed: Size, fault: Fault, east: Int) -> Bool {
+  any feet in 0..heights {
+    cliff.sight(Point { x: fault.x_at(feet * foot) + east, y: feet * foot }) == :rock(bed)
+  }
+}
+
+// Whether the seam is in the cliff, above the sea, at each step along the meadow.
+fn is_seam_under_meadow(cliff: Cliff) -> Bool {
+  cliff.meadow.size() >= meadow_step and every step in 0..cliff.meadow.size() / meadow_step {
+    is_seam_under_grass(cliff, cliff.meadow.low + step * meadow_step)
+  }
+}
+
+fn is_seam_under_grass(cliff: Cliff, x: Int) -> Bool {
+  any feet in 0..heights {
+    cliff.history.bed_at(Point { x, y: feet * foot }) == cliff.seam
+      and cliff.sight(Point { x, y: feet * foot }) is :grass
+  }
+}
+
+// Whether a walk from west to east can relate the seam to a marker that shows above or below the
+// meadow. Beds keep their spacing, so a marker is related once it's seen above or below the seam,
+// or another marker that's already related.
+fn has_trail(cliff: Cliff) -> Bool {
+  var related = Set.of([cliff.seam])
+  for x in 0..cliff.meadow.high by trail_step {
+    seen = landmarks_at(cliff, x)
+    if not seen.has_any(related) { continue }
+    if cliff.meadow.has(x) { return true }
+    related.add_all(seen)
+  }
+
+  false
+}
+
+// Returns those of the seam and the unmistakable beds that show on this upright line. A line that
+// crosses a fault says nothing about their spacing, so it has none.
+pub fn landmarks_at(cliff: Cliff, x: Int) -> Set<Size> {
+  history = cliff.history
+  if history.block_at(Point { x, y: 0 }) != history.block_at(Point { x, y: cliff_height }) {
+    return Set()
+  }
+
+  var seen = Set<Size>()
+  for feet in 0..heights {
+    if cliff.sight(Point { x, y: feet * foot }) is :rock(bed) { seen.add(bed) }
+  }
+
+  seen.retain(bed => bed == cliff.seam or history.column.is_unmistakable(bed))
+  seen
+}
