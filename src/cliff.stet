@@ -25,8 +25,15 @@ pub data Overgrowth {
   scars: List<Int>,
 }
 
-// `seam` is the position of the lost seam in the column, and `meadow` is where the player may dig.
-pub data Cliff { history: History, seam: Size, overgrowth: Overgrowth, meadow: Span }
+// `seam` is the position of the lost seam in the column. The player is shown it at `outcrop`, and
+// may dig for it in `meadow`.
+pub data Cliff {
+  history: History,
+  seam: Size,
+  overgrowth: Overgrowth,
+  outcrop: Point,
+  meadow: Span,
+}
   where seam < history.column.beds.size
     and overgrowth.ledges.any(ledge => covers(ledge, history.column.beds[seam]))
 

@@ -17,13 +17,15 @@ pub type Puzzle { pub readonly cliff: Cliff }
   claim every step in @cliff.history.movements {
     if step is :fault(fault) { has_marker(@cliff, fault) }
   }
+  claim @cliff.sight(@cliff.outcrop) == :rock(@cliff.seam)
   claim is_seam_under_meadow(@cliff)
   claim has_trail(@cliff)
 
 pub fn Puzzle.of(take cliff: Cliff) -> Puzzle? {
   claim if result is some(puzzle) { puzzle.cliff == cliff }
 
-  is_fair = is_seam_under_meadow(cliff)
+  is_fair = cliff.sight(cliff.outcrop) == :rock(cliff.seam)
+    and is_seam_under_meadow(cliff)
     and cliff.history.faults().all(fault => has_marker(cliff, fault))
     and has_trail(cliff)
   if is_fair { Puzzle { cliff } } else { none }

@@ -1,6 +1,6 @@
 import ./cliff { Overgrowth }
 import ./history { History, Skyline }
-import ./samples { feet, small_cliff }
+import ./samples { at_feet, feet, small_cliff }
 import ./units { Span }
 
 fn with_overgrowth(take ledges: List<Span>, slope: Span) -> Cliff {
@@ -37,6 +37,10 @@ test "the seam has to be under the meadow" {
   expect not is_seam_under_meadow(with_height(35))
   expect Puzzle.of(Cliff { ..small_cliff(), meadow: each(feet(900, 1400), feet(1200, 1200)) })
     is none
+}
+
+test "the player has to be shown the seam itself" {
+  expect Puzzle.of(Cliff { ..small_cliff(), outcrop: at_feet(900, 181) }) is none
 }
 
 test "the trail has to reach the meadow" {

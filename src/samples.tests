@@ -36,5 +36,5 @@ pub fn small_cliff(marker_rock: Rock = :coal) -> Cliff {
     scars: [700 * foot, 1300 * foot],
   }
 
-  Cliff { history, seam, overgrowth, meadow: feet(1200, 1400) }
+  Cliff { history, seam, overgrowth, outcrop: at_feet(900, 81), meadow: feet(1200, 1400) }
 }
