@@ -1,0 +1,32 @@
+import ./cliff { cliff_height }
+
+test "a seed always gives the same cliff, and another seed gives another" {
+  expect generate(7).cliff == generate(7).cliff
+  expect generate(7).cliff != generate(8).cliff
+}
+
+test "faults stay in order, and the meadow is beyond them all" {
+  cliff = generate(u32(each(0..20))).cliff
+  faults = cliff.history.faults()
+  expect 4 <= faults.size <= 5 and faults.all(fault => fault.throw != 0)
+  for y in [-cliff_height, 2 * cliff_height] {
+    expect faults.map(fault => fault.x_at(y)).is_sorted()
+  }
+
+  expect cliff.history.block_at(cliff.outcrop) == 0
+  for y in [0, cliff_height] {
+    expect cliff.history.block_at(Point { x: cliff.meadow.low, y }) == faults.size
+  }
+
+  expect cliff.meadow.high < cliff_length
+}
+
+test "the face is solid rock from the sea to the skyline" {
+  history = generate(u32(each(0..20))).cliff.history
+  for x in 0..cliff_length by 20 * foot {
+    top = history.skyline.height_at(x)
+    expect top < cliff_height
+    expect history.bed_at(Point { x, y: 0 }) is not none
+    expect history.bed_at(Point { x, y: top - 1 }) is not none
+  }
+}
