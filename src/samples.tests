@@ -1,8 +1,10 @@
 // A small cliff, built by hand, whose every bed is at a known height.
 import ./cliff { Cliff, Overgrowth }
 import ./column { Column }
+import ./game { Game }
 import ./history { History, Skyline }
 import ./movement { Fault, Movement }
+import ./puzzle { Puzzle }
 import ./rock { Rock }
 import ./units { Point, Span, foot }
 
@@ -37,4 +39,8 @@ pub fn small_cliff(marker_rock: Rock = :coal) -> Cliff {
   }
 
   Cliff { history, seam, overgrowth, outcrop: at_feet(900, 81), meadow: feet(1200, 1400) }
+}
+
+pub fn small_game() -> Game {
+  Game.new(Puzzle.of(small_cliff()) else panic("the sample is fair"))
 }

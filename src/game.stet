@@ -1,0 +1,120 @@
+// The three digs, and what they uncover.
+import ./cliff { Cliff, Sight }
+import ./puzzle { Puzzle }
+import ./units { Point, Span, foot }
+
+pub const max_digs = 3
+pub const pit_width = 12 * foot
+pub const pit_height = 8 * foot
+
+pub data Pit { center: Point }
+
+pub fn Pit.across(self) -> Span {
+  Span { low: @center.x - pit_width / 2, high: @center.x + pit_width / 2 }
+}
+
+pub fn Pit.up(self) -> Span {
+  Span { low: @center.y - pit_height / 2, high: @center.y + pit_height / 2 }
+}
+
+pub fn Pit.has(self, point: Point) -> Bool { @across().has(point.x) and @up().has(point.y) }
+
+// Whether any of the seam is in the pit.
+fn Pit.strikes_seam(self, cliff: Cliff) -> Bool {
+  claim result == has_original_seam(cliff, self)
+
+  for x in @across().low..@across().high {
+    invariant every point: Point {
+      if @has(point) and point.x < x { not is_original_seam(cliff, point) }
+    }
+
+    for y in @up().low..@up().high {
+      invariant every point: Point {
+        if @has(point) and point.x == x and point.y < y { not is_original_seam(cliff, point) }
+      }
+
+      if cliff.history.bed_at(Point { x, y }) == cliff.seam { return true }
+    }
+  }
+
+  false
+}
+
+// Whether the rock at this point settled within the seam's own levels, and is still there. How it
+// looks doesn't come into it.
+spec fn is_original_seam(cliff: Cliff, point: Point) -> Bool {
+  seam = cliff.history.column.beds[cliff.seam]
+  point.y < cliff.history.skyline.height_at(point.x)
+    and seam.base <= cliff.history.origin(point).y < seam.top
+}
+
+spec fn has_original_seam(cliff: Cliff, pit: Pit) -> Bool {
+  any point: Point { pit.has(point) and is_original_seam(cliff, point) }
+}
+
+pub type Refusal = game_over | outside_meadow | no_grass
+
+pub type Game {
+  pub readonly puzzle: Puzzle,
+  pub readonly pits: List<Pit> = [],
+  pub readonly is_won: Bool = false,
+}
+  claim @pits.size <= 3
+  claim @is_won == any pit in @pits { has_original_seam(@puzzle.cliff, pit) }
+  claim every pit in @pits { @puzzle.cliff.meadow.has(pit.center.x) }
+
+pub fn Game.new(take puzzle: Puzzle) -> Game {
+  claim result.pits.is_empty()
+
+  Game { puzzle }
+}
+
+pub fn Game.cliff(self) -> read Cliff { @puzzle.cliff }
+
+pub fn Game.digs_left(self) -> Int { max_digs - @pits.size }
+
+pub fn Game.is_over(self) -> Bool { @is_won or @digs_left() == 0 }
+
+// Returns what can be seen at this point, now that the pits have been dug.
+pub fn Game.sight(self, point: Point) -> Sight {
+  // A pit shows the same history as the bare cliff does.
+  claim if result is :rock(index) { @puzzle.cliff.history.bed_at(point) == index }
+  claim if @pits.any(pit => pit.has(point)) and @puzzle.cliff.history.bed_at(point) is some(index) {
+    result == :rock(index)
+  }
+
+  // Nobody uncovers the lost seam without winning.
+  claim if result == :rock(@puzzle.cliff.seam) and @puzzle.cliff.history.block_at(point) > 0 {
+    @is_won
+  }
+
+  if @pits.any(pit => pit.has(point)) and @cliff().history.bed_at(point) is some(index) {
+    return :rock(index)
+  }
+
+  @cliff().sight(point)
+}
+
+// Returns why there can't be a dig at this point, or none if there can.
+pub fn Game.refusal(self, center: Point) -> Refusal? {
+  if @is_over() { return :game_over }
+  if not @cliff().meadow.has(center.x) { return :outside_meadow }
+  if @sight(center) is not :grass { return :no_grass }
+  none
+}
+
+pub fn Game.dig(edit self, center: Point) {
+  claim succeeds
+    == (not old @is_won
+      and (old @pits).size < 3
+      and @puzzle.cliff.meadow.has(center.x)
+      and (old self).sight(center) is :grass)
+  claim if fails { self == old self }
+  claim if succeeds { @pits == old @pits + [Pit { center }] }
+  claim @puzzle == old @puzzle
+
+  if @refusal(center) is some(reason) { fail reason }
+  pit = Pit { center }
+  @is_won = pit.strikes_seam(@cliff())
+  @pits.push(pit)
+}
