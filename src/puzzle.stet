@@ -75,17 +75,22 @@ fn has_trail(cliff: Cliff) -> Bool {
   false
 }
 
-// Returns those of the seam and the unmistakable beds that show on this upright line. A line that
-// crosses a fault says nothing about their spacing, so it has none.
+// Returns those of the seam and the unmistakable beds that can be measured on this upright line,
+// because they're bare from the bed below to the bed above. A line that crosses a fault says
+// nothing about their spacing, so it has none.
 pub fn landmarks_at(cliff: Cliff, x: Int) -> Set<Size> {
   history = cliff.history
   if history.block_at(Point { x, y: 0 }) != history.block_at(Point { x, y: cliff_height }) {
     return Set()
   }
 
+  var upward = List.filled_by(heights, feet => cliff.sight(Point { x, y: feet * foot }))
   var seen = Set<Size>()
-  for feet in 0..heights {
-    if cliff.sight(Point { x, y: feet * foot }) is :rock(bed) { seen.add(bed) }
+  upward.dedup()
+  for at in 2..upward.size {
+    if (upward[at - 2], upward[at - 1], upward[at]) is (:rock(_), :rock(bed), :rock(_)) {
+      seen.add(bed)
+    }
   }
 
   seen.retain(bed => bed == cliff.seam or history.column.is_unmistakable(bed))
