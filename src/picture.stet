@@ -1,0 +1,133 @@
+// Paints the cliff. The painter is told only what's in sight at each point, and draws a bed by its
+// rock and grain, so it can't give away what's under the grass or which shell bed is the seam.
+import extra/tui { Frame, Style }
+import ./camera { Camera }
+import ./cliff { Sight, cliff_height }
+import ./curves { bumps, speckle }
+import ./history { History }
+import ./palette { Rgb, grain_mark, rock_color }
+import ./units { Point, Span, foot }
+
+// No bed is thinner than this, so samples that are this close can't miss one.
+const sample_spacing = foot
+
+// Grain shows once a cell is no taller than this.
+const grain_cell_height = 4 * foot
+
+pub data Painter { camera: Camera, history: read History, meadow: Span }
+
+// The top or bottom half of a cell.
+data Pixel { sight: Sight, color: Rgb, is_cracked: Bool }
+
+pub fn Painter.paint(self, edit frame: Frame, sight: fn(Point) -> Sight) {
+  for row in 0..@camera.rows {
+    heights = @camera.heights_of(row)
+    for column in 0..@camera.columns {
+      x = @camera.x_of(column)
+      upper = @pixel(x, Span { ..heights, low: heights.middle() }, sight)
+      lower = @pixel(x, Span { ..heights, high: heights.middle() }, sight)
+      chance = speckle(0, @camera.left + column, @camera.top - row)
+      if upper.sight == lower.sight
+          and not (upper.is_cracked or lower.is_cracked)
+          and @texture(upper.sight, chance) is some(mark) {
+        style = Style {
+          color: upper.color.contrasting(38).color(),
+          background: upper.color.color(),
+        }
+
+        frame.put(column, row, mark, style)
+      } else if upper.color == lower.color {
+        frame.put(column, row, " ", Style { background: upper.color.color() })
+      } else {
+        frame.put(column, row, "▀", Style {
+          color: upper.color.color(),
+          background: lower.color.color(),
+        })
+      }
+    }
+  }
+}
+
+fn Painter.pixel(self, x: Int, heights: Span, sight: fn(Point) -> Sight) -> Pixel {
+  center = Point { x, y: heights.middle() }
+  seen = @most_striking(x, heights, sight)
+  color = @color_of(seen, center)
+  is_cracked =
+    seen is :rock(_) | :grass and @history.is_near_fault(center, @camera.cell_width.ceil_div(2))
+  Pixel {
+    sight: seen,
+    color: if is_cracked { color.toward(palette.black, 55) } else { color },
+    is_cracked,
+  }
+}
+
+// Returns what stands out on an upright line. That's whatever is at its middle, unless the line is
+// long enough to lose a thin marker or a shell bed, which then takes its place.
+fn Painter.most_striking(self, x: Int, heights: Span, sight: fn(Point) -> Sight) -> Sight {
+  var best = sight(Point { x, y: heights.middle() })
+  if heights.size() <= 2 * sample_spacing { return best }
+  for y in heights.low + sample_spacing / 2..heights.high by sample_spacing {
+    seen = sight(Point { x, y })
+    if seen is :rock(index)
+        and heights.has(y + @to_middle_of_bed(index, Point { x, y }))
+        and @prominence(seen) > @prominence(best) {
+      best = seen
+    }
+  }
+
+  best
+}
+
+// A thin bed is drawn only in the pixel that holds its middle, which keeps it a fine line.
+fn Painter.to_middle_of_bed(self, index: Size, point: Point) -> Int {
+  @history.column.beds[index].middle() - @history.origin(point).y
+}
+
+fn Painter.prominence(self, seen: Sight) -> Int {
+  :rock(index) = seen else return 0
+  match @history.column.beds[index].rock.kind {
+    :common => 0
+    :marker => 1
+    :fossil => 2
+  }
+}
+
+fn Painter.color_of(self, seen: Sight, point: Point) -> Rgb {
+  match seen {
+    :air => {
+      row_height = point.y.floor_div(@camera.cell_height) * @camera.cell_height
+      palette.low_sky.toward(palette.high_sky, (row_height * 100 / cliff_height).clamp(0, 100))
+    }
+    :sea => palette.sea
+    :grass => {
+      tufts = bumps(1, point.x, point.y, 5 * @camera.cell_width, 2 * @camera.cell_height)
+      color = palette.dark_grass.toward(palette.light_grass, tufts / 200 * 20)
+      if @meadow.has(point.x) { color.toward(palette.meadow_grass, 55) } else { color }
+    }
+    :rock(index) => rock_color(@history.column.beds[index].rock)
+  }
+}
+
+// Returns the mark for a cell that shows just one thing. `chance` scatters them.
+fn Painter.texture(self, seen: Sight, chance: Int) -> Str? {
+  is_close = @camera.cell_height <= grain_cell_height
+  match seen {
+    :air => none
+    :sea => if chance < 250 { "~" } else { none }
+    :grass => if is_close and chance < 50 {
+      "\""
+    } else if is_close and chance < 100 {
+      ","
+    } else {
+      none
+    }
+    :rock(index) => {
+      density = if @camera.cell_height < foot { 600 } else { 330 }
+      if is_close and chance < density {
+        grain_mark(@history.column.beds[index].grain)
+      } else {
+        none
+      }
+    }
+  }
+}

@@ -1,0 +1,36 @@
+import ./camera { Zoom }
+import ./rock { Rock }
+import ./samples { at_feet, small_cliff }
+
+fn picture_at(zoom: Zoom, focus: Point) -> Frame {
+  cliff = small_cliff()
+  var frame = Frame.new((40, 20))
+  painter = Painter {
+    camera: Camera.new(zoom, focus, 40, 20),
+    history: cliff.history,
+    meadow: cliff.meadow,
+  }
+
+  painter.paint(edit frame, point => cliff.sight(point))
+  frame
+}
+
+fn shows(frame: Frame, rock: Rock) -> Bool {
+  color = rock_color(rock).color()
+  frame.runs().any(row => row.any(run => run.style.color == color or run.style.background == color))
+}
+
+test "the thin seam shows at every zoom" {
+  expect shows(picture_at(each(Zoom.all), at_feet(700, 81)), :shell_bed)
+}
+
+test "a seam that's under grass leaves no trace" {
+  expect not shows(picture_at(each(Zoom.beds, Zoom.grain), at_feet(1300, 41)), :shell_bed)
+}
+
+test "grain shows only from close by" {
+  close = picture_at(:grain, at_feet(700, 81)).text()
+  expect close.contains("@") and close.contains("─") and close.contains("¦")
+  far = picture_at(:face, at_feet(700, 81)).text()
+  expect not (far.contains("@") or far.contains("─") or far.contains("¦"))
+}
