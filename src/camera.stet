@@ -36,6 +36,8 @@ pub fn Camera.new(zoom: Zoom, focus: Point, columns: Int, rows: Int) -> Camera {
   Camera { cell_width, cell_height, left, top, columns, rows }
 }
 
+pub fn Camera.shows_grain(self) -> Bool { @cell_width <= Zoom.outcrop.cell_width }
+
 pub fn Camera.column_of(self, x: Int) -> Int { x.floor_div(@cell_width) - @left }
 
 pub fn Camera.row_of(self, y: Int) -> Int { @top - y.floor_div(@cell_height) }

@@ -11,9 +11,6 @@ import ./units { Point, Span, foot }
 // No bed is thinner than this, so samples that are this close can't miss one.
 const sample_spacing = foot
 
-// Grain shows once a cell is no taller than this.
-const grain_cell_height = 4 * foot
-
 pub data Painter { camera: Camera, history: read History, meadow: Span }
 
 // The top or bottom half of a cell.
@@ -110,7 +107,7 @@ fn Painter.color_of(self, seen: Sight, point: Point) -> Rgb {
 
 // Returns the mark for a cell that shows just one thing. `chance` scatters them.
 fn Painter.texture(self, seen: Sight, chance: Int) -> Str? {
-  is_close = @camera.cell_height <= grain_cell_height
+  is_close = @camera.shows_grain()
   match seen {
     :air => none
     :sea => if chance < 250 { "~" } else { none }

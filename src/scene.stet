@@ -1,0 +1,72 @@
+// The picture of the cliff, with the labels and the cursor on top.
+import extra/tui { Frame, Style, display_width }
+import ./app { App }
+import ./camera { Camera }
+import ./cliff { Cliff, cliff_height }
+import ./picture { Painter }
+import ./units { Point, foot }
+
+const label_style = Style { color: :rgb(240, 240, 232), background: :rgb(32, 34, 40) }
+const seam_style = Style { color: :rgb(0, 0, 0), background: :rgb(255, 213, 48) }
+const cursor_style = Style { color: :rgb(0, 0, 0), background: :rgb(255, 255, 255), bold: true }
+
+pub fn draw_cliff(edit frame: Frame, app: App, camera: Camera) {
+  cliff = app.game.cliff()
+  painter = Painter { camera, history: cliff.history, meadow: cliff.meadow }
+  painter.paint(edit frame, point => app.game.sight(point))
+  draw_ruler(edit frame, camera)
+  draw_signs(edit frame, cliff, camera)
+
+  (column, row) = (camera.column_of(app.cursor.x), camera.row_of(app.cursor.y))
+  frame.put(column - 1, row, ">", cursor_style)
+  frame.put(column + 1, row, "<", cursor_style)
+}
+
+// Puts text so that it's centered on a point, and `rows_above` it.
+fn put_label(
+  edit frame: Frame,
+  camera: Camera,
+  at: Point,
+  rows_above: Int,
+  text: Str,
+  style: Style,
+) {
+  frame.put(
+    camera.column_of(at.x) - display_width(text) / 2,
+    camera.row_of(at.y) - rows_above,
+    text,
+    style,
+  )
+}
+
+// Marks round heights down the left edge.
+fn draw_ruler(edit frame: Frame, camera: Camera) {
+  step = [2, 10, 20, 50].first_where(feet => feet * foot >= 3 * camera.cell_height) else 100
+  for feet in 0..=cliff_height / foot by step {
+    frame.put(0, camera.row_of(feet * foot), "{feet}".pad_start(3), label_style)
+  }
+}
+
+fn draw_signs(edit frame: Frame, cliff: Cliff, camera: Camera) {
+  put_label(edit frame, camera, cliff.outcrop, 1, "seam", seam_style)
+  for x in [cliff.meadow.low, cliff.meadow.high] {
+    put_label(
+      edit frame,
+      camera,
+      Point { x, y: cliff.history.skyline.height_at(x) },
+      0,
+      "╥",
+      label_style,
+    )
+  }
+
+  x = cliff.meadow.middle()
+  put_label(
+    edit frame,
+    camera,
+    Point { x, y: cliff.history.skyline.height_at(x) },
+    1,
+    "meadow",
+    label_style,
+  )
+}
