@@ -47,8 +47,13 @@ pub fn Painter.paint(self, edit frame: Frame, sight: fn(Point) -> Sight) {
 
 fn Painter.pixel(self, x: Int, heights: Span, sight: fn(Point) -> Sight) -> Pixel {
   center = Point { x, y: heights.middle() }
-  seen = @most_striking(x, heights, sight)
-  color = @color_of(seen, center)
+  (seen, color) = if heights.size() <= 2 * sample_spacing {
+    at_center = sight(center)
+    (at_center, @color_of(at_center, center))
+  } else {
+    @from_afar(center, heights, sight)
+  }
+
   is_cracked =
     seen is :rock(_) | :grass and @history.is_near_fault(center, @camera.cell_width.ceil_div(2))
   Pixel {
@@ -58,35 +63,30 @@ fn Painter.pixel(self, x: Int, heights: Span, sight: fn(Point) -> Sight) -> Pixe
   }
 }
 
-// Returns what stands out on an upright line. That's whatever is at its middle, unless the line is
-// long enough to lose a thin marker or a shell bed, which then takes its place.
-fn Painter.most_striking(self, x: Int, heights: Span, sight: fn(Point) -> Sight) -> Sight {
-  var best = sight(Point { x, y: heights.middle() })
-  if heights.size() <= 2 * sample_spacing { return best }
+// For a pixel that's tall enough to hold several beds. Common ones blur together, while a marker or
+// a shell bed takes the whole of the pixel that its middle is in, so that it stays a fine line.
+fn Painter.from_afar(
+  self,
+  center: Point,
+  heights: Span,
+  sight: fn(Point) -> Sight,
+) -> (Sight, Rgb) {
+  seen = sight(center)
+  var blur = palette.black, blurred = 0, standout: Size? = none
   for y in heights.low + sample_spacing / 2..heights.high by sample_spacing {
-    seen = sight(Point { x, y })
-    if seen is :rock(index)
-        and heights.has(y + @to_middle_of_bed(index, Point { x, y }))
-        and @prominence(seen) > @prominence(best) {
-      best = seen
+    point = Point { ..center, y }
+    :rock(index) = sight(point) else continue
+    bed = @history.column.beds[index]
+    if bed.rock.kind is :common {
+      blurred += 1
+      blur = blur.toward(rock_color(bed.rock), 100 / blurred)
+    } else if heights.has(@history.point_at_level(bed.middle(), point).y) {
+      if standout is none or bed.rock.kind is :fossil { standout = index }
     }
   }
 
-  best
-}
-
-// A thin bed is drawn only in the pixel that holds its middle, which keeps it a fine line.
-fn Painter.to_middle_of_bed(self, index: Size, point: Point) -> Int {
-  @history.column.beds[index].middle() - @history.origin(point).y
-}
-
-fn Painter.prominence(self, seen: Sight) -> Int {
-  :rock(index) = seen else return 0
-  match @history.column.beds[index].rock.kind {
-    :common => 0
-    :marker => 1
-    :fossil => 2
-  }
+  if standout is some(index) { return (:rock(index), @color_of(:rock(index), center)) }
+  (seen, if seen is :rock(_) and blurred > 0 { blur } else { @color_of(seen, center) })
 }
 
 fn Painter.color_of(self, seen: Sight, point: Point) -> Rgb {
