@@ -1,10 +1,19 @@
 // The state of the interface, and what the player can do to it. This knows nothing about keys.
 import ./camera { Camera, Zoom }
-import ./game { Game }
+import ./game { Game, Refusal }
 import ./generator { generate }
 import ./units { Point, foot }
 
-pub data App { seed: u32, game: Game, cursor: Point, zoom: Zoom = :face }
+pub data App {
+  seed: u32,
+  game: Game,
+  cursor: Point,
+  zoom: Zoom = :face,
+  // A dig takes two keys: one to mark out the pit, and one to dig it.
+  is_aiming: Bool = false,
+  // Why the dig that was just tried was refused. Moving clears it.
+  refusal: Refusal? = none,
+}
 
 pub fn App.new(seed: u32) -> App { App.of(seed, Game.new(generate(seed))) }
 
@@ -16,6 +25,7 @@ pub fn App.of(seed: u32, take game: Game) -> App {
 // Moves the cursor by some of this camera's cells.
 pub fn App.move(edit self, camera: Camera, east: Int, up: Int) {
   @cursor = camera.step(@cursor, east, up)
+  @refusal = none
 }
 
 // Returns where the outcrop, each fault and the meadow are at the cursor's height, from the west.
@@ -38,4 +48,25 @@ pub fn App.jump_west(edit self) {
 // The cursor keeps its height, unless that would leave it in the air.
 fn App.jump_to(edit self, x: Int) {
   @cursor = Point { x, y: min(@cursor.y, @game.cliff().history.skyline.height_at(x) - 10 * foot) }
+  @refusal = none
+}
+
+// Marks out a pit at the cursor, from close enough to see its edges.
+pub fn App.aim(edit self) {
+  @refusal = @game.refusal(@cursor)
+  if @refusal is not none { return }
+  @is_aiming = true
+  if Int(@zoom) < Int(Zoom.beds) { @zoom = :beds }
+}
+
+pub fn App.stop_aiming(edit self) { (@is_aiming, @refusal) = (false, none) }
+
+pub fn App.dig(edit self) {
+  @game.dig(@cursor) catch reason {
+    @refusal = reason
+    return
+  }
+
+  @stop_aiming()
+  @zoom = :grain
 }

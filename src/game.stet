@@ -19,6 +19,18 @@ pub fn Pit.up(self) -> Span {
 
 pub fn Pit.has(self, point: Point) -> Bool { @across().has(point.x) and @up().has(point.y) }
 
+// Returns the beds in the pit's walls, from the top down.
+pub fn Pit.beds(self, cliff: Cliff) -> List<Size> {
+  var beds = List<Size>()
+  for y in reverse @up().low..@up().high {
+    for x in [@across().low, @across().high - 1] {
+      if cliff.history.bed_at(Point { x, y }) is some(bed) { beds.push_unique(bed) }
+    }
+  }
+
+  beds
+}
+
 // Whether any of the seam is in the pit.
 fn Pit.strikes_seam(self, cliff: Cliff) -> Bool {
   claim result == has_original_seam(cliff, self)

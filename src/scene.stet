@@ -3,6 +3,7 @@ import extra/tui { Frame, Style, display_width }
 import ./app { App }
 import ./camera { Camera }
 import ./cliff { Cliff, cliff_height }
+import ./game { Pit }
 import ./picture { Painter }
 import ./units { Point, foot }
 
@@ -16,6 +17,10 @@ pub fn draw_cliff(edit frame: Frame, app: App, camera: Camera) {
   painter.paint(edit frame, point => app.game.sight(point))
   draw_ruler(edit frame, camera)
   draw_signs(edit frame, cliff, camera)
+  draw_pit_numbers(edit frame, app.game.pits, camera)
+  if app.is_aiming {
+    draw_pit_corners(edit frame, Pit { center: app.cursor }, camera)
+  }
 
   (column, row) = (camera.column_of(app.cursor.x), camera.row_of(app.cursor.y))
   frame.put(column - 1, row, ">", cursor_style)
@@ -69,4 +74,20 @@ fn draw_signs(edit frame: Frame, cliff: Cliff, camera: Camera) {
     "meadow",
     label_style,
   )
+}
+
+fn draw_pit_numbers(edit frame: Frame, pits: [Pit], camera: Camera) {
+  for index, pit in pits {
+    top = Point { ..pit.center, y: pit.up().high - 1 }
+    put_label(edit frame, camera, top, 1, "{index + 1}", cursor_style)
+  }
+}
+
+fn draw_pit_corners(edit frame: Frame, pit: Pit, camera: Camera) {
+  (left, right) = (camera.column_of(pit.across().low), camera.column_of(pit.across().high - 1))
+  (top, bottom) = (camera.row_of(pit.up().high - 1), camera.row_of(pit.up().low))
+  frame.put(left, top, "┌", cursor_style)
+  frame.put(right, top, "┐", cursor_style)
+  frame.put(left, bottom, "└", cursor_style)
+  frame.put(right, bottom, "┘", cursor_style)
 }

@@ -37,13 +37,17 @@ pub fn show(edit app: App) {
 
 fn explore(edit app: App, columns: Int, rows: Int) {
   camera = Camera.new(app.zoom, app.cursor, columns, rows)
-  title_bar(app, "{in_feet(camera.columns * camera.cell_width)} across")
+  title_bar(
+    app,
+    "{in_feet(camera.columns * camera.cell_width)} across  {words.digs_left(app.game)}",
+  )
   ui.label(words.route_map(app, columns), style: Style { dim: true })
   ui.canvas((edit frame) => scene.draw_cliff(edit frame, app, camera))
   ui.label(words.lens(app, camera), style: Style { bold: true })
-  ui.label("The gold seam is lost at a fault. Follow it east, and find it under the meadow.")
-  ui.label("←↑↓→ move  +- zoom  [] jump  q quit", style: Style { dim: true })
+  ui.label(words.advice(app), style: Style { color: :yellow })
+  ui.label("←↑↓→ move  +- zoom  [] jump  d dig  q quit", style: Style { dim: true })
   handle_travel_keys(edit app, camera)
+  handle_dig_keys(edit app)
 }
 
 fn title_bar(app: App, detail: Str) {
@@ -77,4 +81,10 @@ fn handle_travel_keys(edit app: App, camera: Camera) {
   if is_typed("-_") { app.zoom = app.zoom.wider() }
   if is_typed("]") { app.jump_east() }
   if is_typed("[") { app.jump_west() }
+}
+
+fn handle_dig_keys(edit app: App) {
+  if is_typed("d") { app.aim() }
+  if app.is_aiming and ui.is_pressed(:enter) { app.dig() }
+  if app.is_aiming and ui.is_pressed(:escape) { app.stop_aiming() }
 }

@@ -57,3 +57,37 @@ test "a window that's too small says so, and q still quits" {
   var player = Player((39, 24))
   expect player.press("q").contains("needs a window") and player.session.has_quit()
 }
+
+// These keys go from the outcrop to the middle of the meadow, 65 ft up.
+const to_meadow = "]]jj"
+
+test "a dig is marked out first, and can be called off" {
+  expect screen_after("{to_meadow}d").contains("Enter digs it")
+  expect after_keys("{to_meadow}{each("d", "\r", "dd")}").game.pits.is_empty()
+
+  var player = Player()
+  _ = player.press("{to_meadow}d\x1b")
+  expect player.press("\r").contains("digs ●●●")
+}
+
+test "a dig that's refused says why, until the cursor moves" {
+  expect screen_after("d\r").contains("only in the meadow")
+  expect not screen_after("dl").contains("only in the meadow")
+  expect screen_after("{to_meadow}d\rd\r").contains("no grass")
+  expect after_keys("{to_meadow}dKKKKK\r").refusal == :no_grass
+}
+
+test "a miss shows the rock in the pit" {
+  screen = screen_after("{to_meadow}d\r")
+  expect screen.contains("Dig 1 missed. It found marl.") and screen.contains("digs ●●○")
+  expect screen.contains("marl, full of burrows")
+}
+
+test "the seam and its look-alike read the same, but only one wins" {
+  (seam, look_alike) = (screen_after("{to_meadow}jjjd\r"), screen_after("{to_meadow}KKdjj\r"))
+  for screen in [seam, look_alike] {
+    expect screen.contains("shell bed, packed with ammonites, 2 ft thick")
+  }
+
+  expect seam.contains("struck the lost seam") and look_alike.contains("only a look-alike")
+}

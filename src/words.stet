@@ -3,6 +3,7 @@ import ./app { App }
 import ./camera { Camera }
 import ./cliff { cliff_length }
 import ./column { Bed }
+import ./game { Game, Refusal, max_digs }
 import ./units { in_feet, mile }
 
 // Two beds that look alike get the same words.
@@ -46,4 +47,40 @@ pub fn route_map(app: App, columns: Int) -> Text {
   var line = ""
   for mark in marks { line.push_char(mark) }
   line
+}
+
+pub fn digs_left(game: Game) -> Text {
+  "digs {"●".repeat(game.digs_left())}{"○".repeat(max_digs - game.digs_left())}"
+}
+
+// Says what has just happened, or else what to do.
+pub fn advice(app: App) -> Text {
+  if app.refusal is some(reason) { return explain(reason) }
+  if app.is_aiming {
+    return "Move the pit if you like. Enter digs it, and Esc thinks again."
+  }
+
+  dig_report(app.game)
+    else "The gold seam is lost at a fault. Follow it east, and dig for it in the meadow."
+}
+
+table explain(reason: Refusal) -> Str {
+  :game_over      => "The digging is over."
+  :outside_meadow => "You may dig only in the meadow, past the last fault. ] jumps toward it."
+  :no_grass       => "There's no grass to dig through here."
+}
+
+// Says what the latest pit found. A miss gives no hint but the rock itself.
+fn dig_report(game: Game) -> Text? {
+  pit = try game.pits.last()
+  if game.is_won {
+    return "Ammonites! Dig {game.pits.size} struck the lost seam."
+  }
+
+  rocks = pit.beds(game.cliff()).map(bed => game.cliff().bed(bed).rock)
+  if rocks.has(:shell_bed) {
+    return "Dig {game.pits.size} struck a shell bed, but it's only a look-alike."
+  }
+
+  "Dig {game.pits.size} missed. It found {rocks.map(rock => rock.title).join(" over ")}."
 }
