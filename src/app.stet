@@ -2,6 +2,7 @@
 import ./camera { Camera, Zoom }
 import ./game { Game, Refusal }
 import ./generator { generate }
+import ./notebook { Notebook }
 import ./units { Point, foot }
 
 pub data App {
@@ -9,6 +10,7 @@ pub data App {
   game: Game,
   cursor: Point,
   zoom: Zoom = :face,
+  notebook: Notebook = Notebook.new(),
   // A dig takes two keys: one to mark out the pit, and one to dig it.
   is_aiming: Bool = false,
   // Why the dig that was just tried was refused. Moving clears it.

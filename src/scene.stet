@@ -4,11 +4,13 @@ import ./app { App }
 import ./camera { Camera }
 import ./cliff { Cliff, cliff_height }
 import ./game { Pit }
+import ./notebook { Measurement }
 import ./picture { Painter }
 import ./units { Point, foot }
 
 const label_style = Style { color: :rgb(240, 240, 232), background: :rgb(32, 34, 40) }
 const seam_style = Style { color: :rgb(0, 0, 0), background: :rgb(255, 213, 48) }
+const tape_style = Style { color: :rgb(255, 255, 255), background: :rgb(150, 30, 110) }
 const cursor_style = Style { color: :rgb(0, 0, 0), background: :rgb(255, 255, 255), bold: true }
 
 pub fn draw_cliff(edit frame: Frame, app: App, camera: Camera) {
@@ -17,6 +19,11 @@ pub fn draw_cliff(edit frame: Frame, app: App, camera: Camera) {
   painter.paint(edit frame, point => app.game.sight(point))
   draw_ruler(edit frame, camera)
   draw_signs(edit frame, cliff, camera)
+  for measurement in app.notebook.measurements { draw_tape(edit frame, measurement, camera) }
+  if app.notebook.peg is some(from) {
+    draw_tape(edit frame, Measurement { from, to: app.cursor }, camera)
+  }
+
   draw_pit_numbers(edit frame, app.game.pits, camera)
   if app.is_aiming {
     draw_pit_corners(edit frame, Pit { center: app.cursor }, camera)
@@ -90,4 +97,18 @@ fn draw_pit_corners(edit frame: Frame, pit: Pit, camera: Camera) {
   frame.put(right, top, "┐", cursor_style)
   frame.put(left, bottom, "└", cursor_style)
   frame.put(right, bottom, "┘", cursor_style)
+}
+
+// The tape hangs straight down or up to its far end, since only the height is read.
+fn draw_tape(edit frame: Frame, tape: Measurement, camera: Camera) {
+  (start, end) = (camera.row_of(tape.from.y), camera.row_of(tape.to.y))
+  column = camera.column_of(tape.to.x)
+  for row in max(min(start, end), 0)..min(max(start, end) + 1, camera.rows) {
+    if row != end {
+      frame.put(column, row, if row == start { "┼" } else { "│" }, tape_style)
+    }
+  }
+
+  frame.put(camera.column_of(tape.from.x), start, "+", tape_style)
+  frame.put(column + 2, end, tape.reading(), tape_style)
 }

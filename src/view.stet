@@ -45,8 +45,9 @@ fn explore(edit app: App, columns: Int, rows: Int) {
   ui.canvas((edit frame) => scene.draw_cliff(edit frame, app, camera))
   ui.label(words.lens(app, camera), style: Style { bold: true })
   ui.label(words.advice(app), style: Style { color: :yellow })
-  ui.label("←↑↓→ move  +- zoom  [] jump  d dig  q quit", style: Style { dim: true })
+  ui.label("←↑↓→ move  +- zoom  [] jump  m measure  d dig  q quit", style: Style { dim: true })
   handle_travel_keys(edit app, camera)
+  handle_notebook_keys(edit app)
   handle_dig_keys(edit app)
 }
 
@@ -81,6 +82,11 @@ fn handle_travel_keys(edit app: App, camera: Camera) {
   if is_typed("-_") { app.zoom = app.zoom.wider() }
   if is_typed("]") { app.jump_east() }
   if is_typed("[") { app.jump_west() }
+}
+
+fn handle_notebook_keys(edit app: App) {
+  if is_typed("m") { app.notebook.measure(app.cursor) }
+  if is_typed("u") { app.notebook.take_back() }
 }
 
 fn handle_dig_keys(edit app: App) {

@@ -91,3 +91,15 @@ test "the seam and its look-alike read the same, but only one wins" {
 
   expect seam.contains("struck the lost seam") and look_alike.contains("only a look-alike")
 }
+
+test "the tape measures a fault's offset, and the reading stays on the cliff" {
+  var player = Player()
+
+  // Peg the coal to the west of the fault, and cross to the same coal on its east.
+  expect player.press("KKjlllllm").contains("153 ft up: coal")
+  screen = player.press("llJ")
+  expect screen.contains("113 ft up: coal") and screen.contains("Tape: ↓40 ft, and 32 ft along")
+  written = player.press("mll-")
+  expect written.contains("↓40 ft") and not written.contains("Tape:")
+  expect not player.press("u").contains("↓40 ft")
+}

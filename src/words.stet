@@ -4,6 +4,7 @@ import ./camera { Camera }
 import ./cliff { cliff_length }
 import ./column { Bed }
 import ./game { Game, Refusal, max_digs }
+import ./notebook { Measurement }
 import ./units { in_feet, mile }
 
 // Two beds that look alike get the same words.
@@ -58,6 +59,11 @@ pub fn advice(app: App) -> Text {
   if app.refusal is some(reason) { return explain(reason) }
   if app.is_aiming {
     return "Move the pit if you like. Enter digs it, and Esc thinks again."
+  }
+
+  if app.notebook.peg is some(from) {
+    reading = Measurement { from, to: app.cursor }.reading()
+    return "Tape: {reading}, and {in_feet((app.cursor.x - from.x).abs())} along. m writes it on the cliff."
   }
 
   dig_report(app.game)
