@@ -11,6 +11,8 @@ pub data App {
   cursor: Point,
   zoom: Zoom = :face,
   notebook: Notebook = Notebook.new(),
+  // Where the sketch that she's carrying was made.
+  sketch: Point? = none,
   // A dig takes two keys: one to mark out the pit, and one to dig it.
   is_aiming: Bool = false,
   // Why the dig that was just tried was refused. Moving clears it.

@@ -9,6 +9,9 @@ pub data Point { x: Int, y: Int }
 // Returns a length such as "1,250 ft", to the nearest foot.
 pub fn in_feet(length: Int) -> Text { "{(length + foot / 2).floor_div(foot).with_commas()} ft" }
 
+pub fn in_miles(length: Int) -> Text { "{(F64(length) / F64(mile)).to_fixed(2)} mi" }
+
+expect in_miles(mile * 5 / 4) == "1.25 mi"
 expect in_feet(17) == "1 ft" and in_feet(18) == "2 ft" and in_feet(mile) == "5,280 ft"
 expect in_feet(-5) == "0 ft" and in_feet(-24) == "-2 ft"
 

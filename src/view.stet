@@ -4,6 +4,7 @@ import extra/tui { Key, Style }
 import ./app { App }
 import ./camera { Camera }
 import ./scene
+import ./sketch { draw_sketch, sketch_columns }
 import ./units { in_feet }
 import ./words
 
@@ -36,16 +37,28 @@ pub fn show(edit app: App) {
 }
 
 fn explore(edit app: App, columns: Int, rows: Int) {
-  camera = Camera.new(app.zoom, app.cursor, columns, rows)
+  beside = if app.sketch is none { 0 } else { sketch_columns(columns) }
+  camera = Camera.new(app.zoom, app.cursor, columns - beside, rows)
   title_bar(
     app,
     "{in_feet(camera.columns * camera.cell_width)} across  {words.digs_left(app.game)}",
   )
   ui.label(words.route_map(app, columns), style: Style { dim: true })
-  ui.canvas((edit frame) => scene.draw_cliff(edit frame, app, camera))
+  ui.row(height: :fill, () => {
+    ui.canvas((edit frame) => scene.draw_cliff(edit frame, app, camera))
+    if app.sketch is some(made_at) {
+      ui.canvas(width: :fixed(beside), (edit frame) => {
+        draw_sketch(edit frame, app.game, made_at, camera, camera.row_of(app.cursor.y))
+      })
+    }
+  })
+
   ui.label(words.lens(app, camera), style: Style { bold: true })
   ui.label(words.advice(app), style: Style { color: :yellow })
-  ui.label("←↑↓→ move  +- zoom  [] jump  m measure  d dig  q quit", style: Style { dim: true })
+  ui.label("←↑↓→ move  +- zoom  [] jump  m measure  s sketch  d dig  q quit", style: Style {
+    dim: true,
+  })
+
   handle_travel_keys(edit app, camera)
   handle_notebook_keys(edit app)
   handle_dig_keys(edit app)
@@ -87,6 +100,8 @@ fn handle_travel_keys(edit app: App, camera: Camera) {
 fn handle_notebook_keys(edit app: App) {
   if is_typed("m") { app.notebook.measure(app.cursor) }
   if is_typed("u") { app.notebook.take_back() }
+  if is_typed("s") { app.sketch = app.cursor }
+  if is_typed("x") { app.sketch = none }
 }
 
 fn handle_dig_keys(edit app: App) {

@@ -103,3 +103,20 @@ test "the tape measures a fault's offset, and the reading stays on the cliff" {
   expect written.contains("↓40 ft") and not written.contains("Tape:")
   expect not player.press("u").contains("↓40 ft")
 }
+
+fn line_with(screen: Str, text: Str) -> Text {
+  screen.lines().first_where(line => line.contains(text)) else ""
+}
+
+test "a sketch is carried along, level with the cursor, until it's put away" {
+  var player = Player((80, 30))
+  screen = player.press("s]]jjj")
+  expect screen.contains("sketch at 0.17 mi") and screen.contains("coal ↑71 ft")
+  expect line_with(screen, "> <").contains("shell bed ↑0 ft")
+  expect not player.press("x").contains("sketch at")
+}
+
+test "a sketch shows nothing that's under the grass" {
+  screen = screen_after("{to_meadow}jjj{each("", "+", "++", "+++")}s")
+  expect screen.contains("sketch at") and not screen.contains("shell bed")
+}

@@ -5,7 +5,7 @@ import ./cliff { cliff_length }
 import ./column { Bed }
 import ./game { Game, Refusal, max_digs }
 import ./notebook { Measurement }
-import ./units { in_feet, mile }
+import ./units { in_feet, in_miles }
 
 // Two beds that look alike get the same words.
 pub fn describe_bed(bed: Bed) -> Text {
@@ -14,8 +14,7 @@ pub fn describe_bed(bed: Bed) -> Text {
 
 // Says where the cursor is, and what's under it.
 pub fn lens(app: App, camera: Camera) -> Text {
-  miles = (F64(app.cursor.x) / F64(mile)).to_fixed(2)
-  "{miles} mi east, {in_feet(app.cursor.y)} up: {under_cursor(app, camera)}"
+  "{in_miles(app.cursor.x)} east, {in_feet(app.cursor.y)} up: {under_cursor(app, camera)}"
 }
 
 fn under_cursor(app: App, camera: Camera) -> Text {
