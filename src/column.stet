@@ -27,6 +27,17 @@ pub fn Column.settle(edit self, rock: Rock, grain: Grain, thickness: Int) {
   @top += thickness
 }
 
+// Returns the column as it was before any bed had settled above this level.
+pub fn Column.up_to(self, level: Int) -> Column {
+  claim result.beds.size <= @beds.size and result.beds == @beds[..result.beds.size]
+
+  count = @beds.partition_point(bed => bed.top <= level)
+  Column {
+    beds: copy @beds[..count],
+    top: if count == 0 { min(level, @top) } else { @beds[count - 1].top },
+  }
+}
+
 // Returns the position of the bed at this level, or none above and below the pile.
 pub fn Column.bed_at(self, level: Int) -> Size? {
   claim if result is some(found) { found < @beds.size }

@@ -57,6 +57,19 @@ pub fn Movement.undo(self, point: Point) -> Point {
   }
 }
 
+pub type Percent = Int where 0 <= it <= 100
+
+// Returns the movement as it stood when this much of it had happened.
+pub fn Movement.partly(self, percent: Percent) -> Movement {
+  claim if percent == 100 { result == self }
+
+  match self {
+    :tilt(tilt) => :tilt(Tilt { rise: tilt.rise * percent / 100 })
+    :fold(fold) => :fold(Fold { ..fold, height: fold.height * percent / 100 })
+    :fault(fault) => :fault(Fault { ..fault, throw: fault.throw * percent / 100 })
+  }
+}
+
 // No movement loses rock, makes any, or puts two pieces in one place.
 pub proof fn movements_are_reversible(movement: Movement, point: Point) {
   claim movement.undo(movement.apply(point)) == point

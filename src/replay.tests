@@ -1,0 +1,49 @@
+import ./cliff { cliff_length }
+import ./generator { generate }
+
+fn at_tick(cliff: Cliff, stage: Size, tick: Size) -> Snapshot {
+  Replay { ticks: stage * stage_ticks + tick }.snapshot(cliff.history)
+}
+
+// Returns points all over the replay's picture.
+fn grid() -> List<Point> {
+  var points = List<Point>()
+  for x in 0..cliff_length by 211 * foot {
+    for y in replay_heights.low..replay_heights.high by 7 * foot { points.push(Point { x, y }) }
+  }
+
+  points
+}
+
+test "the replay starts with an empty sea, in which the beds settle flat" {
+  cliff = generate(u32(each(0..5))).cliff
+  (start, settled) = (at_tick(cliff, 0, 0), at_tick(cliff, 0, moving_ticks))
+  expect grid().all(point => start.sight(cliff, point) is :sea)
+  expect settled.history.column == cliff.history.column
+  expect grid()
+    .all(point => settled.sight(cliff, point) == settled.sight(cliff, Point { ..point, x: 0 }))
+}
+
+test "each stage starts with the rock where the one before left it" {
+  cliff = generate(u32(each(0..5))).cliff
+  for stage in 1..stage_count(cliff.history) {
+    (before, after) = (at_tick(cliff, stage - 1, stage_ticks - 1), at_tick(cliff, stage, 0))
+    expect grid().all(point => before.history.bed_at(point) == after.history.bed_at(point))
+  }
+}
+
+test "the replay ends with the cliff that was played" {
+  cliff = generate(u32(each(0..5))).cliff
+  last = stage_count(cliff.history) - 1
+  expect at_tick(cliff, last - 1, moving_ticks).history == cliff.history
+  end = at_tick(cliff, last, stage_ticks - 1)
+  expect grid().all(point => end.sight(cliff, point) == cliff.sight(point))
+}
+
+test "skipping goes by whole stages, and stops at the start" {
+  var replay = Replay { ticks: stage_ticks + 5 }
+  replay.skip_forward()
+  expect replay.stage_index() == 2 and replay.percent() == 0
+  for _ in 0..3 { replay.skip_back() }
+  expect replay.ticks == 0
+}
