@@ -3,11 +3,16 @@ import ./camera { Camera, Zoom }
 import ./game { Game, Refusal }
 import ./generator { generate }
 import ./notebook { Notebook }
+import ./replay { Replay }
 import ./units { Point, foot }
+
+// The replay and the review give the answer away, so they come only once the game is over.
+pub type Phase = searching | replaying(Replay) | reviewing
 
 pub data App {
   seed: u32,
   game: Game,
+  phase: Phase = :searching,
   cursor: Point,
   zoom: Zoom = :face,
   notebook: Notebook = Notebook.new(),
@@ -17,7 +22,7 @@ pub data App {
   is_aiming: Bool = false,
   // Why the dig that was just tried was refused. Moving clears it.
   refusal: Refusal? = none,
-}
+} where phase is :searching or game.is_over()
 
 pub fn App.new(seed: u32) -> App { App.of(seed, Game.new(generate(seed))) }
 
@@ -74,3 +79,16 @@ pub fn App.dig(edit self) {
   @stop_aiming()
   @zoom = :grain
 }
+
+pub fn App.start_replay(edit self) {
+  require @game.is_over()
+
+  @phase = :replaying(Replay {})
+}
+
+// Carries on from this point in the replay, or goes on to the review if that's its end.
+pub fn App.continue_replay(edit self, replay: Replay) {
+  if replay.is_finished(@game.cliff().history) { @review() } else { @phase = :replaying(replay) }
+}
+
+pub fn App.review(edit self) { (@phase, @zoom, @refusal) = (:reviewing, :face, none) }

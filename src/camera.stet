@@ -36,6 +36,15 @@ pub fn Camera.new(zoom: Zoom, focus: Point, columns: Int, rows: Int) -> Camera {
   Camera { cell_width, cell_height, left, top, columns, rows }
 }
 
+// Fits the whole length of the cliff, and these heights, into the view.
+pub fn Camera.fitting(heights: Span, columns: Int, rows: Int) -> Camera {
+  require columns >= 1, rows >= 2, heights.size() > 0
+
+  cell_height = heights.size().ceil_div(rows).round_up(2)
+  top = heights.low.ceil_div(cell_height) + rows - 1
+  Camera { cell_width: cliff_length.ceil_div(columns), cell_height, left: 0, top, columns, rows }
+}
+
 pub fn Camera.shows_grain(self) -> Bool { @cell_width <= Zoom.outcrop.cell_width }
 
 pub fn Camera.column_of(self, x: Int) -> Int { x.floor_div(@cell_width) - @left }

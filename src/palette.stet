@@ -31,6 +31,7 @@ pub fn Rgb.contrasting(self, percent: Int) -> Rgb {
 
 pub const black = rgb(0x000000)
 pub const white = rgb(0xffffff)
+pub const shadow = rgb(0x4a4642)
 pub const low_sky = rgb(0xcfe3ec)
 pub const high_sky = rgb(0x7fb0d8)
 pub const sea = rgb(0x24597f)

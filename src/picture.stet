@@ -1,5 +1,5 @@
-// Paints the cliff. The painter is told only what's in sight at each point, and draws a bed by its
-// rock and grain, so it can't give away what's under the grass or which shell bed is the seam.
+// Paints the cliff. The painter draws only what's in sight at each point, and draws a bed by its
+// rock and grain. It isn't told which shell bed is the seam until the game is over.
 import extra/tui { Frame, Style }
 import ./camera { Camera }
 import ./cliff { Sight, cliff_height }
@@ -11,7 +11,8 @@ import ./units { Point, Span, foot }
 // No bed is thinner than this, so samples that are this close can't miss one.
 const sample_spacing = foot
 
-pub data Painter { camera: Camera, history: read History, meadow: Span }
+// If there's a `spotlight`, every bed but that one is faded.
+pub data Painter { camera: Camera, history: read History, meadow: Span, spotlight: Size? = none }
 
 // The top or bottom half of a cell.
 data Pixel { sight: Sight, color: Rgb, is_cracked: Bool }
@@ -79,7 +80,7 @@ fn Painter.from_afar(
     bed = @history.column.beds[index]
     if bed.rock.kind is :common {
       blurred += 1
-      blur = blur.toward(rock_color(bed.rock), 100 / blurred)
+      blur = blur.toward(@bed_color(index), 100 / blurred)
     } else if heights.has(@history.point_at_level(bed.middle(), point).y) {
       if standout is none or bed.rock.kind is :fossil { standout = index }
     }
@@ -101,8 +102,14 @@ fn Painter.color_of(self, seen: Sight, point: Point) -> Rgb {
       color = palette.dark_grass.toward(palette.light_grass, tufts / 200 * 20)
       if @meadow.has(point.x) { color.toward(palette.meadow_grass, 55) } else { color }
     }
-    :rock(index) => rock_color(@history.column.beds[index].rock)
+    :rock(index) => @bed_color(index)
   }
+}
+
+fn Painter.bed_color(self, index: Size) -> Rgb {
+  rock = @history.column.beds[index].rock
+  if @spotlight is none or @spotlight == index { return rock_color(rock) }
+  rock_color(rock).toward(palette.shadow, if rock.kind is :fossil { 62 } else { 42 })
 }
 
 // Returns the mark for a cell that shows just one thing. `chance` scatters them.

@@ -25,9 +25,14 @@ pub fn Replay.stage_index(self) -> Size { @ticks / stage_ticks }
 
 pub fn Replay.is_finished(self, history: History) -> Bool { @stage_index() >= stage_count(history) }
 
-pub fn Replay.skip_forward(edit self) { @ticks = (@stage_index() + 1) * stage_ticks }
+pub fn Replay.skip_forward(edit self) { @skip_to(@stage_index() + 1) }
 
-pub fn Replay.skip_back(edit self) { @ticks = max(@stage_index() - 1, 0) * stage_ticks }
+pub fn Replay.skip_back(edit self) { @skip_to(max(@stage_index() - 1, 0)) }
+
+// A replay that's paused shows the stage's result, to match its caption.
+fn Replay.skip_to(edit self, stage: Size) {
+  @ticks = stage * stage_ticks + if @is_paused { moving_ticks } else { 0 }
+}
 
 pub fn Replay.stage(self, history: History) -> Stage {
   index = @stage_index()

@@ -3,9 +3,10 @@ import extra/tui { Frame, Style, display_width }
 import ./app { App }
 import ./camera { Camera }
 import ./cliff { Cliff, cliff_height }
-import ./game { Pit }
+import ./game { Game, Pit }
 import ./notebook { Measurement }
 import ./picture { Painter }
+import ./replay { Snapshot }
 import ./units { Point, foot }
 
 const label_style = Style { color: :rgb(240, 240, 232), background: :rgb(32, 34, 40) }
@@ -32,6 +33,20 @@ pub fn draw_cliff(edit frame: Frame, app: App, camera: Camera) {
   (column, row) = (camera.column_of(app.cursor.x), camera.row_of(app.cursor.y))
   frame.put(column - 1, row, ">", cursor_style)
   frame.put(column + 1, row, "<", cursor_style)
+}
+
+pub fn draw_replay(edit frame: Frame, game: Game, snapshot: Snapshot, camera: Camera) {
+  cliff = game.cliff()
+  painter = Painter {
+    camera,
+    history: snapshot.history,
+    meadow: cliff.meadow,
+    spotlight: cliff.seam,
+  }
+
+  painter.paint(edit frame, point => snapshot.sight(cliff, point))
+  draw_ruler(edit frame, camera)
+  if snapshot.stage is :greening { draw_signs(edit frame, cliff, camera) }
 }
 
 // Puts text so that it's centered on a point, and `rows_above` it.

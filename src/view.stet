@@ -3,6 +3,7 @@ import extra/term_ui as ui
 import extra/tui { Key, Style }
 import ./app { App }
 import ./camera { Camera }
+import ./replay { Replay, replay_heights, stage_count }
 import ./scene
 import ./sketch { draw_sketch, sketch_columns }
 import ./units { in_feet }
@@ -13,6 +14,11 @@ const min_rows = 12
 
 // The rows above and below the picture.
 const text_rows = 5
+
+const replay_tick = 70ms
+
+// How long the last pit stays on the screen before the replay starts by itself.
+const verdict_time = 5s
 
 // Each direction has an arrow and a letter, and with Shift they take a long stride.
 table Direction | arrow: Key | letter: Char | capital: Char | columns: Int | rows: Int
@@ -28,6 +34,8 @@ pub fn show(edit app: App) {
   ui.with_size((columns, rows) => {
     if columns < min_columns or rows < min_rows {
       ui.text("The cliff needs a window of at least {min_columns} by {min_rows}. Press q to quit.")
+    } else if app.phase is :replaying(replay) {
+      watch(edit app, replay, columns, rows - text_rows)
     } else {
       explore(edit app, columns, rows - text_rows)
     }
@@ -55,13 +63,39 @@ fn explore(edit app: App, columns: Int, rows: Int) {
 
   ui.label(words.lens(app, camera), style: Style { bold: true })
   ui.label(words.advice(app), style: Style { color: :yellow })
-  ui.label("←↑↓→ move  +- zoom  [] jump  m measure  s sketch  d dig  q quit", style: Style {
-    dim: true,
-  })
+  ui.label(key_hints(app), style: Style { dim: true })
 
   handle_travel_keys(edit app, camera)
   handle_notebook_keys(edit app)
-  handle_dig_keys(edit app)
+  if app.game.is_over() { handle_ending(edit app) } else { handle_dig_keys(edit app) }
+}
+
+fn key_hints(app: App) -> Str {
+  if app.game.is_over() {
+    return "←↑↓→ move  +- zoom  r replay the cliff's history  q quit"
+  }
+
+  "←↑↓→ move  +- zoom  [] jump  m measure  s sketch  d dig  q quit"
+}
+
+fn watch(edit app: App, replay: Replay, columns: Int, rows: Int) {
+  history = app.game.cliff().history
+  (snapshot, camera) = (replay.snapshot(history), Camera.fitting(replay_heights, columns, rows))
+  (done, stages) = (replay.stage_index() + 1, stage_count(history))
+  title_bar(app, if replay.is_paused { "replay paused" } else { "replay" })
+  ui.label("● ".repeat(done) + "○ ".repeat(stages - done), style: Style { dim: true })
+  ui.canvas((edit frame) => scene.draw_replay(edit frame, app.game, snapshot, camera))
+  ui.label(words.caption(history, snapshot.stage), style: Style { bold: true })
+  ui.label(words.outcome(app.game), style: Style { color: :yellow })
+  ui.label("space pause  ←→ step  Enter skip to the end  q quit", style: Style { dim: true })
+
+  var next = replay
+  if not replay.is_paused and ui.every("replay", replay_tick) { next.ticks += 1 }
+  if is_typed(" ") { next.is_paused = not next.is_paused }
+  if ui.is_pressed(:right) or is_typed("l") { next.skip_forward() }
+  if ui.is_pressed(:left) or is_typed("h") { next.skip_back() }
+  if next != replay { app.continue_replay(next) }
+  if ui.is_pressed(:enter) { app.review() }
 }
 
 fn title_bar(app: App, detail: Str) {
@@ -108,4 +142,10 @@ fn handle_dig_keys(edit app: App) {
   if is_typed("d") { app.aim() }
   if app.is_aiming and ui.is_pressed(:enter) { app.dig() }
   if app.is_aiming and ui.is_pressed(:escape) { app.stop_aiming() }
+}
+
+fn handle_ending(edit app: App) {
+  if is_typed("r") or (app.phase is :searching and ui.after("verdict", verdict_time)) {
+    app.start_replay()
+  }
 }

@@ -120,3 +120,40 @@ test "a sketch shows nothing that's under the grass" {
   screen = screen_after("{to_meadow}jjj{each("", "+", "++", "+++")}s")
   expect screen.contains("sketch at") and not screen.contains("shell bed")
 }
+
+const three_misses = "{to_meadow}d\r--JJd\r--JJJJd\r"
+
+fn Player.wait(edit self, time: Duration) -> Text {
+  @session.advance(time)
+  @screen()
+}
+
+test "there's no replay before the digging is over" {
+  var player = Player()
+  _ = player.press("{to_meadow}d\rr")
+  _ = player.wait(1m)
+  expect player.app.phase is :searching
+}
+
+test "after the last dig, the history plays from start to end by itself" {
+  var player = Player(), captions = List<Text>()
+  expect player.press(each(three_misses, "{to_meadow}jjjd\r")).contains("r replay")
+  _ = player.wait(verdict_time)
+  while player.app.phase is :replaying(_) {
+    captions.push_unique(player.screen().lines()[21].cut(':').0)
+    _ = player.wait(replay_tick)
+  }
+
+  expect captions == ["Settling", "Breaking", "Erosion", "Today"]
+  expect player.app.phase is :reviewing
+}
+
+test "the replay can be paused, stepped through and skipped" {
+  var player = Player()
+  expect player.press("{three_misses}r l")
+    .contains("a fault at 0.19 mi slips the east down by 40 ft")
+  expect player.screen() == player.wait(1m) and player.screen().contains("All three digs missed")
+  expect player.press("h").contains("Settling")
+  _ = player.press(each("\r", "llll"))
+  expect player.app.phase is :reviewing
+}

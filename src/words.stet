@@ -4,7 +4,9 @@ import ./camera { Camera }
 import ./cliff { cliff_length }
 import ./column { Bed }
 import ./game { Game, Refusal, max_digs }
+import ./history { History }
 import ./notebook { Measurement }
+import ./replay { Stage }
 import ./units { in_feet, in_miles }
 
 // Two beds that look alike get the same words.
@@ -88,4 +90,32 @@ fn dig_report(game: Game) -> Text? {
   }
 
   "Dig {game.pits.size} missed. It found {rocks.map(rock => rock.title).join(" over ")}."
+}
+
+// Says what happens in a stage of the replay.
+pub fn caption(history: History, stage: Stage) -> Text {
+  match stage {
+    :settling => "Settling: mud, sand and shells sink to the sea floor. The seam is gold."
+    :moving(index) => match history.movements[index] {
+      :tilt(tilt) => {
+        way = if tilt.rise > 0 { "rises" } else { "sinks" }
+        "Tilting: the sea drains away, and the east {way} by {in_feet(tilt.rise.abs())} a mile."
+      }
+      :fold(fold) => "Folding: the beds buckle into waves {in_miles(2 * fold.half_wave)} long."
+      :fault(fault) => {
+        way = if fault.throw > 0 { "up" } else { "down" }
+        "Breaking: a fault at {in_miles(fault.x)} slips the east {way} by {in_feet(fault.throw.abs())}."
+      }
+    }
+    :eroding => "Erosion: rain and frost wear the land down."
+    :greening => "Today: grass climbs the cliff, and the seam is lost."
+  }
+}
+
+pub fn outcome(game: Game) -> Text {
+  if game.is_won {
+    "You found the seam with dig {game.pits.size}."
+  } else {
+    "All three digs missed."
+  }
 }
