@@ -1,5 +1,6 @@
 // The state of the interface, and what the player can do to it. This knows nothing about keys.
 import ./camera { Camera, Zoom }
+import ./cliff { Sight }
 import ./game { Game, Refusal }
 import ./generator { generate }
 import ./notebook { Notebook }
@@ -7,7 +8,7 @@ import ./replay { Replay }
 import ./units { Point, foot }
 
 // The replay and the review give the answer away, so they come only once the game is over.
-pub type Phase = searching | replaying(Replay) | reviewing
+pub type Phase = searching | replaying(Replay) | reviewing(is_stripped: Bool)
 
 pub data App {
   seed: u32,
@@ -29,6 +30,21 @@ pub fn App.new(seed: u32) -> App { App.of(seed, Game.new(generate(seed))) }
 pub fn App.of(seed: u32, take game: Game) -> App {
   cursor = game.cliff().outcrop
   App { seed, game, cursor }
+}
+
+// Returns what's shown at this point, which is bare rock once the review has stripped the grass.
+pub fn App.sight(self, point: Point) -> Sight {
+  claim if result is :rock(index) { @game.puzzle.cliff.history.bed_at(point) == index }
+  claim if not @game.is_over() { result == @game.sight(point) }
+
+  seen = @game.sight(point)
+  if seen is :grass
+      and @phase is :reviewing(true)
+      and @game.cliff().history.bed_at(point) is some(index) {
+    return :rock(index)
+  }
+
+  seen
 }
 
 // Moves the cursor by some of this camera's cells.
@@ -91,4 +107,12 @@ pub fn App.continue_replay(edit self, replay: Replay) {
   if replay.is_finished(@game.cliff().history) { @review() } else { @phase = :replaying(replay) }
 }
 
-pub fn App.review(edit self) { (@phase, @zoom, @refusal) = (:reviewing, :face, none) }
+pub fn App.review(edit self) {
+  (@phase, @zoom, @refusal) = (:reviewing(true), :headland, none)
+}
+
+pub fn App.toggle_grass(edit self) {
+  if @phase is :reviewing(is_stripped) { @phase = :reviewing(not is_stripped) }
+}
+
+pub fn App.next_cliff(edit self) { self = App.new(@seed +% 1) }

@@ -16,8 +16,9 @@ const cursor_style = Style { color: :rgb(0, 0, 0), background: :rgb(255, 255, 25
 
 pub fn draw_cliff(edit frame: Frame, app: App, camera: Camera) {
   cliff = app.game.cliff()
-  painter = Painter { camera, history: cliff.history, meadow: cliff.meadow }
-  painter.paint(edit frame, point => app.game.sight(point))
+  spotlight: Size? = if app.phase is :reviewing(true) { cliff.seam } else { none }
+  painter = Painter { camera, history: cliff.history, meadow: cliff.meadow, spotlight }
+  painter.paint(edit frame, point => app.sight(point))
   draw_ruler(edit frame, camera)
   draw_signs(edit frame, cliff, camera)
   for measurement in app.notebook.measurements { draw_tape(edit frame, measurement, camera) }

@@ -71,6 +71,10 @@ fn explore(edit app: App, columns: Int, rows: Int) {
 }
 
 fn key_hints(app: App) -> Str {
+  if app.phase is :reviewing(_) {
+    return "←↑↓→ move  +- zoom  g grass  r replay  n next cliff  q quit"
+  }
+
   if app.game.is_over() {
     return "←↑↓→ move  +- zoom  r replay the cliff's history  q quit"
   }
@@ -145,6 +149,8 @@ fn handle_dig_keys(edit app: App) {
 }
 
 fn handle_ending(edit app: App) {
+  if is_typed("g") { app.toggle_grass() }
+  if app.phase is :reviewing(_) and is_typed("n") { return app.next_cliff() }
   if is_typed("r") or (app.phase is :searching and ui.after("verdict", verdict_time)) {
     app.start_replay()
   }

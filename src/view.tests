@@ -145,7 +145,7 @@ test "after the last dig, the history plays from start to end by itself" {
   }
 
   expect captions == ["Settling", "Breaking", "Erosion", "Today"]
-  expect player.app.phase is :reviewing
+  expect player.app.phase is :reviewing(..)
 }
 
 test "the replay can be paused, stepped through and skipped" {
@@ -155,5 +155,27 @@ test "the replay can be paused, stepped through and skipped" {
   expect player.screen() == player.wait(1m) and player.screen().contains("All three digs missed")
   expect player.press("h").contains("Settling")
   _ = player.press(each("\r", "llll"))
-  expect player.app.phase is :reviewing
+  expect player.app.phase is :reviewing(..)
+}
+
+test "the review says how far off each dig was" {
+  expect screen_after("{three_misses}r\r")
+    .contains("Dig 1 was 24 ft too high. Dig 2 was 16 ft too low. Dig 3 was 41 ft too low.")
+  expect screen_after("{to_meadow}d\r---jjjd\rr\r")
+    .contains("Dig 1 was 24 ft too high. Dig 2 struck the seam.")
+}
+
+test "the review strips the grass, and tells the seam from its look-alike" {
+  var player = Player()
+  _ = player.press("{three_misses}r\r")
+  player.app.cursor = at_feet(1250, 141)
+  expect player.screen().contains("a look-alike of the seam")
+  player.app.cursor = at_feet(1250, 41)
+  expect player.screen().contains("the seam itself")
+  expect player.press("g").contains("meadow grass")
+}
+
+test "the next cliff starts afresh, but only from the review" {
+  expect after_keys(each("n", "{three_misses}n")).seed == 0
+  expect after_keys("ms{three_misses}r\rn") == App.new(1)
 }

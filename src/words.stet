@@ -21,10 +21,13 @@ pub fn lens(app: App, camera: Camera) -> Text {
 
 fn under_cursor(app: App, camera: Camera) -> Text {
   cliff = app.game.cliff()
-  match app.game.sight(app.cursor) {
+  match app.sight(app.cursor) {
     :air => "open air"
     :sea => "the sea"
     :grass => if cliff.meadow.has(app.cursor.x) { "meadow grass" } else { "grass" }
+    :rock(index) if app.phase is :reviewing(_) and cliff.bed(index).rock is :shell_bed => {
+      if index == cliff.seam { "the seam itself" } else { "a look-alike of the seam" }
+    }
     :rock(index) if camera.shows_grain() => describe_bed(cliff.bed(index))
     :rock(index) => "{cliff.bed(index).rock.title} (zoom in to read its grain)"
   }
@@ -67,6 +70,7 @@ pub fn advice(app: App) -> Text {
     return "Tape: {reading}, and {in_feet((app.cursor.x - from.x).abs())} along. m writes it on the cliff."
   }
 
+  if app.phase is :reviewing(_) { return scorecard(app.game) }
   dig_report(app.game)
     else "The gold seam is lost at a fault. Follow it east, and dig for it in the meadow."
 }
@@ -118,4 +122,22 @@ pub fn outcome(game: Game) -> Text {
   } else {
     "All three digs missed."
   }
+}
+
+// Says how far the middle of each pit was from the seam.
+fn scorecard(game: Game) -> Text {
+  cliff = game.cliff()
+  var scores = List<Text>()
+  for index, pit in game.pits {
+    above = cliff.history.origin(pit.center).y - cliff.bed(cliff.seam).middle()
+    score = if game.is_won and index == game.pits.size - 1 {
+      "struck the seam"
+    } else {
+      "was {in_feet(above.abs())} too {if above > 0 { "high" } else { "low" }}"
+    }
+
+    scores.push("Dig {index + 1} {score}.")
+  }
+
+  scores.join(" ")
 }
