@@ -16,6 +16,7 @@ pub data App {
   phase: Phase = :searching,
   cursor: Point,
   zoom: Zoom = :face,
+  shows_help: Bool = false,
   notebook: Notebook = Notebook.new(),
   // Where the sketch that she's carrying was made.
   sketch: Point? = none,

@@ -40,6 +40,7 @@ fn run_on_screen(edit app: App) -> ui.Ending {
 fn main() -> u8 {
   options = cli.read<Options>("seam") catch e { return cli.report(e) }
   var app = App.new(options.cliff else u32(Random.below(random_cliffs)))
+  app.shows_help = true
   ending = run_on_screen(edit app) catch e {
     return io.report(1, "seam: can't use the terminal: {e}")
   }

@@ -3,6 +3,7 @@ import extra/term_ui as ui
 import extra/tui { Key, Style }
 import ./app { App }
 import ./camera { Camera }
+import ./help { help_text }
 import ./replay { Replay, replay_heights, stage_count }
 import ./scene
 import ./sketch { draw_sketch, sketch_columns }
@@ -41,7 +42,21 @@ pub fn show(edit app: App) {
     }
   })
 
-  if ui.is_pressed(:char('q')) { ui.quit() }
+  if is_typed("q") { ui.quit() }
+  if is_typed("?") { app.shows_help = true }
+  if app.shows_help { help_page(edit app) }
+}
+
+fn help_page(edit app: App) {
+  ui.dialog("help", "Follow the Lost Seam", width: :fixed(76), () => {
+    ui.column(gap: 1, padding: (1, 0), () => {
+      ui.text(help_text)
+      ui.label("Press Enter to go to the cliff.", style: Style { bold: true })
+    })
+
+    if ui.is_pressed(:enter) or ui.is_pressed(:escape) or is_typed(" ?") { app.shows_help = false }
+    if is_typed("q") { ui.quit() }
+  })
 }
 
 fn explore(edit app: App, columns: Int, rows: Int) {
@@ -79,7 +94,7 @@ fn key_hints(app: App) -> Str {
     return "←↑↓→ move  +- zoom  r replay the cliff's history  q quit"
   }
 
-  "←↑↓→ move  +- zoom  [] jump  m measure  s sketch  d dig  q quit"
+  "←↑↓→ move  +- zoom  [] jump  m measure  s sketch  d dig  ? help  q quit"
 }
 
 fn watch(edit app: App, replay: Replay, columns: Int, rows: Int) {
@@ -94,7 +109,10 @@ fn watch(edit app: App, replay: Replay, columns: Int, rows: Int) {
   ui.label("space pause  ←→ step  Enter skip to the end  q quit", style: Style { dim: true })
 
   var next = replay
-  if not replay.is_paused and ui.every("replay", replay_tick) { next.ticks += 1 }
+  if not (replay.is_paused or app.shows_help) and ui.every("replay", replay_tick) {
+    next.ticks += 1
+  }
+
   if is_typed(" ") { next.is_paused = not next.is_paused }
   if ui.is_pressed(:right) or is_typed("l") { next.skip_forward() }
   if ui.is_pressed(:left) or is_typed("h") { next.skip_back() }

@@ -179,3 +179,13 @@ test "the next cliff starts afresh, but only from the review" {
   expect after_keys(each("n", "{three_misses}n")).seed == 0
   expect after_keys("ms{three_misses}r\rn") == App.new(1)
 }
+
+test "the help fits the screen, and keeps keys from the game until it's closed" {
+  var player = Player()
+  screen = player.press("?l")
+  expect screen.contains("A thin gold seam") and screen.contains("Press Enter")
+  expect player.app.cursor == at_feet(900, 81)
+  expect not player.press(each("\r", "\x1b", "?", " ")).contains("Press Enter")
+  _ = player.press("?q")
+  expect player.session.has_quit()
+}
