@@ -4,6 +4,7 @@ import ./cliff { Sight }
 import ./game { Game, Refusal }
 import ./generator { generate }
 import ./notebook { Notebook }
+import ./palette { Medium }
 import ./replay { Replay }
 import ./units { Point, foot }
 
@@ -16,6 +17,7 @@ pub data App {
   phase: Phase = :searching,
   cursor: Point,
   zoom: Zoom = :face,
+  medium: Medium = :paint,
   shows_help: Bool = false,
   notebook: Notebook = Notebook.new(),
   // Where the sketch that she's carrying was made.
@@ -116,4 +118,4 @@ pub fn App.toggle_grass(edit self) {
   if @phase is :reviewing(is_stripped) { @phase = :reviewing(not is_stripped) }
 }
 
-pub fn App.next_cliff(edit self) { self = App.new(@seed +% 1) }
+pub fn App.next_cliff(edit self) { self = App { ..App.new(@seed +% 1), medium: @medium } }

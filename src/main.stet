@@ -25,6 +25,7 @@ const time_to_stop = 5s
 // Takes over the terminal, runs the view until it ends, and then puts the terminal back.
 fn run_on_screen(edit app: App) -> ui.Ending {
   (ending, received) = terminal.full_screen(time_to_stop, screen => with ScreenIo = screen.io() {
+    app.medium = if ScreenIo.palette() is :ansi256 | :true_color { :paint } else { :ink }
     ui.run(
       edit app,
       ui.Options { uses_mouse: false },

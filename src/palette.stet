@@ -70,9 +70,34 @@ pub table grain_mark(grain: Grain) -> Str {
   :ammonites    => "@"
 }
 
+// Half-cell pixels need many colors. A terminal that lacks them gets a drawing made of letters.
+pub type Medium = paint | ink
+
+// Markers are capitals, so that they stand out.
+pub table ink_mark(rock: Rock) -> Str {
+  :sandstone    => "."
+  :siltstone    => ":"
+  :mudstone     => "-"
+  :shale        => "="
+  :limestone    => "+"
+  :marl         => "_"
+  :coal         => "C"
+  :ash          => "A"
+  :ironstone    => "I"
+  :blue_clay    => "B"
+  :jasper       => "J"
+  :salt         => "S"
+  :puddingstone => "P"
+  :copper_slate => "K"
+  :lava         => "L"
+  :flint        => "F"
+  :shell_bed    => "@"
+}
+
 expect black.toward(white, 50) == rgb(0x7f7f7f) and black.toward(white, 100) == white
 
-test "no two rocks have the same color, and no two grains the same mark" {
+test "no two rocks have the same color or letter, and no two grains the same mark" {
   expect Set.of(Rock.all.map(rock => rock_color(rock))).size == Rock.all.size
+  expect Set.of(Rock.all.map(rock => Text(ink_mark(rock)))).size == Rock.all.size
   expect Set.of(Grain.all.map(grain => Text(grain_mark(grain)))).size == Grain.all.size
 }

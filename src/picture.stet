@@ -5,42 +5,66 @@ import ./camera { Camera }
 import ./cliff { Sight, cliff_height }
 import ./curves { bumps, speckle }
 import ./history { History }
-import ./palette { Rgb, grain_mark, rock_color }
+import ./palette { Medium, Rgb, grain_mark, ink_mark, rock_color }
 import ./units { Point, Span, foot }
 
 // No bed is thinner than this, so samples that are this close can't miss one.
 const sample_spacing = foot
 
 // If there's a `spotlight`, every bed but that one is faded.
-pub data Painter { camera: Camera, history: read History, meadow: Span, spotlight: Size? = none }
+pub data Painter {
+  medium: Medium,
+  camera: Camera,
+  history: read History,
+  meadow: Span,
+  spotlight: Size? = none,
+}
 
-// The top or bottom half of a cell.
+// In paint, the top or bottom half of a cell, and in ink the whole of it.
 data Pixel { sight: Sight, color: Rgb, is_cracked: Bool }
 
 pub fn Painter.paint(self, edit frame: Frame, sight: fn(Point) -> Sight) {
   for row in 0..@camera.rows {
-    heights = @camera.heights_of(row)
     for column in 0..@camera.columns {
-      x = @camera.x_of(column)
-      upper = @pixel(x, Span { ..heights, low: heights.middle() }, sight)
-      lower = @pixel(x, Span { ..heights, high: heights.middle() }, sight)
-      chance = speckle(0, @camera.left + column, @camera.top - row)
-      if upper.sight == lower.sight
-          and not (upper.is_cracked or lower.is_cracked)
-          and @texture(upper.sight, chance) is some(mark) {
-        style = Style {
-          color: upper.color.contrasting(38).color(),
-          background: upper.color.color(),
-        }
+      (mark, style) = match @medium {
+        :paint => @painted_cell(column, row, sight)
+        :ink => @inked_cell(@pixel(@camera.x_of(column), @camera.heights_of(row), sight))
+      }
 
-        frame.put(column, row, mark, style)
-      } else if upper.color == lower.color {
-        frame.put(column, row, " ", Style { background: upper.color.color() })
-      } else {
-        frame.put(column, row, "▀", Style {
-          color: upper.color.color(),
-          background: lower.color.color(),
-        })
+      frame.put(column, row, mark, style)
+    }
+  }
+}
+
+fn Painter.painted_cell(self, column: Int, row: Int, sight: fn(Point) -> Sight) -> (Str, Style) {
+  (x, heights) = (@camera.x_of(column), @camera.heights_of(row))
+  upper = @pixel(x, Span { ..heights, low: heights.middle() }, sight)
+  lower = @pixel(x, Span { ..heights, high: heights.middle() }, sight)
+  is_uniform = upper.sight == lower.sight and not (upper.is_cracked or lower.is_cracked)
+  chance = speckle(0, @camera.left + column, @camera.top - row)
+  if is_uniform and @texture(upper.sight, chance) is some(mark) {
+    color = upper.color.contrasting(45).color()
+    return (mark, Style { color, background: upper.color.color() })
+  }
+
+  if upper.color == lower.color { return (" ", Style { background: upper.color.color() }) }
+  ("▀", Style { color: upper.color.color(), background: lower.color.color() })
+}
+
+fn Painter.inked_cell(self, pixel: Pixel) -> (Str, Style) {
+  if pixel.is_cracked { return ("|", Style { bold: true }) }
+  match pixel.sight {
+    :air => (" ", Style {})
+    :sea => ("~", Style { color: :blue })
+    :grass => ("\"", Style { color: :green })
+    :rock(index) => {
+      rock = @history.column.beds[index].rock
+      is_faded = @spotlight is some(lit) and lit != index
+      match rock.kind {
+        :common => (ink_mark(rock), Style { dim: true })
+        :marker => (ink_mark(rock), Style { bold: not is_faded })
+        :fossil if is_faded => ("o", Style {})
+        :fossil => (ink_mark(rock), Style { color: :yellow, bold: true })
       }
     }
   }

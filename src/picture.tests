@@ -6,6 +6,7 @@ fn picture_at(zoom: Zoom, focus: Point) -> Frame {
   cliff = small_cliff()
   var frame = Frame.new((40, 20))
   painter = Painter {
+    medium: :paint,
     camera: Camera.new(zoom, focus, 40, 20),
     history: cliff.history,
     meadow: cliff.meadow,

@@ -3,21 +3,34 @@ import extra/tui { Frame, Style, display_width }
 import ./app { App }
 import ./camera { Camera }
 import ./cliff { Cliff, cliff_height }
-import ./game { Game, Pit }
+import ./game { Pit }
 import ./notebook { Measurement }
+import ./palette { rgb }
 import ./picture { Painter }
 import ./replay { Snapshot }
 import ./units { Point, foot }
 
-const label_style = Style { color: :rgb(240, 240, 232), background: :rgb(32, 34, 40) }
-const seam_style = Style { color: :rgb(0, 0, 0), background: :rgb(255, 213, 48) }
-const tape_style = Style { color: :rgb(255, 255, 255), background: :rgb(150, 30, 110) }
-const cursor_style = Style { color: :rgb(0, 0, 0), background: :rgb(255, 255, 255), bold: true }
+const label_style = sign(ink: 0xf0f0e8, paper: 0x202228)
+const seam_style = sign(ink: 0x000000, paper: 0xffd530)
+const tape_style = sign(ink: 0xffffff, paper: 0x961e6e)
+const cursor_style = sign(ink: 0x000000, paper: 0xffffff)
+
+// Signs are in reverse video, so that they stand out on a terminal that has no colors.
+fn sign(ink: u32, paper: u32) -> Style {
+  Style { color: rgb(paper).color(), background: rgb(ink).color(), reverse: true }
+}
 
 pub fn draw_cliff(edit frame: Frame, app: App, camera: Camera) {
   cliff = app.game.cliff()
   spotlight: Size? = if app.phase is :reviewing(true) { cliff.seam } else { none }
-  painter = Painter { camera, history: cliff.history, meadow: cliff.meadow, spotlight }
+  painter = Painter {
+    medium: app.medium,
+    camera,
+    history: cliff.history,
+    meadow: cliff.meadow,
+    spotlight,
+  }
+
   painter.paint(edit frame, point => app.sight(point))
   draw_ruler(edit frame, camera)
   draw_signs(edit frame, cliff, camera)
@@ -36,9 +49,10 @@ pub fn draw_cliff(edit frame: Frame, app: App, camera: Camera) {
   frame.put(column + 1, row, "<", cursor_style)
 }
 
-pub fn draw_replay(edit frame: Frame, game: Game, snapshot: Snapshot, camera: Camera) {
-  cliff = game.cliff()
+pub fn draw_replay(edit frame: Frame, app: App, snapshot: Snapshot, camera: Camera) {
+  cliff = app.game.cliff()
   painter = Painter {
+    medium: app.medium,
     camera,
     history: snapshot.history,
     meadow: cliff.meadow,

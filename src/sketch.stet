@@ -1,6 +1,7 @@
 // A strip of the cliff that the player carries along, to hold against the beds somewhere else. It's
 // drawn at the view's own scale, with the point where it was made level with the cursor.
 import extra/tui { Frame, Style }
+import ./app { App }
 import ./camera { Camera }
 import ./game { Game }
 import ./notebook { Measurement }
@@ -11,7 +12,9 @@ const strip_columns = 6
 
 pub fn sketch_columns(screen_columns: Int) -> Int { min(28, screen_columns * 2 / 5) }
 
-pub fn draw_sketch(edit frame: Frame, game: Game, made_at: Point, view: Camera, cursor_row: Int) {
+pub fn draw_sketch(edit frame: Frame, app: App, made_at: Point, view: Camera) {
+  game = app.game
+  cursor_row = view.row_of(app.cursor.y)
   camera = Camera {
     ..view,
     left: made_at.x.floor_div(view.cell_width) - strip_columns / 2,
@@ -20,7 +23,13 @@ pub fn draw_sketch(edit frame: Frame, game: Game, made_at: Point, view: Camera, 
   }
 
   var strip = Frame.new((strip_columns, camera.rows))
-  painter = Painter { camera, history: game.cliff().history, meadow: game.cliff().meadow }
+  painter = Painter {
+    medium: app.medium,
+    camera,
+    history: game.cliff().history,
+    meadow: game.cliff().meadow,
+  }
+
   painter.paint(edit strip, point => game.sight(point))
   frame.put_frame(2, 0, strip)
   frame.put(1, cursor_row, ">", Style { bold: true })

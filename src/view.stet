@@ -71,7 +71,7 @@ fn explore(edit app: App, columns: Int, rows: Int) {
     ui.canvas((edit frame) => scene.draw_cliff(edit frame, app, camera))
     if app.sketch is some(made_at) {
       ui.canvas(width: :fixed(beside), (edit frame) => {
-        draw_sketch(edit frame, app.game, made_at, camera, camera.row_of(app.cursor.y))
+        draw_sketch(edit frame, app, made_at, camera)
       })
     }
   })
@@ -103,7 +103,7 @@ fn watch(edit app: App, replay: Replay, columns: Int, rows: Int) {
   (done, stages) = (replay.stage_index() + 1, stage_count(history))
   title_bar(app, if replay.is_paused { "replay paused" } else { "replay" })
   ui.label("● ".repeat(done) + "○ ".repeat(stages - done), style: Style { dim: true })
-  ui.canvas((edit frame) => scene.draw_replay(edit frame, app.game, snapshot, camera))
+  ui.canvas((edit frame) => scene.draw_replay(edit frame, app, snapshot, camera))
   ui.label(words.caption(history, snapshot.stage), style: Style { bold: true })
   ui.label(words.outcome(app.game), style: Style { color: :yellow })
   ui.label("space pause  ←→ step  Enter skip to the end  q quit", style: Style { dim: true })

@@ -189,3 +189,11 @@ test "the help fits the screen, and keeps keys from the game until it's closed" 
   _ = player.press("?q")
   expect player.session.has_quit()
 }
+
+test "without colors, the beds, the grass and the fault are drawn in letters" {
+  var player = Player()
+  player.app.medium = :ink
+  screen = player.screen()
+  expect line_with(screen, ">@<").contains("@@@@|") and screen.contains("CCCC")
+  expect screen.contains("\"\"\"\"\"\"") and not screen.contains("▀")
+}
