@@ -32,12 +32,14 @@ pub fn Rgb.contrasting(self, percent: Int) -> Rgb {
 pub const black = rgb(0x000000)
 pub const white = rgb(0xffffff)
 pub const shadow = rgb(0x4a4642)
-pub const low_sky = rgb(0xcfe3ec)
-pub const high_sky = rgb(0x7fb0d8)
+pub const low_sky = rgb(0xb4d7f5)
+pub const high_sky = rgb(0x87b4f0)
 pub const sea = rgb(0x24597f)
-pub const dark_grass = rgb(0x35602c)
-pub const light_grass = rgb(0x568a3c)
-pub const meadow_grass = rgb(0x8db548)
+
+// Duller greens than these turn gray on a terminal with 256 colors, and so do duller dark markers.
+pub const dark_grass = rgb(0x2a6414)
+pub const light_grass = rgb(0x4c881e)
+pub const meadow_grass = rgb(0x92b530)
 
 // Common rocks are drab, so that markers stand out.
 pub table rock_color(rock: Rock) -> Rgb {
@@ -55,8 +57,8 @@ pub table rock_color(rock: Rock) -> Rgb {
   :salt         => rgb(0xf7a8c8)
   :puddingstone => rgb(0xa35cc9)
   :copper_slate => rgb(0x2cc7b8)
-  :lava         => rgb(0x4d1233)
-  :flint        => rgb(0x1f2d66)
+  :lava         => rgb(0x5f0a50)
+  :flint        => rgb(0x141e78)
   :shell_bed    => rgb(0xffd530)
 }
 
