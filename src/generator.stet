@@ -22,7 +22,10 @@ pub fn generate(seed: u32) -> Puzzle {
   var rng = random.new(seed)
   loop {
     cliff = propose(edit rng)
-    if has_clear_start(cliff) and has_room_to_dig(cliff) and not has_shortcut(cliff) {
+    if has_clear_start(cliff)
+        and has_room_to_dig(cliff)
+        and is_solid(cliff.history)
+        and not has_shortcut(cliff) {
       if Puzzle.of(cliff) is some(puzzle) { return puzzle }
     }
   }
@@ -143,6 +146,16 @@ fn has_clear_start(cliff: Cliff) -> Bool {
 fn has_room_to_dig(cliff: Cliff) -> Bool {
   every step in 0..=10 {
     is_well_inside(cliff, cliff.meadow.low + cliff.meadow.size() * step / 10)
+  }
+}
+
+// Whether the column is deep enough that neither its floor nor its top has been moved into view.
+fn is_solid(history: History) -> Bool {
+  margin = 30 * foot
+  every index, height in history.skyline.heights {
+    [-margin, height + margin].all(y => {
+      history.column.bed_at(history.origin(Point { x: index * skyline_spacing, y }).y) is not none
+    })
   }
 }
 

@@ -30,3 +30,15 @@ test "the face is solid rock from the sea to the skyline" {
     expect history.bed_at(Point { x, y: top - 1 }) is not none
   }
 }
+
+test "a cliff that's lifted off its floor, or dropped below its skyline, isn't solid" {
+  var history = generate(1).cliff.history
+  expect is_solid(history)
+  history.movements.push(:fault(Fault {
+    x: cliff_length / 2,
+    lean: 0,
+    throw: each(-500, 500) * foot,
+  }))
+
+  expect not is_solid(history)
+}
