@@ -1,7 +1,7 @@
 // Smooth curves and noise, in whole numbers so that a cliff is the same on every machine.
 
 // Returns the value that's `done` of `total` along an S-shaped curve from `from` to `to`.
-pub fn eased(from: Int, to: Int, done: Int, total: Int) -> Int {
+pub inline fn eased(from: Int, to: Int, done: Int, total: Int) -> Int {
   require total > 0
 
   share = done * 4096 / total
@@ -21,8 +21,9 @@ pub fn speckle(salt: Int, x: Int, y: Int) -> Noise {
   Int((bits >> 32) % 1001)
 }
 
-// Returns a value that varies smoothly, in bumps of about `width` by `height`.
-pub fn bumps(salt: Int, x: Int, y: Int, width: Int, height: Int) -> Noise {
+// Returns a value that varies smoothly, in bumps of about `width` by `height`. It's inline so that
+// dividing by those, which are mostly constants, is quick.
+pub inline fn bumps(salt: Int, x: Int, y: Int, width: Int, height: Int) -> Noise {
   require width > 0, height > 0
 
   (column, across) = (x.floor_div(width), x.floor_mod(width))

@@ -8,8 +8,8 @@ import ./history { History }
 import ./palette { Medium, Rgb, grain_mark, ink_mark, rock_color }
 import ./units { Point, Span, foot }
 
-// No bed is thinner than this, so samples that are this close can't miss one.
-const sample_spacing = foot
+// A pixel that's no taller than the seam can't miss it, so it just shows what's at its center.
+const sharp_height = 2 * foot
 
 // If there's a `spotlight`, every bed but that one is faded.
 pub data Painter {
@@ -72,7 +72,7 @@ fn Painter.inked_cell(self, pixel: Pixel) -> (Str, Style) {
 
 fn Painter.pixel(self, x: Int, heights: Span, sight: fn(Point) -> Sight) -> Pixel {
   center = Point { x, y: heights.middle() }
-  (seen, color) = if heights.size() <= 2 * sample_spacing {
+  (seen, color) = if heights.size() <= sharp_height {
     at_center = sight(center)
     (at_center, @color_of(at_center, center))
   } else {
@@ -97,21 +97,28 @@ fn Painter.from_afar(
   sight: fn(Point) -> Sight,
 ) -> (Sight, Rgb) {
   seen = sight(center)
+  lift = center.y - @history.origin(center).y
+  beds = @history.column.beds
   var blur = palette.black, blurred = 0, standout: Size? = none
-  for y in heights.low + sample_spacing / 2..heights.high by sample_spacing {
-    point = Point { ..center, y }
-    :rock(index) = sight(point) else continue
-    bed = @history.column.beds[index]
-    if bed.rock.kind is :common {
-      blurred += 1
-      blur = blur.toward(@bed_color(index), 100 / blurred)
-    } else if heights.has(@history.point_at_level(bed.middle(), point).y) {
-      if standout is none or bed.rock.kind is :fossil { standout = index }
+  for index in beds.partition_point(bed => bed.top + lift <= heights.low)..beds.size {
+    bed = beds[index]
+    part = Span { low: max(bed.base + lift, heights.low), high: min(bed.top + lift, heights.high) }
+    if part.size() <= 0 { break }
+    is_common = bed.rock.kind is :common
+    matters = if is_common { seen is :rock(_) } else { heights.has(bed.middle() + lift) }
+    is_in_sight = matters
+      and (seen == :rock(index) or sight(Point { ..center, y: part.middle() }) == :rock(index))
+    if not is_in_sight { continue }
+    if is_common {
+      blurred += part.size()
+      blur = blur.toward(@bed_color(index), 100 * part.size() / blurred)
+    } else if standout is none or bed.rock.kind is :fossil {
+      standout = index
     }
   }
 
-  if standout is some(index) { return (:rock(index), @color_of(:rock(index), center)) }
-  (seen, if seen is :rock(_) and blurred > 0 { blur } else { @color_of(seen, center) })
+  if standout is some(index) { return (:rock(index), @bed_color(index)) }
+  (seen, if blurred > 0 { blur } else { @color_of(seen, center) })
 }
 
 fn Painter.color_of(self, seen: Sight, point: Point) -> Rgb {

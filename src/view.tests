@@ -1,4 +1,5 @@
 // A Session runs the view with no terminal. The cliff is the one in samples.tests.
+import ./palette { Medium }
 import ./samples { at_feet, small_game }
 
 type Player { app: App, session: ui.Session }
@@ -196,4 +197,31 @@ test "without colors, the beds, the grass and the fault are drawn in letters" {
   screen = player.screen()
   expect line_with(screen, ">@<").contains("@@@@|") and screen.contains("CCCC")
   expect screen.contains("\"\"\"\"\"\"") and not screen.contains("▀")
+}
+
+// Random keys rarely reach the meadow, so each run starts from one of these.
+const openings = ["", "s--", "{to_meadow}dm", "{three_misses}r", "{three_misses}r\rs"]
+
+test "no keys or window size can break the screen, take back a dig or allow a fourth" (
+  opening: u8,
+  choices: List<u8>,
+  columns: u8,
+  rows: u8,
+  medium: Medium,
+) {
+  set_time_limit(120s)
+  var player = Player((48, 14))
+  player.app.medium = medium
+  _ = player.press(openings[opening % openings.size])
+  for choice in choices.first_items(20) {
+    (seed, pits) = (player.app.seed, player.app.game.pits)
+    events = player.session.active_events()
+    player.session.send_event(events[choice % events.size])
+    _ = player.wait(replay_tick)
+    expect player.app.seed != seed or player.app.game.pits.first_items(pits.size) == pits
+    expect player.app.game.pits.size <= 3
+  }
+
+  player.session.resize((Int(columns), Int(rows)))
+  _ = player.screen()
 }
