@@ -11,3 +11,14 @@
 4. I get three digs. One that's refused costs nothing, and there are none once the game is over.
 5. The seam really is lost: past the first fault, I can't see it until I dig it up.
 6. Every cliff can be solved from what's in sight, and the seam is there to be dug.
+
+## Other rules
+- A pit is 12 ft wide and 8 ft tall, around the cursor. Any part of the seam inside it wins.
+- The middle of a pit has to be on grass. Bare rock, the sky and an earlier pit are refused.
+- A miss names the rock that it found, and says if that was a look-alike. It doesn't say which way the seam is until the review.
+- A cliff has four or five faults, and each of them moves the seam. Between them, the seam may be below the sea or worn off the top.
+- The seam has two look-alikes, with the same rock, fossils and thickness. Any shell bed that's bare east of the first fault is one of them.
+- The replay starts 5 seconds after the last dig, or sooner at `r`. Space pauses it, the arrows step through it, and Enter skips it.
+- The wide views stretch heights, so folds and faults look steeper than they are. Only the closest is true to shape.
+- A cliff's number is from 0 to 4,294,967,295. `n` goes to the next number. Nothing is saved.
+- Below 40 by 12, the window asks for more room, and the game waits.
