@@ -16,6 +16,7 @@
 - A pit is 12 ft wide and 8 ft tall, around the cursor. Any part of the seam inside it wins.
 - The middle of a pit has to be on grass. Bare rock, the sky and an earlier pit are refused.
 - A miss names the rock that it found, and says if that was a look-alike. It doesn't say which way the seam is until the review.
+- A dig that's made while the tape is pegged ends that measurement, and writes it on the cliff.
 - A cliff has four or five faults, and each of them moves the seam. Between them, the seam may be below the sea or worn off the top.
 - The seam has two look-alikes, with the same rock, fossils and thickness. Any shell bed that's bare east of the first fault is one of them.
 - The replay starts 5 seconds after the last dig, or sooner at `r`. Space pauses it, the arrows step through it, and Enter skips it.

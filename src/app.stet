@@ -95,6 +95,8 @@ pub fn App.dig(edit self) {
     return
   }
 
+  // A tape that led here has done its job, and its reading would hide the dig's report.
+  if @notebook.peg is not none { @notebook.measure(@cursor) }
   @stop_aiming()
   @zoom = :grain
 }

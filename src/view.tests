@@ -105,6 +105,11 @@ test "the tape measures a fault's offset, and the reading stays on the cliff" {
   expect not player.press("u").contains("↓40 ft")
 }
 
+test "a dig at the end of the tape writes its reading down, and is reported" {
+  screen = screen_after("{to_meadow}Kkmjjjjjjjjjd\r")
+  expect screen.contains("struck the lost seam") and screen.contains("↓72 ft")
+}
+
 fn line_with(screen: Str, text: Str) -> Text {
   screen.lines().first_where(line => line.contains(text)) else ""
 }
