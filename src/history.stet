@@ -20,20 +20,6 @@ pub fn Skyline.height_at(self, x: Int) -> Int {
   eased(@heights[index], @heights[index + 1], x % skyline_spacing, skyline_spacing)
 }
 
-// Returns where the rock that settled at this point has ended up.
-pub fn History.carry(self, settled: Point) -> Point {
-  claim result == carried(@movements, settled)
-
-  var point = settled
-  for done, step in @movements {
-    invariant carried(@movements[done..], point) == carried(@movements, settled)
-
-    point = step.apply(point)
-  }
-
-  point
-}
-
 // Returns where the rock at this point first settled.
 pub fn History.origin(self, today: Point) -> Point {
   claim carried(@movements, result) == today
@@ -48,6 +34,7 @@ pub fn History.origin(self, today: Point) -> Point {
   point
 }
 
+// Where the rock that settled at this point has ended up.
 spec fn carried(movements: [Movement], settled: Point) -> Point {
   first = movements.first() else return settled
   carried(movements[1..], first.apply(settled))

@@ -29,6 +29,12 @@ test "the skyline passes through its heights" {
   expect skyline.height_at(each(skyline_spacing, 9 * skyline_spacing)) == 300
 }
 
+fn History.carry(self, settled: Point) -> Point {
+  var point = settled
+  for step in @movements { point = step.apply(point) }
+  point
+}
+
 test "rock is traced back to where it settled" (steps: List<(u8, i16, i8, i16)>, x: i16, y: i16) {
   movements = steps.map(((kind, place, lean, size)) => match kind % 3 {
     0 => Movement.tilt(Tilt { rise: size })
