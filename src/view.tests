@@ -1,11 +1,15 @@
-// A Session runs the view with no terminal. The cliff is the one in samples.tests.
+// A Session runs the view with no terminal. Unless it has a number, the cliff is the one in
+// samples.tests.
 import ./palette { Medium }
 import ./samples { at_feet, small_game }
+import ./units { Point }
 
 type Player { app: App, session: ui.Session }
 
-fn Player.new(size: (Int, Int) = (80, 24)) -> Player {
-  var player = Player { app: App.of(0, small_game()), session: ui.Session.new(size) }
+fn Player.new(size: (Int, Int) = (80, 24)) -> Player { Player.of(App.of(0, small_game()), size) }
+
+fn Player.of(take app: App, size: (Int, Int) = (80, 24)) -> Player {
+  var player = Player { app, session: ui.Session.new(size) }
   _ = player.screen()
   player
 }
@@ -82,6 +86,37 @@ test "a miss shows the rock in the pit" {
   screen = screen_after("{to_meadow}d\r")
   expect screen.contains("Dig 1 missed. It found marl.") and screen.contains("digs ●●○")
   expect screen.contains("marl, full of burrows")
+}
+
+// Goes to the meadow of a numbered cliff, types some keys, digs, and returns the report.
+fn report_after(seed: u32, keys: Str) -> Text {
+  var player = Player.of(App { ..App.new(seed), shows_help: true })
+  line_with(player.press("\r]]]]]]]{keys}d\r"), "Dig 1").trim()
+}
+
+test "a miss names its beds from the uppermost to the lowest" {
+  (seed, keys, found) = each(
+    (188, "k".repeat(7), "siltstone over ironstone over shale"),
+    (187, "j".repeat(3), "marl over shale over marl"),
+    (556, "k".repeat(15), "sandstone over white ash over shale over sandstone"),
+    (35, "j".repeat(1), "limestone over sandstone over mudstone over sandstone"),
+    (142, "k".repeat(18), "siltstone over shale"),
+    (2, "k".repeat(0), "shale over limestone"),
+  )
+
+  expect report_after(u32(seed), keys) == "Dig 1 missed. It found {found}."
+}
+
+fn report_at(seed: u32, cursor: Point) -> Text {
+  var player = Player.of(App { ..App.new(seed), cursor })
+  line_with(player.press("d\r"), "Dig 1").trim()
+}
+
+test "a sliver that touches neither side of the pit is reported too" {
+  expect report_at(3, Point { x: 175_939, y: 1024 })
+    == "Dig 1 missed. It found limestone over sandstone over siltstone."
+  expect report_at(475, Point { x: 170_721, y: 297 })
+    == "Dig 1 struck a shell bed, but it's only a look-alike."
 }
 
 test "the seam and its look-alike read the same, but only one wins" {
