@@ -21,6 +21,11 @@ pub fn Pit.has(self, point: Point) -> Bool { @across().has(point.x) and @up().ha
 
 // Returns the beds in the pit's walls, from the top down.
 pub fn Pit.beds(self, cliff: Cliff) -> List<Size> {
+  claim every bed: Size { result.has(bed) == has_part_of(cliff, self, bed) }
+
+  // Each bed settled wholly above the next, so none is there twice.
+  claim every at in 1..result.size { cliff.bed(result[at]).top <= cliff.bed(result[at - 1]).base }
+
   var beds = List<Size>()
   for y in reverse @up().low..@up().high {
     for x in [@across().low, @across().high - 1] {
@@ -29,6 +34,10 @@ pub fn Pit.beds(self, cliff: Cliff) -> List<Size> {
   }
 
   beds
+}
+
+spec fn has_part_of(cliff: Cliff, pit: Pit, bed: Size) -> Bool {
+  any point: Point { pit.has(point) and cliff.history.bed_at(point) == bed }
 }
 
 // Whether any of the seam is in the pit.

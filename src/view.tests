@@ -1,8 +1,11 @@
 // A Session runs the view with no terminal. Unless it has a number, the cliff is the one in
 // samples.tests.
+import random
+import ./cliff { cliff_height }
+import ./game { Game, Pit }
 import ./palette { Medium }
 import ./samples { at_feet, small_game }
-import ./units { Point }
+import ./units { Point, foot }
 
 type Player { app: App, session: ui.Session }
 
@@ -117,6 +120,51 @@ test "a sliver that touches neither side of the pit is reported too" {
     == "Dig 1 missed. It found limestone over sandstone over siltstone."
   expect report_at(475, Point { x: 170_721, y: 297 })
     == "Dig 1 struck a shell bed, but it's only a look-alike."
+}
+
+// Returns the beds that show anywhere in a pit. They're in the order in which a shaft through its
+// middle would meet them, had none been worn away.
+fn beds_as_they_lie(game: Game, pit: Pit) -> List<Size> {
+  var shown = Set<Size>(), downward = List<Size>()
+  for x in pit.across().low..pit.across().high {
+    for y in pit.up().low..pit.up().high {
+      if game.sight(Point { x, y }) is :rock(bed) { shown.add(bed) }
+    }
+  }
+
+  history = game.cliff().history
+  for depth in -20 * foot..20 * foot by foot / 2 {
+    level = history.origin(Point { ..pit.center, y: pit.center.y - depth }).y
+    if history.column.bed_at(level) is some(bed) and shown.has(bed) { downward.push_unique(bed) }
+  }
+
+  expect downward.size == shown.size
+  downward
+}
+
+fn true_report(game: Game) -> Text {
+  (cliff, dig) = (game.cliff(), game.pits.size)
+  beds = beds_as_they_lie(game, game.pits[dig - 1])
+  rocks = beds.map(bed => cliff.bed(bed).rock)
+  if beds.has(cliff.seam) { return "Ammonites! Dig {dig} struck the lost seam." }
+  if rocks.has(:shell_bed) {
+    return "Dig {dig} struck a shell bed, but it's only a look-alike."
+  }
+
+  "Dig {dig} missed. It found {rocks.map(rock => rock.title).join(" over ")}."
+}
+
+test "each dig's report is true of its pit, anywhere in any meadow" (seed: u32) {
+  set_time_limit(120s)
+  var player = Player.of(App.new(seed), (120, 12)), rng = random.new(seed)
+  meadow = player.app.game.cliff().meadow
+  while not player.app.game.is_over() {
+    cursor = Point { x: meadow.low + rng.below(meadow.size()), y: rng.below(cliff_height) }
+    if player.app.game.refusal(cursor) is not none { continue }
+    player.app.cursor = cursor
+    screen = player.press("d\r")
+    expect line_with(screen, "Dig ").trim() == true_report(player.app.game)
+  }
 }
 
 test "the seam and its look-alike read the same, but only one wins" {
