@@ -19,58 +19,53 @@ pub fn Pit.up(self) -> Span {
 
 pub fn Pit.has(self, point: Point) -> Bool { @across().has(point.x) and @up().has(point.y) }
 
-// Returns the beds in the pit's walls, from the top down.
-pub fn Pit.beds(self, cliff: Cliff) -> List<Size> {
+// Returns the beds that have any part in the pit, from the top down.
+fn Pit.beds(self, cliff: Cliff) -> List<Size> {
   claim every bed: Size { result.has(bed) == has_part_of(cliff, self, bed) }
 
   // Each bed settled wholly above the next, so none is there twice.
   claim every at in 1..result.size { cliff.bed(result[at]).top <= cliff.bed(result[at - 1]).base }
 
-  var beds = List<Size>()
-  for y in reverse @up().low..@up().high {
-    for x in [@across().low, @across().high - 1] {
-      if cliff.history.bed_at(Point { x, y }) is some(bed) { beds.push_unique(bed) }
-    }
-  }
-
-  beds
-}
-
-spec fn has_part_of(cliff: Cliff, pit: Pit, bed: Size) -> Bool {
-  any point: Point { pit.has(point) and cliff.history.bed_at(point) == bed }
-}
-
-// Whether any of the seam is in the pit.
-fn Pit.strikes_seam(self, cliff: Cliff) -> Bool {
-  claim result == has_original_seam(cliff, self)
-
+  // A sliver can be anywhere along the pit's top or bottom, so every point is looked at.
+  var found = Set<Size>()
   for x in @across().low..@across().high {
+    invariant every bed in found { has_part_of(cliff, self, bed) }
     invariant every point: Point {
-      if @has(point) and point.x < x { not is_original_seam(cliff, point) }
+      if @has(point) and point.x < x { is_noted(cliff, point, found) }
     }
 
     for y in @up().low..@up().high {
+      invariant every bed in found { has_part_of(cliff, self, bed) }
       invariant every point: Point {
-        if @has(point) and point.x == x and point.y < y { not is_original_seam(cliff, point) }
+        if @has(point) and (point.x, point.y) < (x, y) { is_noted(cliff, point, found) }
       }
 
-      if cliff.history.bed_at(Point { x, y }) == cliff.seam { return true }
+      if cliff.history.bed_at(Point { x, y }) is some(bed) { found.add(bed) }
     }
   }
 
-  false
+  // Beds slope, so their heights in the pit don't give their order. Their ages do, since no fold
+  // overturns them and no fault reaches the meadow.
+  found.keys().sorted().reversed()
 }
 
-// Whether the rock at this point settled within the seam's own levels, and is still there. How it
+// Whether the rock at this point settled within the bed's own levels, and is still there. How it
 // looks doesn't come into it.
-spec fn is_original_seam(cliff: Cliff, point: Point) -> Bool {
-  seam = cliff.history.column.beds[cliff.seam]
-  point.y < cliff.history.skyline.height_at(point.x)
-    and seam.base <= cliff.history.origin(point).y < seam.top
+spec fn is_part_of(cliff: Cliff, point: Point, bed: Size) -> Bool {
+  beds = cliff.history.column.beds
+  bed < beds.size
+    and point.y < cliff.history.skyline.height_at(point.x)
+    and beds[bed].base <= cliff.history.origin(point).y < beds[bed].top
 }
 
-spec fn has_original_seam(cliff: Cliff, pit: Pit) -> Bool {
-  any point: Point { pit.has(point) and is_original_seam(cliff, point) }
+spec fn has_part_of(cliff: Cliff, pit: Pit, bed: Size) -> Bool {
+  any point: Point { pit.has(point) and is_part_of(cliff, point, bed) }
+}
+
+spec fn is_noted(cliff: Cliff, point: Point, found: Set<Size>) -> Bool {
+  every bed: Size {
+    if is_part_of(cliff, point, bed) { found.has(bed) }
+  }
 }
 
 pub type Refusal = game_over | outside_meadow | no_grass
@@ -79,10 +74,13 @@ pub type Game {
   pub readonly puzzle: Puzzle,
   pub readonly pits: List<Pit> = [],
   pub readonly is_won: Bool = false,
+  // The beds in the latest pit, which take too long to find again for each frame.
+  pub readonly latest_beds: List<Size> = [],
 }
   claim @pits.size <= 3
-  claim @is_won == any pit in @pits { has_original_seam(@puzzle.cliff, pit) }
+  claim @is_won == any pit in @pits { has_part_of(@puzzle.cliff, pit, @puzzle.cliff.seam) }
   claim every pit in @pits { @puzzle.cliff.meadow.has(pit.center.x) }
+  claim if @pits.last() is some(pit) { @latest_beds == pit.beds(@puzzle.cliff) }
 
 pub fn Game.new(take puzzle: Puzzle) -> Game {
   claim result.pits.is_empty()
@@ -136,6 +134,7 @@ pub fn Game.dig(edit self, center: Point) {
 
   if @refusal(center) is some(reason) { fail reason }
   pit = Pit { center }
-  @is_won = pit.strikes_seam(@cliff())
+  @latest_beds = pit.beds(@puzzle.cliff)
+  @is_won = @latest_beds.has(@puzzle.cliff.seam)
   @pits.push(pit)
 }

@@ -1,4 +1,5 @@
 import ./cliff { cliff_height }
+import ./game { pit_height, pit_width }
 
 test "a seed always gives the same cliff, and another seed gives another" {
   expect generate(7).cliff == generate(7).cliff
@@ -14,8 +15,10 @@ test "faults stay in order, and the meadow is beyond them all" {
   }
 
   expect cliff.history.block_at(cliff.outcrop) == 0
-  for y in [0, cliff_height] {
-    expect cliff.history.block_at(Point { x: cliff.meadow.low, y }) == faults.size
+
+  // No fault crosses even a pit that juts out of the meadow.
+  for y in [-pit_height, cliff_height + pit_height] {
+    expect cliff.history.block_at(Point { x: cliff.meadow.low - pit_width, y }) == faults.size
   }
 
   expect cliff.meadow.high < cliff_length

@@ -118,7 +118,8 @@ fn report_at(seed: u32, cursor: Point) -> Text {
 test "a sliver that touches neither side of the pit is reported too" {
   expect report_at(3, Point { x: 175_939, y: 1024 })
     == "Dig 1 missed. It found limestone over sandstone over siltstone."
-  expect report_at(475, Point { x: 170_721, y: 297 })
+  expect report_at(475, Point { x: 170_721, y: 297 }) == "Ammonites! Dig 1 struck the lost seam."
+  expect report_at(48, Point { x: 172_517, y: 1597 })
     == "Dig 1 struck a shell bed, but it's only a look-alike."
 }
 

@@ -83,12 +83,12 @@ table explain(reason: Refusal) -> Str {
 
 // Says what the latest pit found. A miss gives no hint but the rock itself.
 fn dig_report(game: Game) -> Text? {
-  pit = try game.pits.last()
+  if game.pits.is_empty() { return none }
   if game.is_won {
     return "Ammonites! Dig {game.pits.size} struck the lost seam."
   }
 
-  rocks = pit.beds(game.cliff()).map(bed => game.cliff().bed(bed).rock)
+  rocks = game.latest_beds.map(bed => game.cliff().bed(bed).rock)
   if rocks.has(:shell_bed) {
     return "Dig {game.pits.size} struck a shell bed, but it's only a look-alike."
   }
