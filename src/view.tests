@@ -123,6 +123,14 @@ test "a sliver that touches neither side of the pit is reported too" {
     == "Dig 1 struck a shell bed, but it's only a look-alike."
 }
 
+test "a miss that's longer than the window is wide goes on to another row" {
+  var player = Player.of(App.new(144))
+  expect player.press("]]]]]]]d\r").lines()[21..23].map(line => line.trim()) == [
+    "Dig 1 missed. It found limestone over mudstone over limestone over siltstone",
+    "over limestone.",
+  ]
+}
+
 // Returns the beds that show anywhere in a pit. They're in the order in which a shaft through its
 // middle would meet them, had none been worn away.
 fn beds_as_they_lie(game: Game, pit: Pit) -> List<Size> {
