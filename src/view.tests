@@ -94,7 +94,7 @@ test "a miss shows the rock in the pit" {
 // Goes to the meadow of a numbered cliff, types some keys, digs, and returns the report.
 fn report_after(seed: u32, keys: Str) -> Text {
   var player = Player.of(App { ..App.new(seed), shows_help: true })
-  line_with(player.press("\r]]]]]]]{keys}d\r"), "Dig 1").trim()
+  advice_on(player.press("\r]]]]]]]{keys}d\r"))
 }
 
 test "a miss names its beds from the uppermost to the lowest" {
@@ -112,7 +112,7 @@ test "a miss names its beds from the uppermost to the lowest" {
 
 fn report_at(seed: u32, cursor: Point) -> Text {
   var player = Player.of(App { ..App.new(seed), cursor })
-  line_with(player.press("d\r"), "Dig 1").trim()
+  advice_on(player.press("d\r"))
 }
 
 test "a sliver that touches neither side of the pit is reported too" {
@@ -163,16 +163,26 @@ fn true_report(game: Game) -> Text {
   "Dig {dig} missed. It found {rocks.map(rock => rock.title).join(" over ")}."
 }
 
-test "each dig's report is true of its pit, anywhere in any meadow" (seed: u32) {
+// Returns the rows between the line about the cursor and the key hints, as one line.
+fn advice_on(screen: Str) -> Text {
+  rows = screen.lines()
+  lens = rows.find_where(row => row.contains(" mi east, ")) else panic("the cursor has a line")
+  hints = rows.find_where(row => row.starts_with("←↑↓→")) else panic("the keys have a line")
+  rows[lens + 1..hints].map(row => row.trim()).join(" ")
+}
+
+type Width = Int where min_columns <= it <= 120
+
+test "each dig's report is true of its pit, in any meadow and window" (seed: u32, columns: Width) {
   set_time_limit(120s)
-  var player = Player.of(App.new(seed), (120, 12)), rng = random.new(seed)
+  var player = Player.of(App.new(seed), (columns, min_rows)), rng = random.new(seed)
   meadow = player.app.game.cliff().meadow
   while not player.app.game.is_over() {
     cursor = Point { x: meadow.low + rng.below(meadow.size()), y: rng.below(cliff_height) }
     if player.app.game.refusal(cursor) is not none { continue }
     player.app.cursor = cursor
     screen = player.press("d\r")
-    expect line_with(screen, "Dig ").trim() == true_report(player.app.game)
+    expect advice_on(screen) == true_report(player.app.game)
   }
 }
 
