@@ -61,7 +61,10 @@ fn help_page(edit app: App) {
 
 fn explore(edit app: App, columns: Int, rows: Int) {
   beside = if app.sketch is none { 0 } else { sketch_columns(columns) }
-  camera = Camera.new(app.zoom, app.cursor, columns - beside, rows)
+  advice = words.advice(app, columns)
+
+  // Any lines of advice after the first come out of the picture's rows.
+  camera = Camera.new(app.zoom, app.cursor, columns - beside, rows - advice.count("\n"))
   title_bar(
     app,
     "{in_feet(camera.columns * camera.cell_width)} across  {words.digs_left(app.game)}",
@@ -77,7 +80,7 @@ fn explore(edit app: App, columns: Int, rows: Int) {
   })
 
   ui.label(words.lens(app, camera), style: Style { bold: true })
-  ui.label(words.advice(app), style: Style { color: :yellow })
+  for line in advice.lines() { ui.label(line, style: Style { color: :yellow }) }
   ui.label(key_hints(app), style: Style { dim: true })
 
   handle_travel_keys(edit app, camera)

@@ -1,4 +1,5 @@
 // What the lines of text around the picture say.
+import extra/tui { Run, wrap }
 import ./app { App }
 import ./camera { Camera }
 import ./cliff { cliff_length }
@@ -58,8 +59,9 @@ pub fn digs_left(game: Game) -> Text {
   "digs {"●".repeat(game.digs_left())}{"○".repeat(max_digs - game.digs_left())}"
 }
 
-// Says what has just happened, or else what to do.
-pub fn advice(app: App) -> Text {
+// Says what has just happened, or else what to do. A dig's report takes as many lines as it needs
+// to fit in `columns`, since every bed in it counts.
+pub fn advice(app: App, columns: Size) -> Text {
   if app.refusal is some(reason) { return explain(reason) }
   if app.is_aiming {
     return "Move the pit if you like. Enter digs it, and Esc thinks again."
@@ -71,8 +73,13 @@ pub fn advice(app: App) -> Text {
   }
 
   if app.phase is :reviewing(_) { return scorecard(app.game) }
-  dig_report(app.game)
-    else "The gold seam is lost at a fault. Follow it east, and dig for it in the meadow."
+  if dig_report(app.game) is some(report) { return wrapped(report, columns) }
+  "The gold seam is lost at a fault. Follow it east, and dig for it in the meadow."
+}
+
+fn wrapped(text: Str, columns: Size) -> Text {
+  rows = wrap([Run { text }], columns)
+  rows.map(row => Text(row.map(run => run.text).join("").trim_end())).join("\n")
 }
 
 table explain(reason: Refusal) -> Str {
