@@ -1,8 +1,7 @@
 # Notes
 
 ## Open questions
-- **Where may she dig?** The spec doesn't say. A dig beside the place where the seam is last seen would win without crossing a fault, so digs are allowed only in a fenced meadow beyond the last fault.
-- **Does a win end the digging?** We assume so. The replay follows the first dig that strikes the seam, or the third that misses.
+None.
 
 ## Rules that must always hold
 1. Everything I see, at any zoom, in a pit or in the replay, comes from one history of the cliff.
@@ -11,11 +10,16 @@
 4. I get three digs. One that's refused costs nothing, and there are none once the game is over.
 5. The seam really is lost: past the first fault, I can't see it until I dig it up.
 6. Every cliff can be solved from what's in sight, and the seam is there to be dug.
+7. What a dig's report tells me is true of that pit: it names the beds that are there and no others, in the order in which they lie.
 
 ## Other rules
+- She digs only in the fenced meadow beyond the last fault.
+- A win ends the digging. The replay follows the first dig that strikes the seam, or the third that misses.
 - A pit is 12 ft wide and 8 ft tall, around the cursor. Any part of the seam inside it wins.
 - The middle of a pit has to be on grass. Bare rock, the sky and an earlier pit are refused.
-- A miss names the rock that it found, and says if that was a look-alike. It doesn't say which way the seam is until the review.
+- A miss names each bed that has any part in the pit, once, from the uppermost to the lowest. Two separate beds of the same rock are both named, and so is a sliver that's too thin to be drawn.
+- If any part of a look-alike is in the pit, a miss says only that. No miss says which way the seam is until the review.
+- A report that's too long for the window goes on to more rows, which are taken from the picture.
 - A dig that's made while the tape is pegged ends that measurement, and writes it on the cliff.
 - A cliff has four or five faults, and each of them moves the seam. Between them, the seam may be below the sea or worn off the top.
 - The seam has two look-alikes, with the same rock, fossils and thickness. Any shell bed that's bare east of the first fault is one of them.

@@ -24,6 +24,7 @@ Beds keep their order and spacing wherever they've been moved. So if the coal is
 ## What's proved
 - Any bed that's in sight at a point, on the bare cliff, in a pit or with the grass stripped, is the one that the cliff's history carried there. No tilt, fold or fault loses rock or makes any.
 - The game is won exactly when a pit holds rock that settled as the seam. How a bed looks doesn't come into it.
+- The beds that a dig finds are exactly those with any part in its pit, each once, from the last to settle to the first.
 - There are three digs at most, and none after a win. Until then a dig is accepted exactly when it's on grass in the meadow, and one that's refused changes nothing.
 - East of the first fault, the seam isn't in sight anywhere until the game is won, or is over and the grass is stripped.
 
@@ -37,5 +38,6 @@ The game can only start on a cliff that has passed these checks. That much is pr
 
 ## What's only tested
 - The generator finds a cliff for a seed, and a simulated geologist who measures only bare rock wins it with her first dig.
+- A miss names the beds that the dig found, in full, and the order in which they settled is the order in which they lie in the pit.
 - Each stage of the replay starts where the one before ended, and the last is the cliff that was played.
 - The keys, the tape, the sketch and the drawing, in windows of any size.
