@@ -62,6 +62,7 @@ spec fn has_part_of(cliff: Cliff, pit: Pit, bed: Size) -> Bool {
   any point: Point { pit.has(point) and is_part_of(cliff, point, bed) }
 }
 
+// Whether the bed at this point, if there is one, is among those found.
 spec fn is_noted(cliff: Cliff, point: Point, found: Set<Size>) -> Bool {
   every bed: Size {
     if is_part_of(cliff, point, bed) { found.has(bed) }
