@@ -40,6 +40,13 @@ pub fn App.sight(self, point: Point) -> Sight {
   claim if result is :rock(index) { @game.puzzle.cliff.history.bed_at(point) == index }
   claim if not @game.is_over() { result == @game.sight(point) }
 
+  // Stripping the grass bares all of the rock above the sea, and changes nothing else.
+  claim if @phase is :reviewing(true) and point.y >= 0 {
+    result == if @game.cliff().history.bed_at(point) is some(index) { :rock(index) } else { :air }
+  }
+
+  claim if @phase is not :reviewing(true) or point.y < 0 { result == @game.sight(point) }
+
   seen = @game.sight(point)
   if seen is :grass
       and @phase is :reviewing(true)

@@ -48,12 +48,50 @@ pub fn Cliff.sight(self, point: Point) -> Sight {
   // Grass may hide a bed, but a bed that shows is the one that the history put there.
   claim if result is :rock(index) { @history.bed_at(point) == index }
 
-  // The seam is lost at the first fault.
+  // Wherever there's rock above the sea, it's either bare or under grass.
+  claim (result is :sea) == (point.y < 0)
+  claim (result is :air) == (point.y >= 0 and @history.bed_at(point) is none)
+  claim if point.y >= 0 and @history.bed_at(point) is some(index) {
+    result == if @is_overgrown(point) { :grass } else { :rock(index) }
+  }
+
+  // The seam is in plain sight as far as the first fault, and is lost there.
+  claim if is_on_face(self, point) and @history.bed_at(point) == @seam {
+    if @history.block_at(point) == 0 and @bed(@seam).thickness() < 16 * foot {
+      result == :rock(@seam)
+    }
+  }
+
   claim if @history.block_at(point) > 0 { result != :rock(@seam) }
+
+  // Close to a fault or a scar, only a ledge or the slope can hide a bed.
+  claim if is_on_face(self, point) and is_washed(self, point) and not is_by_ledge(self, point) {
+    result is not :grass
+  }
 
   if point.y < 0 { return :sea }
   index = @history.bed_at(point) else return :air
   if @is_overgrown(point) { :grass } else { :rock(index) }
+}
+
+// Whether the point is above the sea, and below the turf.
+spec fn is_on_face(cliff: Cliff, point: Point) -> Bool {
+  0 <= point.y < cliff.history.skyline.height_at(point.x) - 3 * foot
+}
+
+spec fn is_washed(cliff: Cliff, point: Point) -> Bool {
+  cliff.overgrowth.scars.any(x => (point.x - x).abs() < 75 * foot)
+    or cliff.history.movements.any(step => {
+      step is :fault(fault) and fault.distance(point).abs() < 75 * foot
+    })
+}
+
+// Whether the rock here is on a ledge or the slope, or near enough for their grass to spill over
+// it.
+spec fn is_by_ledge(cliff: Cliff, point: Point) -> Bool {
+  (level, slope) = (cliff.history.origin(point).y, cliff.overgrowth.slope)
+  cliff.overgrowth.ledges.any(ledge => ledge.low - 11 * foot <= level < ledge.high + 11 * foot)
+    or slope.low - 22 * foot <= level < slope.high + 22 * foot
 }
 
 fn Cliff.is_overgrown(self, point: Point) -> Bool {
@@ -84,7 +122,7 @@ fn Cliff.is_scoured(self, point: Point) -> Bool {
 
 // Returns how far grass spills over an edge here, so that no edge traces a bed exactly.
 fn Overgrowth.fringe(self, point: Point) -> Int {
-  claim result >= 0
+  claim 0 <= result <= 11 * foot
 
   broad = bumps(@salt + 3, point.x, point.y, 260 * foot, 30 * foot)
   fine = bumps(@salt + 4, point.x, point.y, 14 * foot, 8 * foot)

@@ -103,6 +103,11 @@ pub fn Game.sight(self, point: Point) -> Sight {
     result == :rock(index)
   }
 
+  // Digging changes nothing outside the pits.
+  claim if not @pits.any(pit => pit.has(point)) or @puzzle.cliff.history.bed_at(point) is none {
+    result == @puzzle.cliff.sight(point)
+  }
+
   // Nobody uncovers the lost seam without winning.
   claim if result == :rock(@puzzle.cliff.seam) and @puzzle.cliff.history.block_at(point) > 0 {
     @is_won
