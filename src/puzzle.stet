@@ -1,6 +1,7 @@
 // A Puzzle is a cliff that has been checked to be fair. The game accepts nothing else, so the
 // generator is free to propose whatever it likes.
 import ./cliff { Cliff, cliff_height }
+import ./fairness { are_faults_marked, is_bare_beside, is_marked_on_both_sides }
 import ./movement { Fault }
 import ./units { Point, foot }
 
@@ -14,9 +15,7 @@ const meadow_step = 10 * foot
 const trail_step = 60 * foot
 
 pub type Puzzle { pub readonly cliff: Cliff }
-  claim every step in @cliff.history.movements {
-    if step is :fault(fault) { has_marker(@cliff, fault) }
-  }
+  claim are_faults_marked(@cliff)
   claim @cliff.sight(@cliff.outcrop) == :rock(@cliff.seam)
   claim is_seam_under_meadow(@cliff)
   claim has_trail(@cliff)
@@ -26,13 +25,25 @@ pub fn Puzzle.of(take cliff: Cliff) -> Puzzle? {
 
   is_fair = cliff.sight(cliff.outcrop) == :rock(cliff.seam)
     and is_seam_under_meadow(cliff)
-    and cliff.history.faults().all(fault => has_marker(cliff, fault))
+    and has_markers(cliff)
     and has_trail(cliff)
   if is_fair { Puzzle { cliff } } else { none }
 }
 
+fn has_markers(cliff: Cliff) -> Bool {
+  claim if result { are_faults_marked(cliff) }
+
+  for step in cliff.history.movements {
+    if step is :fault(fault) and not has_marker(cliff, fault) { return false }
+  }
+
+  true
+}
+
 // Whether one bed, which can't be mistaken for any other, is bare on both sides of the fault.
 fn has_marker(cliff: Cliff, fault: Fault) -> Bool {
+  claim if result { is_marked_on_both_sides(cliff, fault) }
+
   any bed in 0..cliff.history.column.beds.size {
     cliff.history.column.is_unmistakable(bed) and marker_distances.all(distance => {
       shows_beside(cliff, bed, fault, -distance) and shows_beside(cliff, bed, fault, distance)
@@ -41,6 +52,8 @@ fn has_marker(cliff: Cliff, fault: Fault) -> Bool {
 }
 
 fn shows_beside(cliff: Cliff, bed: Size, fault: Fault, east: Int) -> Bool {
+  claim if result { is_bare_beside(cliff, bed, fault, east) }
+
   any feet in 0..heights {
     cliff.sight(Point { x: fault.x_at(feet * foot) + east, y: feet * foot }) == :rock(bed)
   }
