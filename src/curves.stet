@@ -3,9 +3,16 @@
 // Returns the value that's `done` of `total` along an S-shaped curve from `from` to `to`.
 pub inline fn eased(from: Int, to: Int, done: Int, total: Int) -> Int {
   require total > 0
+  claim if 0 <= done <= total { min(from, to) <= result <= max(from, to) }
 
   share = done * 4096 / total
-  from + (to - from) * share * share * (3 * 4096 - 2 * share) / (4096 * 4096 * 4096)
+  weight = share * share * (3 * 4096 - 2 * share)
+  prove if 0 <= done <= total { 0 <= weight <= 4096 * 4096 * 4096 } by {
+    prove 0 <= share <= 4096
+    prove 4096 * 4096 * 4096 - weight == (4096 - share) * (4096 - share) * (4096 + 2 * share)
+  }
+
+  from + (to - from) * weight / (4096 * 4096 * 4096)
 }
 
 pub type Noise = Int where 0 <= it <= 1000

@@ -1,7 +1,8 @@
 // What makes a cliff fair, in terms of what a player can see. These are only for claims. They share
 // no distance and no helper with puzzle's checks, so a check that's loosened no longer proves them.
-import ./cliff { Cliff, cliff_height }
-import ./movement { Fault }
+import ./cliff { Cliff, cliff_height, cliff_length }
+import ./history { traced }
+import ./movement { Fault, Movement }
 import ./units { Point, foot }
 
 // Whether the bed is the only one in the cliff that's made of its rock.
@@ -30,5 +31,63 @@ pub spec fn is_bare_beside(cliff: Cliff, bed: Size, fault: Fault, east: Int) -> 
     0 <= point.y < cliff_height
       and fault.distance(point) == east
       and cliff.sight(point) == :rock(bed)
+  }
+}
+
+// Whether there's a meadow, and neither it nor any height is out of the cursor's reach.
+pub spec fn is_within_bounds(cliff: Cliff) -> Bool {
+  0 <= cliff.meadow.low < cliff.meadow.high <= cliff_length
+    and every height in cliff.history.skyline.heights { height <= cliff_height }
+}
+
+// Whether all the rock that can be dug is one piece, which every fault has moved and none crosses.
+pub spec fn is_meadow_unbroken(cliff: Cliff) -> Bool {
+  every point: Point {
+    if is_by_meadow(cliff, point) {
+      is_east_of_every_crack(cliff.history.movements, point)
+        and has_slipped_at_every_fault(cliff.history.movements, point)
+    }
+  }
+}
+
+// Whether a pit in the meadow could reach this point.
+spec fn is_by_meadow(cliff: Cliff, point: Point) -> Bool {
+  cliff.meadow.low - 6 * foot <= point.x < cliff.meadow.high + 6 * foot
+    and -4 * foot <= point.y < cliff_height + 4 * foot
+}
+
+pub spec fn is_east_of_every_crack(movements: [Movement], point: Point) -> Bool {
+  every step in movements {
+    if step is :fault(fault) { fault.crack_at(point.y) < point.x }
+  }
+}
+
+// Whether the rock at this point has risen by the whole throw of every fault, and by what the tilt
+// and the folds did at the place where it settled.
+pub spec fn has_slipped_at_every_fault(movements: [Movement], today: Point) -> Bool {
+  if traced(movements, today) is some(settled) {
+    today.y == settled.y + movements.sum(step => step.rise_at(settled.x))
+  } else {
+    true
+  }
+}
+
+// Whether there's a fault, and each has slipped by at least the seam's thickness.
+pub spec fn do_faults_slip(cliff: Cliff) -> Bool {
+  seam = cliff.history.column.beds[cliff.seam]
+  cliff.history.movements.any(step => step is :fault(_)) and every step in cliff.history.movements {
+    if step is :fault(fault) { fault.throw.abs() >= seam.top - seam.base }
+  }
+}
+
+// Whether each crack is over 80 ft east of the ones before it, all the way up the cliff. Then no
+// fault comes between another and its marker.
+pub spec fn are_cracks_apart(movements: [Movement]) -> Bool {
+  every later in 0..movements.size {
+    every earlier in 0..later {
+      if movements[earlier] is :fault(west) and movements[later] is :fault(east) {
+        every y in 0..cliff_height { west.crack_at(y) + 80 * foot < east.crack_at(y) }
+      }
+    }
   }
 }

@@ -1,5 +1,6 @@
 // The three digs, and what they uncover.
-import ./cliff { Cliff, Sight }
+import ./cliff { Cliff, Sight, cliff_height }
+import ./fairness { is_east_of_every_crack }
 import ./puzzle { Puzzle }
 import ./units { Point, Span, foot }
 
@@ -45,7 +46,7 @@ fn Pit.beds(self, cliff: Cliff) -> List<Size> {
   }
 
   // Beds slope, so their heights in the pit don't give their order. Their ages do, since no fold
-  // overturns them and no fault reaches the meadow.
+  // overturns them and no fault reaches the meadow. See `pits_keep_their_order`.
   found.keys().sorted().reversed()
 }
 
@@ -81,6 +82,7 @@ pub type Game {
   claim @pits.size <= 3
   claim @is_won == any pit in @pits { has_part_of(@puzzle.cliff, pit, @puzzle.cliff.seam) }
   claim every pit in @pits { @puzzle.cliff.meadow.has(pit.center.x) }
+  claim every pit in @pits { 0 <= pit.center.y < cliff_height }
   claim if @pits.last() is some(pit) { @latest_beds == pit.beds(@puzzle.cliff) }
 
 pub fn Game.new(take puzzle: Puzzle) -> Game {
@@ -143,4 +145,16 @@ pub fn Game.dig(edit self, center: Point) {
   @latest_beds = pit.beds(@puzzle.cliff)
   @is_won = @latest_beds.has(@puzzle.cliff.seam)
   @pits.push(pit)
+}
+
+// No fault crosses a pit. Take any two bits of its rock, of which one settled straight above the
+// other: it's still the higher, and by just as much.
+pub proof fn pits_keep_their_order(game: Game, pit: Pit, upper: Point, lower: Point) {
+  require game.pits.has(pit), pit.has(upper), pit.has(lower)
+
+  spec history = game.puzzle.cliff.history
+  claim is_east_of_every_crack(history.movements, upper)
+  claim if history.origin(upper).x == history.origin(lower).x {
+    upper.y - lower.y == history.origin(upper).y - history.origin(lower).y
+  }
 }

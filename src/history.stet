@@ -14,6 +14,8 @@ pub data History { column: Column, movements: List<Movement>, skyline: Skyline }
 
 // The land is level beyond the first and last heights.
 pub fn Skyline.height_at(self, x: Int) -> Int {
+  claim any height in @heights { result <= height }
+
   if x < 0 { return @heights[0] }
   index = x / skyline_spacing
   if index >= @heights.size - 1 { return @heights[@heights.size - 1] }
@@ -23,10 +25,12 @@ pub fn Skyline.height_at(self, x: Int) -> Int {
 // Returns where the rock at this point first settled.
 pub fn History.origin(self, today: Point) -> Point {
   claim carried(@movements, result) == today
+  claim traced(@movements, today) == result
 
   var point = today
   for left, step in reverse @movements {
     invariant carried(@movements[left..], point) == today
+    invariant traced(@movements[..left], point) == traced(@movements, today)
 
     point = step.undo(point)
   }
@@ -38,6 +42,13 @@ pub fn History.origin(self, today: Point) -> Point {
 spec fn carried(movements: [Movement], settled: Point) -> Point {
   first = movements.first() else return settled
   carried(movements[1..], first.apply(settled))
+}
+
+// Where the rock at this point was before the movements, or none if a number overflows on the way.
+pub spec fn traced(movements: [Movement], today: Point) -> Point? {
+  last = movements.last() else return today
+  if not (last.undo(today) returns _) { return none }
+  traced(movements[..movements.size - 1], last.undo(today))
 }
 
 // Returns the position in the column of the bed at this point, or none if there's no rock there.

@@ -1,6 +1,6 @@
 // The ways in which rock moves after it has settled. Each can be undone exactly.
 import ./curves { eased }
-import ./units { Point, mile }
+import ./units { Point, Span, mile }
 
 // Raises the east by `rise` for each mile.
 pub data Tilt { rise: Int }
@@ -23,6 +23,17 @@ fn Fold.lift(self, x: Int) -> Int {
 
 // Returns where the crack is at this height.
 pub fn Fault.x_at(self, y: Int) -> Int { @x + (y * @lean).floor_div(100) }
+
+// Returns how far west and east the crack reaches between these heights.
+pub fn Fault.extent(self, heights: Span) -> Span {
+  claim every y in heights.low..heights.high { result.low <= @crack_at(y) < result.high }
+
+  (bottom, top) = (@x_at(heights.low), @x_at(heights.high))
+  Span { low: min(bottom, top), high: max(bottom, top) + 1 }
+}
+
+// This is `x_at` for claims, where no number is too large.
+pub spec fn Fault.crack_at(self, y: Int) -> Int { @x + (y * @lean).floor_div(100) }
 
 // Returns how far east of the crack a point is, which is negative to its west.
 pub fn Fault.distance(self, point: Point) -> Int { point.x - @x_at(point.y) }
@@ -54,6 +65,15 @@ pub fn Movement.undo(self, point: Point) -> Point {
     :tilt(tilt) => Point { ..point, y: point.y - tilt.lift(point.x) }
     :fold(fold) => Point { ..point, y: point.y - fold.lift(point.x) }
     :fault(fault) => fault.slide(point, -fault.throw)
+  }
+}
+
+// How far the movement raises rock that's at `x`, supposing that it's east of any crack.
+pub spec fn Movement.rise_at(self, x: Int) -> Int {
+  match self {
+    :tilt(tilt) => tilt.lift(x)
+    :fold(fold) => fold.lift(x)
+    :fault(fault) => fault.throw
   }
 }
 

@@ -1,9 +1,13 @@
 // A Puzzle is a cliff that has been checked to be fair. The game accepts nothing else, so the
 // generator is free to propose whatever it likes.
-import ./cliff { Cliff, cliff_height }
-import ./fairness { are_faults_marked, is_bare_beside, is_marked_on_both_sides }
+import ./blocks { Region, are_in_line }
+import ./cliff { Cliff, cliff_height, cliff_length }
+import ./fairness {
+  are_cracks_apart, are_faults_marked, do_faults_slip, is_bare_beside, is_marked_on_both_sides,
+  is_meadow_unbroken, is_within_bounds,
+}
 import ./movement { Fault }
-import ./units { Point, foot }
+import ./units { Point, Span, foot }
 
 // A marker has to show at each of these distances from a fault, so that it's more than a speck.
 const marker_distances = [5 * foot, 20 * foot, 40 * foot]
@@ -11,10 +15,16 @@ const marker_distances = [5 * foot, 20 * foot, 40 * foot]
 // Beds are looked for at every foot of height, and none is thinner than that.
 const heights = cliff_height / foot
 
+// A pit juts out of the meadow by less than this.
+const meadow_margin = 10 * foot
+
 const meadow_step = 10 * foot
 const trail_step = 60 * foot
 
 pub type Puzzle { pub readonly cliff: Cliff }
+  claim is_within_bounds(@cliff)
+  claim do_faults_slip(@cliff) and are_cracks_apart(@cliff.history.movements)
+  claim is_meadow_unbroken(@cliff)
   claim are_faults_marked(@cliff)
   claim @cliff.sight(@cliff.outcrop) == :rock(@cliff.seam)
   claim is_seam_under_meadow(@cliff)
@@ -23,11 +33,43 @@ pub type Puzzle { pub readonly cliff: Cliff }
 pub fn Puzzle.of(take cliff: Cliff) -> Puzzle? {
   claim if result is some(puzzle) { puzzle.cliff == cliff }
 
-  is_fair = cliff.sight(cliff.outcrop) == :rock(cliff.seam)
+  is_fair = fits(cliff)
+    and has_real_faults(cliff)
+    and has_meadow_beyond_faults(cliff)
+    and cliff.sight(cliff.outcrop) == :rock(cliff.seam)
     and is_seam_under_meadow(cliff)
     and has_markers(cliff)
     and has_trail(cliff)
   if is_fair { Puzzle { cliff } } else { none }
+}
+
+// Whether the cursor can reach all of the meadow, and the top of the cliff.
+fn fits(cliff: Cliff) -> Bool {
+  claim result == is_within_bounds(cliff)
+
+  0 <= cliff.meadow.low < cliff.meadow.high <= cliff_length
+    and cliff.history.skyline.heights.all(height => height <= cliff_height)
+}
+
+// Whether each fault breaks the seam clean through.
+fn has_real_faults(cliff: Cliff) -> Bool {
+  claim if result { do_faults_slip(cliff) }
+
+  faults = cliff.history.faults()
+  thickness = cliff.bed(cliff.seam).thickness()
+  not faults.is_empty() and faults.all(fault => not -thickness < fault.throw < thickness)
+}
+
+fn has_meadow_beyond_faults(cliff: Cliff) -> Bool {
+  claim if result {
+    is_meadow_unbroken(cliff) and are_cracks_apart(cliff.history.movements)
+  }
+
+  reach = Span { low: -meadow_margin, high: cliff_height + meadow_margin }
+  are_in_line(cliff.history.movements, Region {
+    edge: cliff.meadow.low - meadow_margin,
+    heights: reach,
+  })
 }
 
 fn has_markers(cliff: Cliff) -> Bool {
