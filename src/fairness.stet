@@ -91,3 +91,17 @@ pub spec fn are_cracks_apart(movements: [Movement]) -> Bool {
     }
   }
 }
+
+// Whether the seam is under the grass at every inch along the meadow.
+pub spec fn is_seam_there_to_dig(cliff: Cliff) -> Bool {
+  every x in cliff.meadow.low..cliff.meadow.high { is_seam_buried_at(cliff, x) }
+}
+
+pub spec fn is_seam_buried_at(cliff: Cliff, x: Int) -> Bool {
+  any point: Point {
+    point.x == x
+      and 0 <= point.y < cliff_height
+      and cliff.history.bed_at(point) == cliff.seam
+      and cliff.sight(point) is :grass
+  }
+}

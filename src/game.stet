@@ -140,6 +140,11 @@ pub fn Game.dig(edit self, center: Point) {
   claim if succeeds { @pits == old @pits + [Pit { center }] }
   claim @puzzle == old @puzzle
 
+  // No earlier miss can spoil the place: while a dig is left, one that's aimed at the seam wins.
+  claim if not (old self).is_over() and @puzzle.cliff.meadow.has(center.x) and center.y >= 0 {
+    if is_part_of(@puzzle.cliff, center, @puzzle.cliff.seam) { succeeds and @is_won }
+  }
+
   if @refusal(center) is some(reason) { fail reason }
   pit = Pit { center }
   @latest_beds = pit.beds(@puzzle.cliff)

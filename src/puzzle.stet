@@ -4,7 +4,7 @@ import ./blocks { Region, are_in_line }
 import ./cliff { Cliff, cliff_height, cliff_length }
 import ./fairness {
   are_cracks_apart, are_faults_marked, do_faults_slip, is_bare_beside, is_marked_on_both_sides,
-  is_meadow_unbroken, is_within_bounds,
+  is_meadow_unbroken, is_seam_buried_at, is_seam_there_to_dig, is_within_bounds,
 }
 import ./movement { Fault }
 import ./units { Point, Span, foot }
@@ -18,7 +18,7 @@ const heights = cliff_height / foot
 // A pit juts out of the meadow by less than this.
 const meadow_margin = 10 * foot
 
-const meadow_step = 10 * foot
+const shortest_meadow = 10 * foot
 const trail_step = 60 * foot
 
 pub type Puzzle { pub readonly cliff: Cliff }
@@ -27,7 +27,7 @@ pub type Puzzle { pub readonly cliff: Cliff }
   claim is_meadow_unbroken(@cliff)
   claim are_faults_marked(@cliff)
   claim @cliff.sight(@cliff.outcrop) == :rock(@cliff.seam)
-  claim is_seam_under_meadow(@cliff)
+  claim is_seam_there_to_dig(@cliff)
   claim has_trail(@cliff)
 
 pub fn Puzzle.of(take cliff: Cliff) -> Puzzle? {
@@ -37,9 +37,9 @@ pub fn Puzzle.of(take cliff: Cliff) -> Puzzle? {
     and has_real_faults(cliff)
     and has_meadow_beyond_faults(cliff)
     and cliff.sight(cliff.outcrop) == :rock(cliff.seam)
-    and is_seam_under_meadow(cliff)
     and has_markers(cliff)
     and has_trail(cliff)
+    and is_seam_under_meadow(cliff)
   if is_fair { Puzzle { cliff } } else { none }
 }
 
@@ -101,18 +101,23 @@ fn shows_beside(cliff: Cliff, bed: Size, fault: Fault, east: Int) -> Bool {
   }
 }
 
-// Whether the seam is in the cliff, above the sea, at each step along the meadow.
+// Whether the seam is in the cliff, above the sea, at every inch along the meadow.
 fn is_seam_under_meadow(cliff: Cliff) -> Bool {
-  cliff.meadow.size() >= meadow_step and every step in 0..cliff.meadow.size() / meadow_step {
-    is_seam_under_grass(cliff, cliff.meadow.low + step * meadow_step)
-  }
-}
+  claim if result { is_seam_there_to_dig(cliff) }
 
-fn is_seam_under_grass(cliff: Cliff, x: Int) -> Bool {
-  any feet in 0..heights {
-    cliff.history.bed_at(Point { x, y: feet * foot }) == cliff.seam
-      and cliff.sight(Point { x, y: feet * foot }) is :grass
+  if cliff.meadow.size() < shortest_meadow { return false }
+  level = cliff.bed(cliff.seam).middle()
+  for x in cliff.meadow.low..cliff.meadow.high {
+    invariant every done in cliff.meadow.low..x { is_seam_buried_at(cliff, done) }
+
+    point = cliff.history.point_at_level(level, Point { x, y: 0 })
+    is_buried = point.y < cliff_height
+      and cliff.history.bed_at(point) == cliff.seam
+      and cliff.sight(point) is :grass
+    if not is_buried { return false }
   }
+
+  true
 }
 
 // Whether a walk from west to east can relate the seam to a marker that shows above or below the

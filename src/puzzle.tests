@@ -39,6 +39,20 @@ test "the seam has to be under the meadow" {
     is none
 }
 
+test "the seam has to be under the meadow's last inch too" {
+  // This tilt takes the seam's middle below the sea just beyond 1,320 ft.
+  tilted = with_movements([:tilt(Tilt { rise: -164 * foot }), fault_at(1000, 0, -40)])
+  expect is_seam_under_meadow(Cliff {
+    ..tilted,
+    meadow: Span { low: 1200 * foot, high: 1320 * foot + 1 },
+  })
+
+  expect not is_seam_under_meadow(Cliff {
+    ..tilted,
+    meadow: Span { low: 1200 * foot, high: 1320 * foot + 2 },
+  })
+}
+
 test "the player has to be shown the seam itself" {
   expect Puzzle.of(Cliff { ..small_cliff(), outcrop: at_feet(900, 181) }) is none
 }
