@@ -105,3 +105,62 @@ pub spec fn is_seam_buried_at(cliff: Cliff, x: Int) -> Bool {
       and cliff.sight(point) is :grass
   }
 }
+
+// Whether somewhere along the meadow she can measure a bed whose height from the seam she knows.
+pub spec fn can_be_followed(cliff: Cliff) -> Bool {
+  any x in cliff.meadow.low..cliff.meadow.high { has_known_bed(cliff, x) }
+}
+
+pub spec fn has_known_bed(cliff: Cliff, x: Int) -> Bool {
+  decreases (x, 1)
+
+  any bed in 0..cliff.history.column.beds.size {
+    can_be_measured(cliff, bed, x) and is_known_by(cliff, bed, x)
+  }
+}
+
+// Whether she can know a bed's height from the seam by the time that she has walked east to `x`.
+pub spec fn is_known_by(cliff: Cliff, bed: Size, x: Int) -> Bool {
+  decreases (x, 0)
+
+  bed == cliff.seam or any line in 0..x {
+    can_be_measured(cliff, bed, line) and has_known_bed(cliff, line)
+  }
+}
+
+// Whether she can tell which bed this is, and see its base and its top, on an upright line that no
+// fault crosses.
+pub spec fn can_be_measured(cliff: Cliff, bed: Size, x: Int) -> Bool {
+  opaque
+
+  (bed == cliff.seam or is_one_of_a_kind(cliff, bed))
+    and is_unfaulted(cliff, x)
+    and is_bare_right_through(cliff, bed, x)
+}
+
+pub spec fn is_unfaulted(cliff: Cliff, x: Int) -> Bool {
+  every step in cliff.history.movements {
+    if step is :fault(fault) {
+      every y in 0..cliff_height { fault.crack_at(y) <= x }
+        or every y in 0..cliff_height { fault.crack_at(y) > x }
+    }
+  }
+}
+
+// Whether the bed is bare at each foot from its base to its top, as are the beds on either side.
+pub spec fn is_bare_right_through(cliff: Cliff, bed: Size, x: Int) -> Bool {
+  any top in 0..cliff_height / foot {
+    any base in 1..top { is_bare_between(cliff, bed, x, base, top) }
+  }
+}
+
+pub spec fn is_bare_between(cliff: Cliff, bed: Size, x: Int, base: Int, top: Int) -> Bool {
+  opaque
+
+  0 < base < top < cliff_height / foot
+    and cliff.sight(Point { x, y: (base - 1) * foot }) is :rock(below)
+    and below != bed
+    and cliff.sight(Point { x, y: top * foot }) is :rock(above)
+    and above != bed
+    and every feet in base..top { cliff.sight(Point { x, y: feet * foot }) == :rock(bed) }
+}

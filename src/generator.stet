@@ -4,8 +4,9 @@ import ./cliff { Cliff, Overgrowth, cliff_length }
 import ./curves { bumps, eased }
 import ./history { History, Skyline, skyline_spacing }
 import ./movement { Fault, Fold, Movement, Tilt }
-import ./puzzle { Puzzle, landmarks_at }
+import ./puzzle { Puzzle }
 import ./strata { propose_column }
+import ./trail { landmarks_at }
 import ./units { Point, Span, foot }
 
 // The cliff is low in the west, so that the first outcrop shows only the beds near the seam.

@@ -3,10 +3,12 @@
 import ./blocks { Region, are_in_line }
 import ./cliff { Cliff, cliff_height, cliff_length }
 import ./fairness {
-  are_cracks_apart, are_faults_marked, do_faults_slip, is_bare_beside, is_marked_on_both_sides,
-  is_meadow_unbroken, is_seam_buried_at, is_seam_there_to_dig, is_within_bounds,
+  are_cracks_apart, are_faults_marked, can_be_followed, do_faults_slip, is_bare_beside,
+  is_marked_on_both_sides, is_meadow_unbroken, is_seam_buried_at, is_seam_there_to_dig,
+  is_within_bounds,
 }
 import ./movement { Fault }
+import ./trail { has_trail }
 import ./units { Point, Span, foot }
 
 // A marker has to show at each of these distances from a fault, so that it's more than a speck.
@@ -19,7 +21,6 @@ const heights = cliff_height / foot
 const meadow_margin = 10 * foot
 
 const shortest_meadow = 10 * foot
-const trail_step = 60 * foot
 
 pub type Puzzle { pub readonly cliff: Cliff }
   claim is_within_bounds(@cliff)
@@ -28,7 +29,7 @@ pub type Puzzle { pub readonly cliff: Cliff }
   claim are_faults_marked(@cliff)
   claim @cliff.sight(@cliff.outcrop) == :rock(@cliff.seam)
   claim is_seam_there_to_dig(@cliff)
-  claim has_trail(@cliff)
+  claim can_be_followed(@cliff)
 
 pub fn Puzzle.of(take cliff: Cliff) -> Puzzle? {
   claim if result is some(puzzle) { puzzle.cliff == cliff }
@@ -118,41 +119,4 @@ fn is_seam_under_meadow(cliff: Cliff) -> Bool {
   }
 
   true
-}
-
-// Whether a walk from west to east can relate the seam to a marker that shows above or below the
-// meadow. Beds keep their spacing, so a marker is related once it's seen above or below the seam,
-// or another marker that's already related.
-fn has_trail(cliff: Cliff) -> Bool {
-  var related = Set.of([cliff.seam])
-  for x in 0..cliff.meadow.high by trail_step {
-    seen = landmarks_at(cliff, x)
-    if not seen.has_any(related) { continue }
-    if cliff.meadow.has(x) { return true }
-    related.add_all(seen)
-  }
-
-  false
-}
-
-// Returns those of the seam and the unmistakable beds that can be measured on this upright line,
-// because they're bare from the bed below to the bed above. A line that crosses a fault says
-// nothing about their spacing, so it has none.
-pub fn landmarks_at(cliff: Cliff, x: Int) -> Set<Size> {
-  history = cliff.history
-  if history.block_at(Point { x, y: 0 }) != history.block_at(Point { x, y: cliff_height }) {
-    return Set()
-  }
-
-  var upward = List.filled_by(heights, feet => cliff.sight(Point { x, y: feet * foot }))
-  var seen = Set<Size>()
-  upward.dedup()
-  for at in 2..upward.size {
-    if (upward[at - 2], upward[at - 1], upward[at]) is (:rock(_), :rock(bed), :rock(_)) {
-      seen.add(bed)
-    }
-  }
-
-  seen.retain(bed => bed == cliff.seam or history.column.is_unmistakable(bed))
-  seen
 }
