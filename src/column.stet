@@ -30,6 +30,7 @@ pub fn Column.settle(edit self, rock: Rock, grain: Grain, thickness: Int) {
 // Returns the column as it was before any bed had settled above this level.
 pub fn Column.up_to(self, level: Int) -> Column {
   claim result.beds.size <= @beds.size and result.beds == @beds[..result.beds.size]
+  claim every index, bed in @beds { (index < result.beds.size) == (bed.top <= level) }
 
   count = @beds.partition_point(bed => bed.top <= level)
   Column {

@@ -15,6 +15,7 @@ pub data History { column: Column, movements: List<Movement>, skyline: Skyline }
 // The land is level beyond the first and last heights.
 pub fn Skyline.height_at(self, x: Int) -> Int {
   claim any height in @heights { result <= height }
+  claim any height in @heights { result >= height }
 
   if x < 0 { return @heights[0] }
   index = x / skyline_spacing

@@ -83,11 +83,29 @@ pub type Percent = Int where 0 <= it <= 100
 pub fn Movement.partly(self, percent: Percent) -> Movement {
   claim if percent == 100 { result == self }
 
+  // It's in the same place, and has gone the same way, but no further.
+  claim match (self, result) {
+    (:tilt(whole), :tilt(part)) => is_share_of(part.rise, whole.rise, percent)
+    (:fold(whole), :fold(part)) => {
+      (part.crest, part.half_wave) == (whole.crest, whole.half_wave)
+        and is_share_of(part.height, whole.height, percent)
+    }
+    (:fault(whole), :fault(part)) => {
+      (part.x, part.lean) == (whole.x, whole.lean) and is_share_of(part.throw, whole.throw, percent)
+    }
+    else => false
+  }
+
   match self {
     :tilt(tilt) => :tilt(Tilt { rise: tilt.rise * percent / 100 })
     :fold(fold) => :fold(Fold { ..fold, height: fold.height * percent / 100 })
     :fault(fault) => :fault(Fault { ..fault, throw: fault.throw * percent / 100 })
   }
+}
+
+// Whether `part` is that percentage of `whole`, to within an inch.
+spec fn is_share_of(part: Int, whole: Int, percent: Int) -> Bool {
+  min(whole, 0) <= part <= max(whole, 0) and (100 * part - percent * whole).abs() < 100
 }
 
 // No movement loses rock, makes any, or puts two pieces in one place.

@@ -1,7 +1,8 @@
 // The replay of the cliff's history. Each frame of it is that same history, cut short.
 import ./cliff { Cliff, Sight, cliff_height }
-import ./history { History, Skyline }
+import ./history { History, Skyline, traced }
 import ./movement { Percent }
+import ./puzzle { Puzzle }
 import ./units { Point, Span, foot }
 
 // The heights that the replay shows, which take in rock that has since been worn away.
@@ -47,8 +48,32 @@ pub fn Replay.percent(self) -> Percent { min(@ticks % stage_ticks * 100 / moving
 pub data Snapshot { stage: Stage, percent: Percent, history: History }
 
 pub fn Replay.snapshot(self, history: History) -> Snapshot {
+  claim result.stage == @stage(history) and result.percent == @percent()
+  claim is_cut_short(result.history, history, result.stage, result.percent)
+
   (stage, percent) = (@stage(history), @percent())
   Snapshot { stage, percent, history: history_until(history, stage, percent) }
+}
+
+// Whether `past` has all that had happened by this point in `today`'s history, and nothing else.
+spec fn is_cut_short(past: History, today: History, stage: Stage, percent: Percent) -> Bool {
+  (beds, steps) = (today.column.beds, today.movements)
+  is_uneroded = every height in past.skyline.heights { height == uneroded_height }
+  match stage {
+    :settling => past.column.beds.is_prefix_of(beds)
+      and (percent < 100 or past.column.beds == beds)
+      and past.movements.is_empty()
+      and is_uneroded
+    :moving(index) => past.column.beds == beds
+      and index < steps.size
+      and past.movements == steps[..index] + [steps[index].partly(percent)]
+      and is_uneroded
+    :eroding => past.column.beds == beds
+      and past.movements == steps
+      and (percent > 0 or is_uneroded)
+      and (percent < 100 or past.skyline.heights == today.skyline.heights)
+    :greening => past == today
+  }
 }
 
 fn history_until(history: History, stage: Stage, percent: Percent) -> History {
@@ -75,6 +100,13 @@ fn part_way(from: Int, to: Int, percent: Percent) -> Int { from + (to - from) * 
 
 // Returns what there was to see at this point. `cliff` is the one whose history is being replayed.
 pub fn Snapshot.sight(self, cliff: Cliff, point: Point) -> Sight {
+  // Until the grass comes, all the rock that there is shows.
+  claim if @stage is not :greening {
+    every bed: Size { (result == :rock(bed)) == (@history.bed_at(point) == bed) }
+  }
+
+  claim if @stage is not :greening { result is not :grass }
+
   // The grass climbs from the sea to the top.
   if @stage is :greening and point.y < part_way(0, cliff_height, @percent) {
     return cliff.sight(point)
@@ -82,4 +114,49 @@ pub fn Snapshot.sight(self, cliff: Cliff, point: Point) -> Sight {
 
   if @history.bed_at(point) is some(index) { return :rock(index) }
   if @stage is :settling or point.y < 0 { :sea } else { :air }
+}
+
+// Any bed that the replay shows is one of the cliff's own. Its rock settled within that bed, and
+// was carried to this point by the movements so far.
+pub proof fn replay_shows_the_cliffs_own_rock(cliff: Cliff, replay: Replay, point: Point) {
+  spec snapshot = replay.snapshot(cliff.history)
+  claim if snapshot.sight(cliff, point) is :rock(index) {
+    index < cliff.history.column.beds.size
+      and cliff.bed(index).base <= snapshot.history.origin(point).y < cliff.bed(index).top
+  }
+}
+
+// Each stage starts with the rock where the one before left it.
+pub proof fn stages_join_up(history: History, last: Replay, first: Replay, point: Point) {
+  require first.ticks == last.ticks + 1, first.stage_index() != last.stage_index()
+
+  spec (before, after) = (last.snapshot(history).history, first.snapshot(history).history)
+  claim before.bed_at(point) == after.bed_at(point)
+
+  prove last.percent() == 100 and first.percent() == 0
+  prove first.stage_index() == last.stage_index() + 1
+  prove before.column.beds == after.column.beds
+  prove before.skyline.height_at(point.x) == after.skyline.height_at(point.x)
+  if first.stage(history) is :moving(index) {
+    prove before.movements == history.movements[..index]
+    spec next = history.movements[index].partly(0)
+    prove after.movements == before.movements + [next]
+    prove after.movements[..index] == before.movements
+    if traced(after.movements, point) is not none {
+      prove next.undo(point) == point
+      prove traced(after.movements, point) == traced(before.movements, point)
+    }
+  } else {
+    prove before.movements == after.movements
+  }
+}
+
+// The last frame is the cliff that was played, as it was before any digging.
+pub proof fn replay_ends_with_the_cliff(puzzle: Puzzle, last: Replay, after: Replay, point: Point) {
+  spec cliff = puzzle.cliff
+
+  require after.ticks == last.ticks + 1
+  require after.is_finished(cliff.history), not last.is_finished(cliff.history)
+
+  claim last.snapshot(cliff.history).sight(cliff, point) == cliff.sight(point)
 }
