@@ -4,29 +4,9 @@ import random
 import ./cliff { cliff_height }
 import ./game { Game, Pit }
 import ./palette { Medium }
+import ./players { Player, advice_on }
 import ./samples { at_feet, small_game }
 import ./units { Point, foot }
-
-type Player { app: App, session: ui.Session }
-
-fn Player.new(size: (Int, Int) = (80, 24)) -> Player { Player.of(App.of(0, small_game()), size) }
-
-fn Player.of(take app: App, size: (Int, Int) = (80, 24)) -> Player {
-  var player = Player { app, session: ui.Session.new(size) }
-  _ = player.screen()
-  player
-}
-
-fn Player.screen(edit self) -> Text {
-  edit app = @app
-  @session.render((edit provider) => with ui.View = edit provider { show(edit app) }).text()
-}
-
-// Types some keys, and returns the text on the screen.
-fn Player.press(edit self, keys: Str) -> Text {
-  @session.send_keys(keys)
-  @screen()
-}
 
 fn after_keys(keys: Str) -> App {
   var player = Player()
@@ -163,14 +143,6 @@ fn true_report(game: Game) -> Text {
   "Dig {dig} missed. It found {rocks.map(rock => rock.title).join(" over ")}."
 }
 
-// Returns the rows between the line about the cursor and the key hints, as one line.
-fn advice_on(screen: Str) -> Text {
-  rows = screen.lines()
-  lens = rows.find_where(row => row.contains(" mi east, ")) else panic("the cursor has a line")
-  hints = rows.find_where(row => row.starts_with("←↑↓→")) else panic("the keys have a line")
-  rows[lens + 1..hints].map(row => row.trim()).join(" ")
-}
-
 type Width = Int where min_columns <= it <= 120
 
 test "each dig's report is true of its pit, in any meadow and window" (seed: u32, columns: Width) {
@@ -230,11 +202,6 @@ test "a sketch shows nothing that's under the grass" {
 }
 
 const three_misses = "{to_meadow}d\r--JJd\r--JJJJd\r"
-
-fn Player.wait(edit self, time: Duration) -> Text {
-  @session.advance(time)
-  @screen()
-}
 
 test "there's no replay before the digging is over" {
   var player = Player()

@@ -1,0 +1,124 @@
+// Reads what the screen says of generated cliffs, and holds it against measurements of the rock.
+import random
+import ./cliff { Sight, cliff_height }
+import ./players { Player, advice_on }
+import ./replay { Snapshot }
+import ./units { Point, foot, mile }
+
+// Returns the lowest height between -200 and 550 ft of which `is_it` is true.
+fn first_height(is_it: fn(Int) -> Bool) -> Int {
+  for y in -200 * foot..550 * foot {
+    if is_it(y) { return y }
+  }
+
+  panic("it's in the picture")
+}
+
+// Returns the number that follows these words.
+fn number_after(text: Str, words: Str) -> F64 {
+  rest = text.cut_text(words).1 else panic("{text} doesn't say {words}")
+  rest.cut(' ').0.to_float() else panic("{text} has no number after {words}")
+}
+
+// Digs until the game is over, sometimes close to the seam and sometimes anywhere in the meadow.
+fn finished_game(seed: u32) -> Player {
+  var app = App.new(seed), rng = random.new(seed)
+  while not app.game.is_over() {
+    cliff = app.game.cliff()
+    x = cliff.meadow.low + rng.below(cliff.meadow.size())
+    seam = first_height(y => cliff.history.bed_at(Point { x, y }) == cliff.seam)
+    y = if rng.below(2) == 0 {
+      seam + rng.between(-10 * foot, 12 * foot)
+    } else {
+      rng.below(cliff_height)
+    }
+
+    app.cursor = Point { x, y }
+    app.dig()
+  }
+
+  Player.of(app, (90, 12))
+}
+
+test "the review says which way each miss was from the seam, and how far" (seed: u32) {
+  set_time_limit(120s)
+  var player = finished_game(seed)
+  scores = advice_on(player.press("r\r")).split_text(". ").list()
+  app = player.app
+  expect scores.size == app.game.pits.size
+  for index, pit in app.game.pits {
+    score = scores[index].trim_suffix(".")
+    if app.game.is_won and index == scores.size - 1 {
+      expect score == "Dig {index + 1} struck the seam"
+      continue
+    }
+
+    // The shell bed is 2 ft thick, and rounding can leave a boundary an inch or two out.
+    base = first_height(y => app.sight(Point { ..pit.center, y }) == :rock(app.game.cliff().seam))
+    above = pit.center.y - (base + foot)
+    expect score.ends_with(if above > 0 { " ft too high" } else { " ft too low" })
+    expect (number_after(score, "Dig {index + 1} was ") * 12.0 - F64(above.abs())).abs()
+      <= 6.0 + 3.0
+  }
+}
+
+fn Player.snapshot(self) -> Snapshot {
+  :replaying(replay) = @app.phase else panic("the replay is on")
+  replay.snapshot(@app.game.cliff().history)
+}
+
+// Returns the height at which the replay shows the seam's base, on a line that's at `x_at(y)`.
+fn Player.seam_height(self, x_at: fn(Int) -> Int) -> Int {
+  (cliff, snapshot) = (@app.game.cliff(), @snapshot())
+  first_height(y => snapshot.sight(cliff, Point { x: x_at(y), y }) == Sight.rock(cliff.seam))
+}
+
+// Returns the distance between the first two places where what was raised gives way to what sank.
+fn wavelength(before: History, after: History) -> Int {
+  var crossings = List<Int>(), is_raised = false
+  for x in 0..cliff_length by foot {
+    lift = before.origin(Point { x, y: 0 }).y - after.origin(Point { x, y: 0 }).y
+    if is_raised and lift <= 0 { crossings.push(x) }
+    is_raised = lift > 0
+  }
+
+  crossings[1] - crossings[0]
+}
+
+test "each caption tells of what the replay has just done to the rock" (seed: u32) {
+  set_time_limit(120s)
+  var player = finished_game(seed)
+  history = player.app.game.cliff().history
+  expect player.press("r ").contains("Settling")
+  _ = player.press("h")
+  for step in history.movements {
+    before = player.snapshot().history
+    caption = player.press("l").lines()[9].trim()
+    match step {
+      :tilt(_) => {
+        rise = player.seam_height(_ => mile) - player.seam_height(_ => 0)
+        expect caption.starts_with("Tilting: ")
+        expect caption.ends_with(
+          "the east {if rise > 0 { "rises" } else { "sinks" }} by {in_feet(rise.abs())} a mile."
+        )
+      }
+      :fold(_) => {
+        said = number_after(caption, "Folding: the beds buckle into waves ") * F64(mile)
+        expect (said - F64(wavelength(before, player.snapshot().history))).abs()
+          <= 0.005 * F64(mile) + F64(foot)
+      }
+      :fault(crack) => {
+        throw = player.seam_height(y => crack.x_at(y)) - player.seam_height(y => crack.x_at(y) - 1)
+        way = if throw > 0 { "up" } else { "down" }
+        expect caption
+          == "Breaking: a fault at {in_miles(crack.x_at(0))} slips the east {way} by {in_feet(throw.abs())}."
+
+        // It's the east that moved, and not the west.
+        west = Point { x: crack.x_at(0) - 1, y: 0 }
+        expect player.snapshot().history.origin(west) == before.origin(west)
+      }
+    }
+  }
+
+  expect player.press("l").contains("Erosion") and player.press("l").contains("Today")
+}
