@@ -19,9 +19,9 @@ pub fn Zoom.closer(self) -> Zoom { Zoom.all.get(Int(self) + 1) else self }
 pub fn Zoom.wider(self) -> Zoom { Zoom.all.get(Int(self) - 1) else self }
 
 // Cells are fixed to the cliff, so that the picture doesn't shimmer as it pans. `left` counts them
-// from the west end, and `top` from sea level.
+// from the west end, and `top` from sea level. A cell is tall enough to be split into two pixels.
 pub data Camera { cell_width: Int, cell_height: Int, left: Int, top: Int, columns: Int, rows: Int }
-  where cell_width > 0 and cell_height > 0
+  where cell_width > 0 and cell_height >= 2
 
 // Centers the view on `focus`, as far as the ends of the cliff allow, with one row of sea below it.
 pub fn Camera.new(zoom: Zoom, focus: Point, columns: Int, rows: Int) -> Camera {

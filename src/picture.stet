@@ -71,6 +71,17 @@ fn Painter.inked_cell(self, pixel: Pixel) -> (Str, Style) {
 }
 
 fn Painter.pixel(self, x: Int, heights: Span, sight: fn(Point) -> Sight) -> Pixel {
+  proved require heights.low < heights.high
+
+  // A pixel shows something that's in sight within it, and from close by what's at its center.
+  claim is_in_sight(result.sight, x, heights, sight)
+  claim if heights.high - heights.low <= 2 * foot {
+    result.sight == sight(Point { x, y: heights.middle() })
+  }
+
+  // No bed lends it any color, unless that bed is in sight within it too.
+  claim before Painter.bed_color(_, index) { is_in_sight(:rock(index), x, heights, sight) }
+
   center = Point { x, y: heights.middle() }
   (seen, color) = if heights.size() <= sharp_height {
     at_center = sight(center)
@@ -88,6 +99,10 @@ fn Painter.pixel(self, x: Int, heights: Span, sight: fn(Point) -> Sight) -> Pixe
   }
 }
 
+spec fn is_in_sight(seen: Sight, x: Int, heights: Span, sight: fn(Point) -> Sight) -> Bool {
+  any y in heights.low..heights.high { sight(Point { x, y }) == seen }
+}
+
 // For a pixel that's tall enough to hold several beds. Common ones blur together, while a marker or
 // a shell bed takes the whole of the pixel that its middle is in, so that it stays a fine line.
 fn Painter.from_afar(
@@ -96,19 +111,25 @@ fn Painter.from_afar(
   heights: Span,
   sight: fn(Point) -> Sight,
 ) -> (Sight, Rgb) {
+  proved require heights.has(center.y)
+  claim is_in_sight(result.0, center.x, heights, sight)
+  claim before Painter.bed_color(_, index) { is_in_sight(:rock(index), center.x, heights, sight) }
+
   seen = sight(center)
   lift = center.y - @history.origin(center).y
   beds = @history.column.beds
   var blur = palette.black, blurred = 0, standout: Size? = none
   for index in beds.partition_point(bed => bed.top + lift <= heights.low)..beds.size {
+    invariant if standout is some(found) { is_in_sight(:rock(found), center.x, heights, sight) }
+
     bed = beds[index]
     part = Span { low: max(bed.base + lift, heights.low), high: min(bed.top + lift, heights.high) }
     if part.size() <= 0 { break }
     is_common = bed.rock.kind is :common
     matters = if is_common { seen is :rock(_) } else { heights.has(bed.middle() + lift) }
-    is_in_sight = matters
+    shows = matters
       and (seen == :rock(index) or sight(Point { ..center, y: part.middle() }) == :rock(index))
-    if not is_in_sight { continue }
+    if not shows { continue }
     if is_common {
       blurred += part.size()
       blur = blur.toward(@bed_color(index), 100 * part.size() / blurred)
@@ -165,4 +186,25 @@ fn Painter.texture(self, seen: Sight, chance: Int) -> Str? {
       }
     }
   }
+}
+
+// With no spotlight, nothing tells two beds of the same rock and grain apart, such as the seam and
+// a look-alike.
+pub proof fn like_beds_are_drawn_alike(
+  painter: Painter,
+  one: Size,
+  other: Size,
+  pixel: Pixel,
+  chance: Int,
+) {
+  spec beds = painter.history.column.beds
+
+  require painter.spotlight is none, one < beds.size, other < beds.size
+  require beds[one].rock == beds[other].rock, beds[one].grain == beds[other].grain
+
+  claim painter.bed_color(one) == rock_color(beds[one].rock)
+    and painter.bed_color(one) == painter.bed_color(other)
+  claim painter.texture(:rock(one), chance) == painter.texture(:rock(other), chance)
+  claim painter.inked_cell(Pixel { ..pixel, sight: :rock(one) })
+    == painter.inked_cell(Pixel { ..pixel, sight: :rock(other) })
 }

@@ -21,6 +21,9 @@ fn sign(ink: u32, paper: u32) -> Style {
 }
 
 pub fn draw_cliff(edit frame: Frame, app: App, camera: Camera) {
+  // The painter isn't told which bed is the seam until the game is over.
+  claim before Painter.paint(painter, _, _) { painter.spotlight is none or app.game.is_over() }
+
   cliff = app.game.cliff()
   spotlight: Size? = if app.phase is :reviewing(true) { cliff.seam } else { none }
   painter = Painter {

@@ -13,6 +13,8 @@ const strip_columns = 6
 pub fn sketch_columns(screen_columns: Int) -> Int { min(28, screen_columns * 2 / 5) }
 
 pub fn draw_sketch(edit frame: Frame, app: App, made_at: Point, view: Camera) {
+  claim before Painter.paint(painter, _, _) { painter.spotlight is none }
+
   game = app.game
   cursor_row = view.row_of(app.cursor.y)
   camera = Camera {
