@@ -3,7 +3,7 @@
 import ./column { Column }
 import ./curves { eased }
 import ./movement { Fault, Movement }
-import ./units { Point, foot }
+import ./units { Point, Span, foot }
 
 pub const skyline_spacing = 160 * foot
 
@@ -90,4 +90,16 @@ pub fn History.is_near_fault(self, point: Point, reach: Int) -> Bool {
 // fault lies between them.
 pub fn History.point_at_level(self, level: Int, near: Point) -> Point {
   Point { ..near, y: near.y + level - @origin(near).y }
+}
+
+// Whether this level lies between these heights, straight above or below `near` and in its block.
+// Faults leave rock an inch or two out by rounding, so each end is judged by the rock that's there.
+// Two spans that meet then can't each leave the level to the other.
+pub fn History.has_level_within(self, level: Int, near: Point, heights: Span) -> Bool {
+  @level_in_block(near, heights.low) <= level < @level_in_block(near, heights.high)
+}
+
+fn History.level_in_block(self, near: Point, y: Int) -> Int {
+  there = Point { ..near, y }
+  if @block_at(there) == @block_at(near) { @origin(there).y } else { @origin(near).y + y - near.y }
 }

@@ -126,7 +126,12 @@ fn Painter.from_afar(
     part = Span { low: max(bed.base + lift, heights.low), high: min(bed.top + lift, heights.high) }
     if part.size() <= 0 { break }
     is_common = bed.rock.kind is :common
-    matters = if is_common { seen is :rock(_) } else { heights.has(bed.middle() + lift) }
+    matters = if is_common {
+      seen is :rock(_)
+    } else {
+      @history.has_level_within(bed.middle(), center, heights)
+    }
+
     shows = matters
       and (seen == :rock(index) or sight(Point { ..center, y: part.middle() }) == :rock(index))
     if not shows { continue }

@@ -1,4 +1,6 @@
 import ./camera { Zoom }
+import ./generator { generate }
+import ./inspector { Inspector, cells_of }
 import ./rock { Rock }
 import ./samples { at_feet, small_cliff }
 
@@ -34,4 +36,24 @@ test "grain shows only from close by" {
   expect close.contains("@") and close.contains("─") and close.contains("¦")
   far = picture_at(:face, at_feet(700, 81)).text()
   expect not (far.contains("@") or far.contains("─") or far.contains("¦"))
+}
+
+fn stripped(history: History, point: Point) -> Sight {
+  if history.bed_at(point) is some(bed) { :rock(bed) } else { :air }
+}
+
+test "a thin bed whose middle is on the edge between two pixels is still drawn" {
+  cliff = generate(190_080).cliff
+  (history, camera) = (cliff.history, Camera.new(:coast, cliff.outcrop, 24, 19))
+  var frame = Frame.new((24, 19))
+  Painter { medium: :paint, camera, history, meadow: cliff.meadow }.paint(
+    edit frame,
+    point => stripped(history, point),
+  )
+  cells = cells_of(frame).map(row => row[23])
+  expect Inspector { medium: :paint, camera, history }.errors(
+    23,
+    cells,
+    point => stripped(history, point),
+  ) == []
 }

@@ -1,7 +1,7 @@
 // Reads what the screen says of generated cliffs, and holds it against measurements of the rock.
 import random
-import ./cliff { Sight, cliff_height }
-import ./players { Player, advice_on }
+import ./cliff { Sight }
+import ./players { Player, advice_on, dig_somewhere }
 import ./replay { Snapshot }
 import ./units { Point, foot, mile }
 
@@ -20,23 +20,9 @@ fn number_after(text: Str, words: Str) -> F64 {
   rest.cut(' ').0.to_float() else panic("{text} has no number after {words}")
 }
 
-// Digs until the game is over, sometimes close to the seam and sometimes anywhere in the meadow.
 fn finished_game(seed: u32) -> Player {
   var app = App.new(seed), rng = random.new(seed)
-  while not app.game.is_over() {
-    cliff = app.game.cliff()
-    x = cliff.meadow.low + rng.below(cliff.meadow.size())
-    seam = first_height(y => cliff.history.bed_at(Point { x, y }) == cliff.seam)
-    y = if rng.below(2) == 0 {
-      seam + rng.between(-10 * foot, 12 * foot)
-    } else {
-      rng.below(cliff_height)
-    }
-
-    app.cursor = Point { x, y }
-    app.dig()
-  }
-
+  for _ in 0..max_digs { dig_somewhere(edit app, edit rng) }
   Player.of(app, (90, 12))
 }
 
