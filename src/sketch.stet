@@ -6,9 +6,11 @@ import ./camera { Camera }
 import ./game { Game }
 import ./notebook { Measurement }
 import ./picture { Painter }
-import ./units { Point, foot, in_miles }
+import ./rock { Rock }
+import ./units { Point, Span, foot, in_miles }
 
 const strip_columns = 6
+const label_column = strip_columns + 3
 
 pub fn sketch_columns(screen_columns: Int) -> Int { min(28, screen_columns * 2 / 5) }
 
@@ -36,30 +38,64 @@ pub fn draw_sketch(edit frame: Frame, app: App, made_at: Point, view: Camera) {
   frame.put_frame(2, 0, strip)
   frame.put(1, cursor_row, ">", Style { bold: true })
 
+  room = frame.columns - label_column
   for row in 1..camera.rows {
-    frame.put(strip_columns + 3, row, label(game, made_at, camera, row) else "", Style {})
+    if named_bed(game, made_at.x, camera.heights_of(row), camera.shows_grain())
+        is some((bed, middle)) {
+      reading = Measurement { from: made_at, to: middle }.reading()
+      frame.put(label_column, row, label(game.cliff().bed(bed).rock, reading, room), Style {})
+    }
   }
 
-  frame.put(strip_columns + 3, 0, "sketch at {in_miles(made_at.x)}", Style { dim: true })
+  frame.put(label_column, 0, fitted("sketch at", in_miles(made_at.x), room), Style { dim: true })
 }
 
-// Names a bare bed whose middle is in this row. Markers and shell beds come first, with their
-// height from where the sketch was made. Common beds are named only from close by.
-fn label(game: Game, made_at: Point, camera: Camera, row: Int) -> Text? {
-  heights = camera.heights_of(row)
-  var name: Text? = none
+// Finds a bare bed whose middle is between these heights, and returns it with that middle. Markers
+// and shell beds come first. Common beds are named only from close by.
+fn named_bed(game: Game, x: Int, heights: Span, is_close: Bool) -> (Size, Point)? {
+  claim if result is some((bed, _)) { is_bare_within(game, bed, x, heights) }
+
+  history = game.cliff().history
+  var named: (Size, Point)? = none
   for y in heights.low..heights.high by foot / 4 {
-    point = Point { ..made_at, y }
+    invariant if named is some((bed, _)) { is_bare_within(game, bed, x, heights) }
+
+    point = Point { x, y }
     :rock(index) = game.sight(point) else continue
     bed = game.cliff().bed(index)
-    middle = game.cliff().history.point_at_level(bed.middle(), point)
-    if not heights.has(middle.y) { continue }
-    if bed.rock.kind is not :common {
-      return "{bed.rock.title} {Measurement { from: made_at, to: middle }.reading()}"
-    }
-
-    if camera.shows_grain() { name = Text(bed.rock.title) }
+    is_common = bed.rock.kind is :common
+    if is_common and not is_close { continue }
+    if not history.has_level_within(bed.middle(), point, heights) { continue }
+    named = (index, history.point_at_level(bed.middle(), point))
+    if not is_common { break }
   }
 
-  name
+  named
+}
+
+spec fn is_bare_within(game: Game, bed: Size, x: Int, heights: Span) -> Bool {
+  any y in heights.low..heights.high { game.sight(Point { x, y }) == :rock(bed) }
+}
+
+// A marker or a shell bed comes with its height from where the sketch was made. This is told only
+// the rock, so it can't give away which shell bed is the seam.
+fn label(rock: Rock, reading: Str, room: Int) -> Text {
+  if rock.kind is :common { shortened(rock.title, room) } else { fitted(rock.title, reading, room) }
+}
+
+// Shortens the words to make room for the figure, since a figure that's cut off reads as another.
+fn fitted(words: Str, figure: Str, room: Int) -> Text {
+  spare = room - figure.char_count() - 1
+  if spare >= 2 { "{shortened(words, spare)} {figure}" } else { figure }
+}
+
+fn shortened(words: Str, room: Int) -> Text {
+  if words.size <= room { words } else { "{words.first_bytes(room - 1)}…" }
+}
+
+test fitted {
+  "puddingstone", "↑171 ft", 20 => "puddingstone ↑171 ft"
+  "puddingstone", "↑171 ft", 19 => "puddingsto… ↑171 ft"
+  "coal", "↑71 ft", 9           => "c… ↑71 ft"
+  "coal", "↑71 ft", 8           => "↑71 ft"
 }

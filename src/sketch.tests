@@ -1,0 +1,117 @@
+// Sketches generated cliffs at every zoom, and holds the strip and its labels against the history.
+import random
+import ./camera { Zoom }
+import ./inspector { Cell, Inspector, cells_of }
+import ./palette { Medium }
+import ./players { dig_somewhere, somewhere }
+
+type Width = Int where 40 <= it <= 90
+type Rows = Int where 5 <= it <= 30
+
+// A label such as "coal ↑71 ft". `rise` is in inches.
+data Label { name: Text, rise: Int? }
+
+fn read_label(cells: [Cell]) -> Label {
+  text = cells.map(cell => cell.mark).join("")
+  for (arrow, sign) in [("↑", 1), ("↓", -1)] {
+    (name, some(reading)) = text.cut_text(arrow) else continue
+    feet = reading.trim().strip_suffix(" ft")?.to_int() else panic("{text} is cut short")
+    return Label { name: name.trim(), rise: sign * feet * foot }
+  }
+
+  Label { name: text.trim(), rise: none }
+}
+
+// Returns the heights of the bed's base and top on the upright line through a point that's in it.
+fn extent_of(game: Game, bed: Size, inside: Point) -> Span {
+  reach = game.cliff().bed(bed).thickness() + foot
+  heights = List
+    .filled_by(2 * reach, up => inside.y - reach + up)
+    .filter(y => game.cliff().history.bed_at(Point { ..inside, y }) == bed)
+  Span { low: heights[0], high: heights[heights.size - 1] + 1 }
+}
+
+// Whether the label could be that of the bed which is in sight at this point.
+fn Label.fits(self, game: Game, made_at: Point, point: Point) -> Bool {
+  :rock(index) = game.sight(point) else return false
+  bed = game.cliff().bed(index)
+  is_named = if @name.strip_suffix("…") is some(start) {
+    bed.rock.title.starts_with(start)
+  } else {
+    @name == bed.rock.title or @name == ""
+  }
+
+  if not is_named { return false }
+  rise = @rise else return bed.rock.kind is :common
+
+  // A reading is to the nearest foot, and rounding can leave a boundary an inch or two out. A bed
+  // that's cut short by a fault or by the skyline is read as if it went on.
+  (extent, half) = (extent_of(game, index, point), bed.thickness() / 2)
+  bed.rock.kind is not :common and [extent.low + half, extent.high - half].any(middle => {
+    (made_at.y + rise - middle).abs() <= 6 + 3
+  })
+}
+
+// Returns all that's wrong with a sketch that's made at one place and carried to the cursor.
+fn sketch_errors(app: App, made_at: Point, columns: Int, rows: Int) -> List<Text> {
+  (game, view) =
+    (app.game, Camera.new(app.zoom, app.cursor, columns - sketch_columns(columns), rows))
+  var frame = Frame.new((sketch_columns(columns), rows))
+  draw_sketch(edit frame, app, made_at, view)
+  cells = cells_of(frame)
+
+  // The point where it was made is in the frame's column 5, level with the cursor.
+  camera = Camera {
+    ..view,
+    left: view.left + view.column_of(made_at.x) - 5,
+    top: view.top + view.row_of(app.cursor.y) - view.row_of(made_at.y),
+  }
+
+  inspector = Inspector { medium: app.medium, camera, history: game.cliff().history }
+  var errors = inspector.errors(5, cells.map(row => row[5]), point => game.sight(point))
+  if not frame.text().lines()[0].trim_end().ends_with(in_miles(made_at.x)) {
+    errors.push("it doesn't say where it was made")
+  }
+
+  labels = cells.map(row => Text(row[9..].map(cell => cell.mark).join("").trim()))
+  for row in 1..rows {
+    heights = camera.heights_of(row)
+    points = List.filled_by(heights.size(), up => Point { ..made_at, y: heights.low + up })
+    label = read_label(cells[row][9..])
+    if labels[row] != "" and not points.any(point => label.fits(game, made_at, point)) {
+      errors.push("{labels[row]} isn't in row {row}")
+    }
+
+    // A vivid bed that's bare for 4 inches around its middle has a reading in that row.
+    is_due = points[4..points.size - 4].any(point => is_bare_middle(game, point))
+    if is_due and label.rise is none { errors.push("row {row} has no reading") }
+    if label.rise is not none and labels[row] == labels[row - 1] {
+      errors.push("{labels[row]} is there twice")
+    }
+  }
+
+  errors
+}
+
+fn is_bare_middle(game: Game, point: Point) -> Bool {
+  :rock(index) = game.sight(point) else return false
+  bed = game.cliff().bed(index)
+  bed.rock.kind is not :common
+    and game.cliff().history.origin(point).y == bed.middle()
+    and every y in point.y - 4..=point.y + 4 { game.sight(Point { ..point, y }) == :rock(index) }
+}
+
+test "a sketch is true to the place where it was made, at every zoom" (
+  seed: u32,
+  columns: Width,
+  rows: Rows,
+) {
+  set_time_limit(120s)
+  var app = App.new(seed), rng = random.new(seed)
+  for _ in 0..rng.below(4) { dig_somewhere(edit app, edit rng) }
+  for zoom in Zoom.all {
+    (app.cursor, app.zoom, app.medium) =
+      (somewhere(app.game, edit rng), zoom, Medium.all[rng.below(2)])
+    expect sketch_errors(app, somewhere(app.game, edit rng), columns, rows) == []
+  }
+}
