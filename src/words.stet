@@ -21,6 +21,15 @@ pub fn lens(app: App, camera: Camera) -> Text {
 }
 
 fn under_cursor(app: App, camera: Camera) -> Text {
+  // A bed is called by its own rock, until the review says which shell bed is which.
+  claim if app.sight(app.cursor) is :rock(index) {
+    if app.phase is :reviewing(_) and app.game.cliff().bed(index).rock is :shell_bed {
+      (result == "the seam itself") == (index == app.game.cliff().seam)
+    } else {
+      result.starts_with(app.game.cliff().bed(index).rock.title)
+    }
+  }
+
   cliff = app.game.cliff()
   match app.sight(app.cursor) {
     :air => "open air"
@@ -31,6 +40,26 @@ fn under_cursor(app: App, camera: Camera) -> Text {
     }
     :rock(index) if camera.shows_grain() => describe_bed(cliff.bed(index))
     :rock(index) => "{cliff.bed(index).rock.title} (zoom in to read its grain)"
+  }
+}
+
+// Until the game is over, two places that look the same get the same words, even on two cliffs. So
+// the words can't tell the seam from a look-alike, or say what's under the grass.
+pub proof fn words_tell_only_what_shows(one: App, other: App, camera: Camera) {
+  require not one.game.is_over(), not other.game.is_over(), look_the_same(one, other)
+  claim under_cursor(one, camera) == under_cursor(other, camera)
+}
+
+spec fn look_the_same(one: App, other: App) -> Bool {
+  (here, there) = (one.game.puzzle.cliff, other.game.puzzle.cliff)
+  match (one.sight(one.cursor), other.sight(other.cursor)) {
+    (:air, :air) | (:sea, :sea) => true
+    (:grass, :grass) => here.meadow.has(one.cursor.x) == there.meadow.has(other.cursor.x)
+    (:rock(this), :rock(that)) => {
+      (a, b) = (here.bed(this), there.bed(that))
+      a.rock == b.rock and a.grain == b.grain and a.top - a.base == b.top - b.base
+    }
+    else => false
   }
 }
 
@@ -90,6 +119,9 @@ table explain(reason: Refusal) -> Str {
 
 // Says what the latest pit found. A miss gives no hint but the rock itself.
 fn dig_report(game: Game) -> Text? {
+  claim (result is none) == game.pits.is_empty()
+  claim if result is some(report) { report.starts_with("Ammonites!") == game.is_won }
+
   if game.pits.is_empty() { return none }
   if game.is_won {
     return "Ammonites! Dig {game.pits.size} struck the lost seam."

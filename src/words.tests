@@ -1,7 +1,8 @@
 // Reads what the screen says of generated cliffs, and holds it against measurements of the rock.
 import random
-import ./cliff { Sight }
-import ./players { Player, advice_on, dig_somewhere }
+import ./camera { Zoom }
+import ./cliff { Sight, cliff_height }
+import ./players { Player, advice_on, dig_somewhere, somewhere }
 import ./replay { Snapshot }
 import ./units { Point, foot, mile }
 
@@ -107,4 +108,40 @@ test "each caption tells of what the replay has just done to the rock" (seed: u3
   }
 
   expect player.press("l").contains("Erosion") and player.press("l").contains("Today")
+}
+
+test "the line under the picture says what's in sight at the cursor, at every zoom" (seed: u32) {
+  set_time_limit(120s)
+  var player = Player.of(App.new(seed), (100, 12)), rng = random.new(seed)
+  for _ in 0..rng.below(max_digs) { dig_somewhere(edit player.app, edit rng) }
+  for zoom in Zoom.all {
+    // Half of the time, the cursor goes on to the first shell bed that's bare on its line.
+    game = player.app.game
+    var cursor = somewhere(game, edit rng)
+    heights = List.filled_by(cliff_height / foot, feet => feet * foot)
+    if rng.below(2) == 0
+        and heights.first_where(y => {
+          game.sight(Point { ..cursor, y }) is :rock(bed)
+            and game.cliff().bed(bed).rock is :shell_bed
+        }) is some(y) {
+      cursor.y = y
+    }
+
+    seen = match game.sight(cursor) {
+      :air => "open air"
+      :sea => "the sea"
+      :grass => if game.cliff().meadow.has(cursor.x) { "meadow grass" } else { "grass" }
+      :rock(index) => bed_in_words(game.cliff().bed(index), zoom)
+    }
+
+    (player.app.cursor, player.app.zoom) = (cursor, zoom)
+    line = "{in_miles(cursor.x)} east, {in_feet(cursor.y)} up: {seen}"
+    expect player.screen().lines().any(row => row.trim_end() == line)
+  }
+}
+
+fn bed_in_words(bed: Bed, zoom: Zoom) -> Text {
+  if zoom is :coast | :headland | :face { return "{bed.rock.title} (zoom in to read its grain)" }
+  if bed.rock is :shell_bed { return "shell bed, packed with ammonites, 2 ft thick" }
+  "{bed.rock.title}, {bed.grain.title}, {in_feet(bed.top - bed.base)} thick"
 }
