@@ -1,6 +1,7 @@
 // Plays the game in a Session, which runs the view with no terminal.
 import random { Rng }
 import extra/term_ui as ui
+import extra/tui { Frame }
 import ./app { App }
 import ./cliff { cliff_height, cliff_length }
 import ./game { Game }
@@ -20,10 +21,12 @@ pub fn Player.of(take app: App, size: (Int, Int) = (80, 24)) -> Player {
   player
 }
 
-pub fn Player.screen(edit self) -> Text {
+pub fn Player.frame(edit self) -> Frame {
   edit app = @app
-  @session.render((edit provider) => with ui.View = edit provider { show(edit app) }).text()
+  @session.render((edit provider) => with ui.View = edit provider { show(edit app) })
 }
+
+pub fn Player.screen(edit self) -> Text { @frame().text() }
 
 // Types some keys, and returns the text on the screen.
 pub fn Player.press(edit self, keys: Str) -> Text {

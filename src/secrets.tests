@@ -1,0 +1,111 @@
+// Shows the same view of two cliffs that differ only in beds which aren't in sight there. Until the
+// game is over, the two screens have to be the same.
+import random
+import ./app { App }
+import ./camera { Camera, Zoom }
+import ./cliff { Cliff, cliff_height }
+import ./column { Column }
+import ./game { Game, max_digs }
+import ./history { History }
+import ./palette { Medium }
+import ./players { Player, dig_somewhere, somewhere }
+import ./puzzle { Puzzle }
+import ./rock { Grain, Rock }
+import ./sketch { sketch_columns }
+import ./units { Point, foot }
+import ./words { advice }
+
+const columns = 60
+const rows = 13
+
+// Adds each bed that's bare on this upright line, within the camera's rows.
+fn note_beds(edit beds: Set<Size>, game: Game, camera: Camera, x: Int) {
+  for y in camera.heights_of(camera.rows - 1).low..camera.heights_of(0).high {
+    if game.sight(Point { x, y }) is :rock(bed) { beds.add(bed) }
+  }
+
+  // West of the first fault, the seam decides where grass grows.
+  if [0, cliff_height].any(y => game.cliff().history.block_at(Point { x, y }) == 0) {
+    beds.add(game.cliff().seam)
+  }
+}
+
+// Returns the beds that she can see in the picture or the sketch, or has been told of by a dig.
+fn known_beds(app: App) -> Set<Size> {
+  game = app.game
+  picture_rows = rows - 4 - advice(app, columns).lines().size
+  beside = if app.sketch is none { 0 } else { sketch_columns(columns) }
+  view = Camera.new(app.zoom, app.cursor, columns - beside, picture_rows)
+  var beds = Set.of(game.latest_beds)
+  for column in 0..view.columns { note_beds(edit beds, game, view, view.x_of(column)) }
+  note_beds(edit beds, game, view, app.cursor.x)
+
+  made_at = app.sketch else return beds
+  strip = Camera { ..view, top: view.top + view.row_of(app.cursor.y) - view.row_of(made_at.y) }
+  for east in -3..3 {
+    note_beds(edit beds, game, strip, view.x_of(view.column_of(made_at.x) + east))
+  }
+
+  note_beds(edit beds, game, strip, made_at.x)
+  beds
+}
+
+// Gives each of the other beds another rock and grain, and moves the boundaries between them. The
+// markers only change places, so that the cliff can still be solved.
+fn disguised(cliff: Cliff, known: Set<Size>) -> Cliff {
+  beds = cliff.history.column.beds
+  markers = List
+    .filled_by(beds.size, index => index)
+    .filter(index => beds[index].rock.kind is :marker and not known.has(index))
+  var column = Column.new(beds[0].base)
+  for index, bed in beds {
+    if known.has(index) {
+      column.settle(bed.rock, bed.grain, bed.top - column.top)
+      continue
+    }
+
+    rock = if markers.find(index) is some(at) {
+      beds[markers[(at + 1) % markers.size]].rock
+    } else if bed.rock is :shell_bed {
+      Rock.shale
+    } else {
+      Rock.shell_bed
+    }
+
+    top = if known.has(index + 1) { bed.top } else { bed.top + foot - 1 }
+    column.settle(rock, Grain.all[(Int(bed.grain) + 1) % Grain.all.size], top - column.top)
+  }
+
+  Cliff { ..cliff, history: History { ..cliff.history, column } }
+}
+
+test "nothing on the screen depends on a bed that's out of sight" (
+  seed: u32,
+  zoom: Zoom,
+  medium: Medium,
+  has_sketch: Bool,
+) {
+  set_time_limit(120s)
+  var app = App.new(seed), rng = random.new(seed)
+  for _ in 0..rng.below(max_digs) {
+    var next = copy app
+    dig_somewhere(edit next, edit rng)
+    if not next.game.is_over() { app = next }
+  }
+
+  (app.cursor, app.zoom, app.medium) = (somewhere(app.game, edit rng), zoom, medium)
+  if has_sketch { app.sketch = somewhere(app.game, edit rng) }
+  if rng.below(4) == 0 and app.game.refusal(app.cursor) is none { app.aim() }
+
+  // Now and then, moving a boundary spoils the other cliff's trail, or puts its seam in an old pit.
+  var other = Game.new(Puzzle.of(disguised(app.game.cliff(), known_beds(app))) else return)
+  for pit in app.game.pits {
+    other.dig(pit.center) catch _ { return }
+  }
+
+  if other.is_won { return }
+
+  var one = Player.of(app, (columns, rows))
+  var two = Player.of(App { ..app, game: other }, (columns, rows))
+  expect one.frame().runs() == two.frame().runs()
+}
