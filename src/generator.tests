@@ -45,3 +45,16 @@ test "a cliff that's lifted off its floor, or dropped below its skyline, isn't s
 
   expect not is_solid(history)
 }
+
+test "any number gives four or five faults, a solid face and just two look-alikes" (seed: u32) {
+  set_time_limit(120s)
+  cliff = generate(seed).cliff
+  (history, seam) = (cliff.history, cliff.bed(cliff.seam))
+  expect 4 <= history.faults().size <= 5 and 0 <= cliff.outcrop.x < cliff.meadow.low
+  expect seam.rock is :shell_bed and seam.thickness() == 2 * foot
+  expect history.column.beds.count(bed => bed.rock is :shell_bed) == 3
+  for x in 0..cliff_length by 20 * foot {
+    expect history.bed_at(Point { x, y: 0 }) is not none
+    expect history.bed_at(Point { x, y: history.skyline.height_at(x) - 1 }) is not none
+  }
+}

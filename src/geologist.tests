@@ -55,6 +55,11 @@ test "measuring what's in sight wins with the first dig" {
   expect wins_first_time(u32.max_value())
 }
 
+test "measuring wins on a cliff of any number" (seed: u32) {
+  set_time_limit(120s)
+  expect wins_first_time(seed)
+}
+
 test "a glimpse of a marker through the grass isn't counted as a trail" {
   set_time_limit(120s)
 
