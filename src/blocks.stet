@@ -45,7 +45,6 @@ pub fn are_in_line(movements: [Movement], region: Region) -> Bool {
       before = Movement.fault(fault).undo(point)
       prove before.y == point.y - fault.throw and before.x >= fault.crack_at(before.y)
       prove wider.has(before)
-      prove has_slipped_at_every_fault(movements[..movements.size - 1], before)
     }
   }
 

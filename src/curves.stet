@@ -9,6 +9,9 @@ pub inline fn eased(from: Int, to: Int, done: Int, total: Int) -> Int {
   weight = share * share * (3 * 4096 - 2 * share)
   prove if 0 <= done <= total { 0 <= weight <= 4096 * 4096 * 4096 } by {
     prove 0 <= share <= 4096
+
+    // The curve never overshoots, since what's left of it is a product of terms that aren't
+    // negative.
     prove 4096 * 4096 * 4096 - weight == (4096 - share) * (4096 - share) * (4096 + 2 * share)
   }
 

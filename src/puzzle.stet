@@ -109,8 +109,6 @@ fn is_seam_under_meadow(cliff: Cliff) -> Bool {
   if cliff.meadow.size() < shortest_meadow { return false }
   level = cliff.bed(cliff.seam).middle()
   for x in cliff.meadow.low..cliff.meadow.high {
-    invariant every done in cliff.meadow.low..x { is_seam_buried_at(cliff, done) }
-
     point = cliff.history.point_at_level(level, Point { x, y: 0 })
     is_buried = point.y < cliff_height
       and cliff.history.bed_at(point) == cliff.seam

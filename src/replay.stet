@@ -135,19 +135,15 @@ pub proof fn stages_join_up(history: History, last: Replay, first: Replay, point
 
   prove last.percent() == 100 and first.percent() == 0
   prove first.stage_index() == last.stage_index() + 1
-  prove before.column.beds == after.column.beds
   prove before.skyline.height_at(point.x) == after.skyline.height_at(point.x)
   if first.stage(history) is :moving(index) {
     prove before.movements == history.movements[..index]
     spec next = history.movements[index].partly(0)
-    prove after.movements == before.movements + [next]
     prove after.movements[..index] == before.movements
     if traced(after.movements, point) is not none {
       prove next.undo(point) == point
       prove traced(after.movements, point) == traced(before.movements, point)
     }
-  } else {
-    prove before.movements == after.movements
   }
 }
 

@@ -58,8 +58,6 @@ fn named_bed(game: Game, x: Int, heights: Span, is_close: Bool) -> (Size, Point)
   history = game.cliff().history
   var named: (Size, Point)? = none
   for y in heights.low..heights.high by foot / 4 {
-    invariant if named is some((bed, _)) { is_bare_within(game, bed, x, heights) }
-
     point = Point { x, y }
     :rock(index) = game.sight(point) else continue
     bed = game.cliff().bed(index)

@@ -60,8 +60,6 @@ fn bare_beds(cliff: Cliff, x: Int) -> Set<Size> {
   var seen = Set<Size>(), under = Sight.sea, current = cliff.sight(Point { x, y: 0 })
   spec var base = 0
   for feet in 1..cliff_height / foot {
-    invariant every bed in seen { is_bare_right_through(cliff, bed, x) }
-    invariant 0 <= base < feet
     invariant every done in base..feet { cliff.sight(Point { x, y: done * foot }) == current }
     invariant if under is :rock(_) {
       base > 0 and under != current and cliff.sight(Point { x, y: (base - 1) * foot }) == under
@@ -71,7 +69,6 @@ fn bare_beds(cliff: Cliff, x: Int) -> Set<Size> {
     if here == current { continue }
     if (under, current, here) is (:rock(_), :rock(bed), :rock(_)) {
       prove is_bare_between(cliff, bed, x, base, feet)
-      prove is_bare_right_through(cliff, bed, x)
       seen.add(bed)
     }
 
