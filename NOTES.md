@@ -24,6 +24,8 @@ None.
 - A cliff has four or five faults, and each of them moves the seam. Between them, the seam may be below the sea or worn off the top.
 - The seam has two look-alikes, with the same rock, fossils and thickness. Any shell bed that's bare east of the first fault is one of them.
 - The replay starts 5 seconds after the last dig, or sooner at `r`. Space pauses it, the arrows step through it, and Enter skips it.
+- A bed that's partly bare gives its whole thickness, and a sketch gives the height of its middle, even if that's under grass. A bed that's wholly under grass gives nothing away.
+- If a sketch's label doesn't fit, its name is shortened or left out, and its figure is kept whole.
 - The wide views stretch heights, so folds and faults look steeper than they are. Only the closest is true to shape.
 - A cliff's number is from 0 to 4,294,967,295. `n` goes to the next number. Nothing is saved.
 - Below 40 by 12, the window asks for more room, and the game waits.

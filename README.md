@@ -22,22 +22,50 @@ It's best in a window of 80 by 24 or more, with 256 colors or more. With fewer, 
 Beds keep their order and spacing wherever they've been moved. So if the coal is 40 ft above the seam in the west, it's 40 ft above it everywhere. The beds that show by the meadow are seldom those that you saw at the start, and it takes a chain of measurements to get from one to the other.
 
 ## What's proved
+No proof here covers a calculation that overflows, which would stop with a panic.
+
+**What's in sight**
 - Any bed that's in sight at a point, on the bare cliff, in a pit or with the grass stripped, is the one that the cliff's history carried there. No tilt, fold or fault loses rock or makes any.
+- Rock above the sea is either bare or under grass. Below the turf, it's bare within 75 ft of a fault or a scar, unless it's by a grassy ledge or the meadow's slope. Elsewhere, no proof says where the patches of grass are.
+- A pit bares all of its rock, and changes nothing outside it. Stripping the grass bares all of the rock above the sea.
+- Between the sea and the turf, a seam that's under 16 ft thick is bare as far as the first fault. East of that, it isn't in sight anywhere until the game is won, or is over and the grass is stripped.
+
+**Digging**
 - The game is won exactly when a pit holds rock that settled as the seam. How a bed looks doesn't come into it.
-- The beds that a dig finds are exactly those with any part in its pit, each once, from the last to settle to the first.
 - There are three digs at most, and none after a win. Until then a dig is accepted exactly when it's on grass in the meadow, and one that's refused changes nothing.
-- East of the first fault, the seam isn't in sight anywhere until the game is won, or is over and the grass is stripped.
+- Until the game is over, a dig that's aimed at the seam in the meadow, above the sea, is accepted and wins.
+- The beds that a dig finds are exactly those with any part in its pit, each once, from the last to settle to the first.
+- No fault crosses a pit. If one bit of its rock settled straight above another, it's still higher by just as much. On an upright line through today's pit, rounding can blur a boundary by an inch or two, so the order there is only tested.
 
-These are about what's at each point. Turning that into cells and words on the screen is only tested.
+**Every cliff that's played**
 
-## What's checked on every cliff
-The game can only start on a cliff that has passed these checks. That much is proved, and the checks themselves are tested.
-- Each fault has a bed, of a rock that occurs nowhere else in the cliff, that's bare on both sides of it.
-- The seam is bare at the start, and under grass all along the meadow, where it's looked for every 10 ft.
-- A chain of beds that can be measured leads from the seam to the meadow.
+The game can only start on a cliff that has passed some checks, and they're proved to ensure all of this. That any cliff passes them is only tested.
+- Each fault has a bed, of a rock that occurs nowhere else in the cliff, that's bare at 5, 20 and 40 ft from it on both sides. The faults are over 80 ft apart.
+- There's a fault, and each one moved the rock of the meadow, seam and all, by at least the seam's thickness.
+- The seam is bare at the start. It's under grass, above the sea, at every inch along the meadow.
+- A chain of measurements leads from the seam to the meadow. Each is on an upright line that no fault crosses, between beds that are the seam or one of a kind. Those are bare at every foot from the bed below to the bed above. That adding the measurements up finds the seam is only tested.
+
+**The replay**
+- Each frame is the cliff's own history, cut short. Any bed that it shows at a point was carried there by the movements so far, and until the grass comes, all of the rock shows.
+- Each stage starts with the rock where the one before left it, and the last frame is the cliff that was played, without its pits. The heights partway through settling and erosion aren't proved.
+
+**The screen**
+- A pixel stands for something that's in sight within it, and takes no color from a bed that isn't. A sketch's label is for a bed that's bare in its row.
+- Until the game is over, two beds of the same rock and grain, such as the seam and a look-alike, get the same color, mark and letter. Two places that look the same get the same words under the picture.
+- Those words call a bed by its own rock, and in the review they say "the seam itself" of no other shell bed. A dig's report begins with "Ammonites!" exactly when the game is won.
+
+These stop at single pixels and phrases. That the right ones reach the right cells is only tested.
+
+## What's checked as it runs
+- The replay and the review can't begin until the game is over.
 
 ## What's only tested
-- The generator finds a cliff for a seed, and a simulated geologist who measures only bare rock wins it with her first dig.
-- A miss names the beds that the dig found, in full, and the order in which they settled is the order in which they lie in the pit.
-- Each stage of the replay starts where the one before ended, and the last is the cliff that was played.
-- The keys, the tape, the sketch and the drawing, in windows of any size.
+These are tried on cliffs with numbers that are drawn at random:
+- The generator finds a cliff, with four or five faults, a solid face, a seam that's 2 ft thick and two look-alikes. A simulated geologist who measures only bare rock wins it with her first dig.
+- At every zoom, in color and in letters, the picture, the sketch and the replay agree with what's in sight. No marker or shell bed that's bare right through is left out of the picture, unless it shares a pixel with another, a fault or a sign.
+- The sketch's readings are right, and so is the line under the picture.
+- Until the game is over, the whole screen stays the same if the beds that are out of sight are given other rocks and thicknesses.
+- A miss names the beds that the dig found, in full, and in the order in which they lie in the pit.
+- The replay's captions give each tilt, wavelength and throw as it's measured in the rock, and the review says which way each miss was from the seam, and how far.
+
+The keys, the tape, the signs and windows of any size are tested on a small cliff that's built by hand.
