@@ -1,5 +1,5 @@
 // What makes a cliff fair, in terms of what a player can see. These are only for claims. They share
-// no distance and no helper with puzzle's checks, so a check that's loosened no longer proves them.
+// only the geology with puzzle's checks, so a check that's loosened no longer proves them.
 import ./cliff { Cliff, cliff_height, cliff_length }
 import ./history { traced }
 import ./movement { Fault, Movement }
