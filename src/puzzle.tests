@@ -33,6 +33,12 @@ test "a marker isn't enough if it's been worn away on the west side" {
   expect not has_marker(cliff, cliff.history.faults()[0]) and Puzzle.of(cliff) is none
 }
 
+test "a marker isn't enough if only a sliver of it shows on one side" {
+  // The sea leaves a foot of it on the east, or the turf leaves a foot of it on the west.
+  cliff = each(with_movements([fault_at(1000, 0, -153)]), with_height(154))
+  expect not has_marker(cliff, cliff.history.faults()[0])
+}
+
 test "the seam has to be under the meadow" {
   expect not is_seam_under_meadow(with_height(35))
   expect Puzzle.of(Cliff { ..small_cliff(), meadow: each(feet(900, 1400), feet(1200, 1200)) })

@@ -273,6 +273,21 @@ test "without colors, the beds, the grass and the fault are drawn in letters" {
   expect screen.contains("\"\"\"\"\"\"") and not screen.contains("▀")
 }
 
+test "the picture shows the same marker on both sides of each fault" {
+  // This number once gave a cliff whose last fault had only a sliver of lava at the waterline.
+  var player = Player.of(App { ..App.new(9178), medium: :ink }, (80, 46))
+  for _ in player.app.game.cliff().history.faults() {
+    var west = "", east = ""
+    for row in player.press("]").lines()[2..43] {
+      (before, some(after)) = row.cut('|') else continue
+      west.add(before.last_bytes(5))
+      east.add(after.first_bytes(5))
+    }
+
+    expect west.chars.any(letter => letter is 'A'..='Z' and east.contains("{letter}"))
+  }
+}
+
 // Random keys rarely reach the meadow, so each run starts from one of these.
 const openings = ["", "s--", "{to_meadow}dm", "{three_misses}r", "{three_misses}r\rs"]
 
