@@ -1,6 +1,6 @@
 // What makes a cliff fair, in terms of what a player can see. These are only for claims. They share
 // only the geology with puzzle's checks, so a check that's loosened no longer proves them.
-import ./cliff { Cliff, cliff_height, cliff_length }
+import ./cliff { Cliff, Sight, cliff_height, cliff_length }
 import ./history { traced }
 import ./movement { Fault, Movement }
 import ./units { Point, foot }
@@ -18,11 +18,14 @@ pub spec fn are_faults_marked(cliff: Cliff) -> Bool {
   }
 }
 
-// Whether one such bed is bare at 5, 20 and 40 ft from the crack, on each side of it.
+// Whether one such bed is bare at 5, 20 and 40 ft from the crack, on each side of it. A sliver
+// won't do, so on each side she also has to see its base and its top at one of those distances.
 pub spec fn is_marked_on_both_sides(cliff: Cliff, fault: Fault) -> Bool {
   any bed in 0..cliff.history.column.beds.size {
     is_one_of_a_kind(cliff, bed)
       and every feet in [-40, -20, -5, 5, 20, 40] { is_bare_beside(cliff, bed, fault, feet * foot) }
+      and any feet in [-40, -20, -5] { is_whole_beside(cliff, bed, fault, feet * foot) }
+      and any feet in [5, 20, 40] { is_whole_beside(cliff, bed, fault, feet * foot) }
   }
 }
 
@@ -32,6 +35,42 @@ pub spec fn is_bare_beside(cliff: Cliff, bed: Size, fault: Fault, east: Int) -> 
       and fault.distance(point) == east
       and cliff.sight(point) == :rock(bed)
   }
+}
+
+// Whether the bed is bare at each foot from its base to its top, as are the beds on either side, on
+// the line that runs this far east of the crack.
+pub spec fn is_whole_beside(cliff: Cliff, bed: Size, fault: Fault, east: Int) -> Bool {
+  opaque
+
+  any top in 0..cliff_height / foot {
+    any base in 1..top { is_whole_between(cliff, bed, fault, east, base, top) }
+  }
+}
+
+pub spec fn is_whole_between(
+  cliff: Cliff,
+  bed: Size,
+  fault: Fault,
+  east: Int,
+  base: Int,
+  top: Int,
+) -> Bool {
+  opaque
+
+  is_other_bed(seen_beside(cliff, fault, east, base - 1), bed)
+    and is_other_bed(seen_beside(cliff, fault, east, top), bed)
+    and every feet in base..top { seen_beside(cliff, fault, east, feet) == :rock(bed) }
+}
+
+spec fn is_other_bed(seen: Sight?, bed: Size) -> Bool {
+  seen is some(:rock(other)) and other != bed
+}
+
+// What's in sight this far east of the crack and this many feet up, or none if a number overflows.
+pub spec fn seen_beside(cliff: Cliff, fault: Fault, east: Int, feet: Int) -> Sight? {
+  (x, y) = (fault.crack_at(feet * foot) + east, feet * foot)
+  if min(x, y) < Int.min_value() or max(x, y) > Int.max_value() { return none }
+  cliff.sight(Point { x, y })
 }
 
 // Whether there's a meadow, and neither it nor any height is out of the cursor's reach.
