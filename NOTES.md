@@ -5,7 +5,7 @@ None.
 
 ## Rules that must always hold
 1. Everything I see, at any zoom, in a pit or in the replay, comes from one history of the cliff.
-2. Every fault that moves the seam has a bed that I can't mistake for any other, bare on both sides of it.
+2. Every fault that moves the seam has a bed that I can't mistake for any other, bare from its base to its top on both sides of it.
 3. A dig wins if it strikes the original seam, and never for a layer that only looks like it.
 4. I get three digs. One that's refused costs nothing, and there are none once the game is over.
 5. The seam really is lost: past the first fault, I can't see it until I dig it up.

@@ -40,7 +40,7 @@ No proof here covers a calculation that overflows, which would stop with a panic
 **Every cliff that's played**
 
 The game can only start on a cliff that has passed some checks, and they're proved to ensure all of this. That any cliff passes them is only tested.
-- Each fault has a bed, of a rock that occurs nowhere else in the cliff, that's bare at 5, 20 and 40 ft from it on both sides. The faults are over 80 ft apart.
+- Each fault has a bed, of a rock that occurs nowhere else in the cliff, that's bare at 5, 20 and 40 ft from it on both sides. On each side, at one of those distances or more, it's bare at every foot from the bed below to the bed above. The faults are over 80 ft apart.
 - There's a fault, and each one moved the rock of the meadow, seam and all, by at least the seam's thickness.
 - The seam is bare at the start. It's under grass, above the sea, at every inch along the meadow.
 - A chain of measurements leads from the seam to the meadow. Each is on an upright line that no fault crosses, between beds that are the seam or one of a kind. Those are bare at every foot from the bed below to the bed above. That adding the measurements up finds the seam is only tested.

@@ -1,17 +1,18 @@
 // A Puzzle is a cliff that has been checked to be fair. The game accepts nothing else, so the
 // generator is free to propose whatever it likes.
 import ./blocks { Region, are_in_line }
-import ./cliff { Cliff, cliff_height, cliff_length }
+import ./cliff { Cliff, Sight, cliff_height, cliff_length }
 import ./fairness {
   are_cracks_apart, are_faults_marked, can_be_followed, do_faults_slip, is_bare_beside,
   is_marked_on_both_sides, is_meadow_unbroken, is_seam_buried_at, is_seam_there_to_dig,
-  is_within_bounds,
+  is_whole_beside, is_whole_between, is_within_bounds, seen_beside,
 }
 import ./movement { Fault }
 import ./trail { has_trail }
 import ./units { Point, Span, foot }
 
-// A marker has to show at each of these distances from a fault, so that it's more than a speck.
+// A marker has to show at each of these distances from a fault, so that it's more than a speck, and
+// to show whole at one of them.
 const marker_distances = [5 * foot, 20 * foot, 40 * foot]
 
 // Beds are looked for at every foot of height, and none is thinner than that.
@@ -88,18 +89,42 @@ fn has_marker(cliff: Cliff, fault: Fault) -> Bool {
   claim if result { is_marked_on_both_sides(cliff, fault) }
 
   any bed in 0..cliff.history.column.beds.size {
-    cliff.history.column.is_unmistakable(bed) and marker_distances.all(distance => {
-      shows_beside(cliff, bed, fault, -distance) and shows_beside(cliff, bed, fault, distance)
-    })
+    cliff.history.column.is_unmistakable(bed)
+      and marker_distances.all(distance => {
+        shows_beside(cliff, bed, fault, -distance) and shows_beside(cliff, bed, fault, distance)
+      })
+      and marker_distances.any(distance => shows_whole(cliff, bed, fault, -distance))
+      and marker_distances.any(distance => shows_whole(cliff, bed, fault, distance))
   }
 }
 
 fn shows_beside(cliff: Cliff, bed: Size, fault: Fault, east: Int) -> Bool {
   claim if result { is_bare_beside(cliff, bed, fault, east) }
 
-  any feet in 0..heights {
-    cliff.sight(Point { x: fault.x_at(feet * foot) + east, y: feet * foot }) == :rock(bed)
+  any feet in 0..heights { sight_beside(cliff, fault, east, feet) == :rock(bed) }
+}
+
+// Whether the bed is bare from the bed below to the bed above, so that it can be measured.
+fn shows_whole(cliff: Cliff, bed: Size, fault: Fault, east: Int) -> Bool {
+  claim if result { is_whole_beside(cliff, bed, fault, east) }
+
+  sights = List.filled_by(heights, feet => sight_beside(cliff, fault, east, feet))
+  base = sights.find(:rock(bed)) else return false
+  top = base + (sights[base..].find_where(seen => seen != :rock(bed)) else return false)
+  if base == 0 or (sights[base - 1], sights[top]) is not (:rock(_), :rock(_)) { return false }
+  prove every feet in 0..heights { seen_beside(cliff, fault, east, feet) == sights[feet] }
+  prove every feet in base..top { sights[feet] == :rock(bed) } by {
+    prove sights[base..][feet - base] == :rock(bed)
   }
+
+  prove is_whole_between(cliff, bed, fault, east, base, top)
+  true
+}
+
+fn sight_beside(cliff: Cliff, fault: Fault, east: Int, feet: Int) -> Sight {
+  claim seen_beside(cliff, fault, east, feet) == result
+
+  cliff.sight(Point { x: fault.x_at(feet * foot) + east, y: feet * foot })
 }
 
 // Whether the seam is in the cliff, above the sea, at every inch along the meadow.
