@@ -179,6 +179,16 @@ test "the tape measures a fault's offset, and the reading stays on the cliff" {
   expect not player.press("u").contains("↓40 ft")
 }
 
+test "a reading by the edge of the picture keeps all of its digits" {
+  // The tape ends up five columns from the edge, where this once read "↑13".
+  expect screen_after("]]Jm{"k".repeat(17)}m{"h".repeat(35)}").contains("↑136 ft")
+}
+
+test "two readings in one row don't cut each other short" {
+  screen = screen_after("mKKKmllJJmKKmk")
+  expect screen.contains("↑120 ft") and screen.contains("↑80 ft")
+}
+
 test "a dig at the end of the tape writes its reading down, and is reported" {
   screen = screen_after("{to_meadow}Kkmjjjjjjjjjd\r")
   expect screen.contains("struck the lost seam") and screen.contains("↓72 ft")
