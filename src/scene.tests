@@ -1,10 +1,12 @@
 // Draws generated cliffs at every zoom, and holds the pictures against the history.
 import random
 import ./camera { Zoom }
-import ./inspector { Inspector, cells_of }
+import ./inspector { Cell, Inspector, cells_of }
+import ./notebook { Notebook }
 import ./palette { Medium }
 import ./players { dig_somewhere, somewhere }
 import ./replay { Replay, replay_heights, stage_count }
+import ./samples { small_game }
 
 type Rows = Int where 5 <= it <= 30
 
@@ -56,4 +58,62 @@ test "the replay's picture is true to the history so far" (seed: u32, rows: Rows
     cells = cells_of(frame).map(row => row[column])
     expect inspector.errors(column, cells, point => snapshot.sight(cliff, point)) == []
   }
+}
+
+// Returns each figure in the row that isn't whole, or isn't a height in that row or one of these
+// readings. A pit's number is a single digit, so it can't be cut, and it's passed over.
+fn broken_figures(cells: [Cell], camera: Camera, row: Int, readings: [Text]) -> List<Text> {
+  var text =
+    cells.map(cell => if cell.style == cursor_style { "#" } else { cell.mark[..] }).join("")
+  for reading in readings { text = text.replace(reading, "#") }
+  if text.first_bytes(3).trim_start().to_int() is some(feet)
+      and text.first_bytes(3).size == 3
+      and camera.heights_of(row).has(feet * foot) {
+    text = text[3..]
+  }
+
+  if text.chars.any(char => char is '0'..='9' | '↑' | '↓') { [text] } else { [] }
+}
+
+fn broken_figures_in(frame: Frame, camera: Camera, readings: [Text]) -> List<Text> {
+  var broken = List<Text>()
+  for row, cells in cells_of(frame) { broken.append(broken_figures(cells, camera, row, readings)) }
+  broken
+}
+
+test "every figure on the picture is whole, however crowded it is" (seed: u32, rows: Rows) {
+  set_time_limit(120s)
+  var app = App.new(seed), rng = random.new(seed)
+  for _ in 0..rng.below(3) { dig_somewhere(edit app, edit rng) }
+  for zoom in Zoom.all {
+    app.cursor = somewhere(app.game, edit rng)
+    (app.notebook, app.is_aiming) = (Notebook.new(), rng.below(3) == 0)
+    camera = Camera.new(zoom, app.cursor, columns, rows)
+    for _ in 0..rng.between(1, 20) {
+      app.notebook.measure(camera.step(app.cursor, rng.between(-20, 20), rng.between(-3, 3)))
+    }
+
+    var tapes = copy app.notebook.measurements
+    if app.notebook.peg is some(from) { tapes.push(Measurement { from, to: app.cursor }) }
+    var frame = Frame.new((columns, rows))
+    draw_cliff(edit frame, app, camera)
+    expect broken_figures_in(frame, camera, tapes.map(tape => tape.reading())) == []
+  }
+
+  // The replay has the ruler too, and ends with the signs.
+  history = app.game.cliff().history
+  (last, camera) = (stage_count(history) - 1, Camera.fitting(replay_heights, columns, rows))
+  var frame = Frame.new((columns, rows))
+  draw_replay(edit frame, app, Replay { ticks: last * 40 }.snapshot(history), camera)
+  expect broken_figures_in(frame, camera, []) == []
+}
+
+test "a reading that has its row to itself is written, wherever its tape is in the picture" {
+  var app = App.of(0, small_game())
+  camera = Camera.new(:face, app.cursor, columns, 9)
+  end = Point { x: camera.x_of(each(0..columns)), y: app.cursor.y + 16 * foot }
+  for point in [Point { ..end, y: end.y + 136 * foot }, end] { app.notebook.measure(point) }
+  var frame = Frame.new((columns, 9))
+  draw_cliff(edit frame, app, camera)
+  expect frame.text().contains("↓136 ft")
 }
