@@ -25,6 +25,7 @@ None.
 - The seam has two look-alikes, with the same rock, fossils and thickness. Any shell bed that's bare east of the first fault is one of them.
 - The replay starts 5 seconds after the last dig, or sooner at `r`. Space pauses it, the arrows step through it, and Enter skips it.
 - A bed that's partly bare gives its whole thickness, and a sketch gives the height of its middle, even if that's under grass. A bed that's wholly under grass gives nothing away.
+- A figure on the picture is whole or left out. A tape's reading goes east of its end, or else west, and where readings crowd each other, the latest is kept.
 - If a sketch's label doesn't fit, its name is shortened or left out, and its figure is kept whole.
 - The wide views stretch heights, so folds and faults look steeper than they are. Only the closest is true to shape.
 - A cliff's number is from 0 to 4,294,967,295. `n` goes to the next number. Nothing is saved.

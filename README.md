@@ -63,6 +63,7 @@ These stop at single pixels and phrases. That the right ones reach the right cel
 These are tried on cliffs with numbers that are drawn at random:
 - The generator finds a cliff, with four or five faults, a solid face, a seam that's 2 ft thick and two look-alikes. A simulated geologist who measures only bare rock wins it with her first dig.
 - At every zoom, in color and in letters, the picture, the sketch and the replay agree with what's in sight. No marker or shell bed that's bare right through is left out of the picture, unless it shares a pixel with another, a fault or a sign.
+- No reading or height on the picture is cut off or partly covered.
 - The sketch's readings are right, and so is the line under the picture.
 - Until the game is over, the whole screen stays the same if the beds that are out of sight are given other rocks and thicknesses.
 - A miss names the beds that the dig found, in full, and in the order in which they lie in the pit.

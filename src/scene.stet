@@ -3,6 +3,7 @@ import extra/tui { Frame, Style, display_width }
 import ./app { App }
 import ./camera { Camera }
 import ./cliff { Cliff, cliff_height }
+import ./figures { Figures }
 import ./game { Pit }
 import ./notebook { Measurement }
 import ./palette { rgb }
@@ -35,21 +36,21 @@ pub fn draw_cliff(edit frame: Frame, app: App, camera: Camera) {
   }
 
   painter.paint(edit frame, point => app.sight(point))
-  draw_ruler(edit frame, camera)
   draw_signs(edit frame, cliff, camera)
-  for measurement in app.notebook.measurements { draw_tape(edit frame, measurement, camera) }
-  if app.notebook.peg is some(from) {
-    draw_tape(edit frame, Measurement { from, to: app.cursor }, camera)
-  }
+  var tapes = copy app.notebook.measurements
+  if app.notebook.peg is some(from) { tapes.push(Measurement { from, to: app.cursor }) }
+  for tape in tapes { draw_tape(edit frame, tape, camera) }
 
-  draw_pit_numbers(edit frame, app.game.pits, camera)
+  // Figures go on last, so that nothing covers part of one. They make way for the cursor.
+  var figures = Figures.new()
+  draw_cursor(edit frame, edit figures, app.cursor, camera)
   if app.is_aiming {
-    draw_pit_corners(edit frame, Pit { center: app.cursor }, camera)
+    draw_pit_corners(edit frame, edit figures, Pit { center: app.cursor }, camera)
   }
 
-  (column, row) = (camera.column_of(app.cursor.x), camera.row_of(app.cursor.y))
-  frame.put(column - 1, row, ">", cursor_style)
-  frame.put(column + 1, row, "<", cursor_style)
+  draw_pit_numbers(edit frame, edit figures, app.game.pits, camera)
+  for tape in reverse tapes { draw_reading(edit frame, edit figures, tape, camera) }
+  draw_ruler(edit frame, edit figures, camera)
 }
 
 pub fn draw_replay(edit frame: Frame, app: App, snapshot: Snapshot, camera: Camera) {
@@ -63,8 +64,9 @@ pub fn draw_replay(edit frame: Frame, app: App, snapshot: Snapshot, camera: Came
   }
 
   painter.paint(edit frame, point => snapshot.sight(cliff, point))
-  draw_ruler(edit frame, camera)
   if snapshot.stage is :greening { draw_signs(edit frame, cliff, camera) }
+  var figures = Figures.new()
+  draw_ruler(edit frame, edit figures, camera)
 }
 
 // Puts text so that it's centered on a point, and `rows_above` it.
@@ -85,10 +87,10 @@ fn put_label(
 }
 
 // Marks round heights down the left edge.
-fn draw_ruler(edit frame: Frame, camera: Camera) {
+fn draw_ruler(edit frame: Frame, edit figures: Figures, camera: Camera) {
   step = [2, 10, 20, 50].first_where(feet => feet * foot >= 3 * camera.cell_height) else 100
   for feet in 0..=cliff_height / foot by step {
-    frame.put(0, camera.row_of(feet * foot), "{feet}".pad_start(3), label_style)
+    _ = figures.put(edit frame, 0, camera.row_of(feet * foot), "{feet}".pad_start(3), label_style)
   }
 }
 
@@ -116,20 +118,27 @@ fn draw_signs(edit frame: Frame, cliff: Cliff, camera: Camera) {
   )
 }
 
-fn draw_pit_numbers(edit frame: Frame, pits: [Pit], camera: Camera) {
-  for index, pit in pits {
-    top = Point { ..pit.center, y: pit.up().high - 1 }
-    put_label(edit frame, camera, top, 1, "{index + 1}", cursor_style)
+fn draw_cursor(edit frame: Frame, edit figures: Figures, cursor: Point, camera: Camera) {
+  (column, row) = (camera.column_of(cursor.x), camera.row_of(cursor.y))
+  _ = figures.put(edit frame, column - 1, row, ">", cursor_style)
+  _ = figures.put(edit frame, column + 1, row, "<", cursor_style)
+}
+
+// Where two pits share a cell, it has the number of the later one.
+fn draw_pit_numbers(edit frame: Frame, edit figures: Figures, pits: [Pit], camera: Camera) {
+  for index, pit in reverse pits {
+    (column, row) = (camera.column_of(pit.center.x), camera.row_of(pit.up().high - 1) - 1)
+    _ = figures.put(edit frame, column, row, "{index + 1}", cursor_style)
   }
 }
 
-fn draw_pit_corners(edit frame: Frame, pit: Pit, camera: Camera) {
+fn draw_pit_corners(edit frame: Frame, edit figures: Figures, pit: Pit, camera: Camera) {
   (left, right) = (camera.column_of(pit.across().low), camera.column_of(pit.across().high - 1))
   (top, bottom) = (camera.row_of(pit.up().high - 1), camera.row_of(pit.up().low))
-  frame.put(left, top, "┌", cursor_style)
-  frame.put(right, top, "┐", cursor_style)
-  frame.put(left, bottom, "└", cursor_style)
-  frame.put(right, bottom, "┘", cursor_style)
+  _ = figures.put(edit frame, left, top, "┌", cursor_style)
+  _ = figures.put(edit frame, right, top, "┐", cursor_style)
+  _ = figures.put(edit frame, left, bottom, "└", cursor_style)
+  _ = figures.put(edit frame, right, bottom, "┘", cursor_style)
 }
 
 // The tape hangs straight down or up to its far end, since only the height is read.
@@ -143,5 +152,12 @@ fn draw_tape(edit frame: Frame, tape: Measurement, camera: Camera) {
   }
 
   frame.put(camera.column_of(tape.from.x), start, "+", tape_style)
-  frame.put(column + 2, end, tape.reading(), tape_style)
+}
+
+// The reading goes east of the tape's far end, or west if there's no room.
+fn draw_reading(edit frame: Frame, edit figures: Figures, tape: Measurement, camera: Camera) {
+  (column, row, reading) = (camera.column_of(tape.to.x), camera.row_of(tape.to.y), tape.reading())
+  for start in [column + 2, column - 1 - display_width(reading)] {
+    if figures.put(edit frame, start, row, reading, tape_style) { return }
+  }
 }
