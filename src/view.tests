@@ -250,6 +250,23 @@ test "the review says how far off each dig was" {
     .contains("Dig 1 was 24 ft too high. Dig 2 struck the seam.")
 }
 
+test "the smallest window still has the digs left, a bed's grain, each throw and every score" {
+  (keys, text) = each(
+    ("", "digs ●●●"),
+    ("", "cliff 0"),
+    ("", "? help"),
+    ("+", "packed with ammonites, 2 ft thick"),
+    ("{three_misses}r l", "40 ft."),
+    ("{three_misses}r\r", "Dig 3"),
+    ("{three_misses}r\r", "n next cliff"),
+  )
+
+  var player = Player()
+  _ = player.press(keys)
+  player.session.resize((min_columns, min_rows))
+  expect player.screen().contains(text)
+}
+
 test "the review strips the grass, and tells the seam from its look-alike" {
   var player = Player()
   _ = player.press("{three_misses}r\r")
