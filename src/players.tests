@@ -1,7 +1,7 @@
 // Plays the game in a Session, which runs the view with no terminal.
 import random { Rng }
 import extra/term_ui as ui
-import extra/tui { Frame }
+import extra/tui { Frame, Style }
 import ./app { App }
 import ./cliff { cliff_height, cliff_length }
 import ./game { Game }
@@ -39,12 +39,29 @@ pub fn Player.wait(edit self, time: Duration) -> Text {
   @screen()
 }
 
-// Returns the rows between the line about the cursor and the key hints, as one line.
-pub fn advice_on(screen: Str) -> Text {
-  rows = screen.lines()
-  lens = rows.find_where(row => row.contains(" mi east, ")) else panic("the cursor has a line")
-  hints = rows.find_where(row => row.starts_with("←↑↓→")) else panic("the keys have a line")
-  rows[lens + 1..hints].map(row => row.trim()).join(" ")
+// Returns the rows under the title bar that are wholly in this style, as one line.
+fn Player.words_in(edit self, style: Style) -> Text {
+  frame = @frame()
+  var rows = List<Text>()
+  for index, runs in frame.runs() {
+    words = runs.filter(run => not run.text.is_blank())
+    if index > 0 and not words.is_empty() and words.all(run => run.style == style) {
+      rows.push(runs.map(run => run.text).join("").trim())
+    }
+  }
+
+  rows.join(" ")
+}
+
+// Returns the line about the cursor, or the replay's caption.
+pub fn Player.caption(edit self) -> Text { @words_in(Style { bold: true }) }
+
+pub fn Player.advice(edit self) -> Text { @words_in(Style { color: :yellow }) }
+
+// Types some keys, and returns the advice.
+pub fn Player.advice_after(edit self, keys: Str) -> Text {
+  @session.send_keys(keys)
+  @advice()
 }
 
 // Digs in the meadow, either close to a shell bed or at any height, unless the game is over.

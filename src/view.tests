@@ -4,7 +4,7 @@ import random
 import ./cliff { cliff_height }
 import ./game { Game, Pit }
 import ./palette { Medium }
-import ./players { Player, advice_on }
+import ./players { Player, dig_somewhere, somewhere }
 import ./samples { at_feet, small_game }
 import ./units { Point, foot }
 
@@ -74,7 +74,7 @@ test "a miss shows the rock in the pit" {
 // Goes to the meadow of a numbered cliff, types some keys, digs, and returns the report.
 fn report_after(seed: u32, keys: Str) -> Text {
   var player = Player.of(App { ..App.new(seed), shows_help: true })
-  advice_on(player.press("\r]]]]]]]{keys}d\r"))
+  player.advice_after("\r]]]]]]]{keys}d\r")
 }
 
 test "a miss names its beds from the uppermost to the lowest" {
@@ -92,7 +92,7 @@ test "a miss names its beds from the uppermost to the lowest" {
 
 fn report_at(seed: u32, cursor: Point) -> Text {
   var player = Player.of(App { ..App.new(seed), cursor })
-  advice_on(player.press("d\r"))
+  player.advice_after("d\r")
 }
 
 test "a sliver that touches neither side of the pit is reported too" {
@@ -153,8 +153,8 @@ test "each dig's report is true of its pit, in any meadow and window" (seed: u32
     cursor = Point { x: meadow.low + rng.below(meadow.size()), y: rng.below(cliff_height) }
     if player.app.game.refusal(cursor) is not none { continue }
     player.app.cursor = cursor
-    screen = player.press("d\r")
-    expect advice_on(screen) == true_report(player.app.game)
+    report = player.advice_after("d\r")
+    expect report == true_report(player.app.game)
   }
 }
 
@@ -265,6 +265,41 @@ test "the smallest window still has the digs left, a bed's grain, each throw and
   _ = player.press(keys)
   player.session.resize((min_columns, min_rows))
   expect player.screen().contains(text)
+}
+
+// Checks that the window says all that a wide one would.
+fn expect_all_words(edit player: Player) {
+  var wide = Player.of(player.app, (130, min_rows))
+  expect player.caption() == wide.caption() and player.advice() == wide.advice()
+  expect player.caption() != "" and player.advice() != ""
+
+  screen = player.screen()
+  expect not screen.contains("…") and screen.contains("q quit")
+  expect screen.lines()[0].contains("cliff {player.app.seed} ")
+  expect screen.contains(words.digs_left(player.app.game)) or player.app.phase is :replaying(_)
+}
+
+test "a window of any width says all that a wide one does" (seed: u32, columns: Width) {
+  set_time_limit(120s)
+  var player = Player.of(App.new(seed), (columns, min_rows)), rng = random.new(seed)
+  for keys in ["", "--", "+++", "d", "m", "KL", "m"] {
+    player.app.cursor = somewhere(player.app.game, edit rng)
+    _ = player.press(keys)
+    expect_all_words(edit player)
+  }
+
+  while not player.app.game.is_over() {
+    dig_somewhere(edit player.app, edit rng)
+    expect_all_words(edit player)
+  }
+
+  _ = player.press("r ")
+  while player.app.phase is :replaying(_) {
+    expect_all_words(edit player)
+    _ = player.press("l")
+  }
+
+  expect_all_words(edit player)
 }
 
 test "the review strips the grass, and tells the seam from its look-alike" {

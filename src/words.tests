@@ -2,7 +2,7 @@
 import random
 import ./camera { Zoom }
 import ./cliff { Sight, cliff_height }
-import ./players { Player, advice_on, dig_somewhere, somewhere }
+import ./players { Player, dig_somewhere, somewhere }
 import ./replay { Snapshot }
 import ./units { Point, foot, mile }
 
@@ -30,7 +30,7 @@ fn finished_game(seed: u32) -> Player {
 test "the review says which way each miss was from the seam, and how far" (seed: u32) {
   set_time_limit(120s)
   var player = finished_game(seed)
-  scores = advice_on(player.press("r\r")).split_text(". ").list()
+  scores = player.advice_after("r\r").split_text(". ").list()
   app = player.app
   expect scores.size == app.game.pits.size
   for index, pit in app.game.pits {
