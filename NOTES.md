@@ -19,7 +19,8 @@ None.
 - The middle of a pit has to be on grass. Bare rock, the sky and an earlier pit are refused.
 - A miss names each bed that has any part in the pit, once, from the uppermost to the lowest. Two separate beds of the same rock are both named, and so is a sliver that's too thin to be drawn.
 - If any part of a look-alike is in the pit, a miss says only that. No miss says which way the seam is until the review.
-- A report that's too long for the window goes on to more rows, which are taken from the picture.
+- Words under the picture that are too long for the window go on to more rows, which are taken from the picture.
+- A narrow window leaves out the game's title, the first of the key hints and, last of all, the scale. The cliff's number and the digs left always show.
 - A dig that's made while the tape is pegged ends that measurement, and writes it on the cliff.
 - A cliff has four or five faults, and each of them moves the seam. Between them, the seam may be below the sea or worn off the top.
 - The seam has two look-alikes, with the same rock, fossils and thickness. Any shell bed that's bare east of the first fault is one of them.

@@ -33,7 +33,7 @@ fn note_beds(edit beds: Set<Size>, game: Game, camera: Camera, x: Int) {
 // Returns the beds that she can see in the picture or the sketch, or has been told of by a dig.
 fn known_beds(app: App) -> Set<Size> {
   game = app.game
-  picture_rows = rows - 4 - advice(app, columns).lines().size
+  picture_rows = rows - 5 - advice(app, columns).lines().size
   beside = if app.sketch is none { 0 } else { sketch_columns(columns) }
   view = Camera.new(app.zoom, app.cursor, columns - beside, picture_rows)
   var beds = Set.of(game.latest_beds)

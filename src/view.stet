@@ -1,6 +1,6 @@
 // How the screen is laid out, and what each key does.
 import extra/term_ui as ui
-import extra/tui { Key, Style }
+import extra/tui { Key, Style, display_width }
 import ./app { App }
 import ./camera { Camera }
 import ./help { help_text }
@@ -13,8 +13,13 @@ import ./words
 const min_columns = 40
 const min_rows = 12
 
-// The rows above and below the picture.
-const text_rows = 5
+const title = "Follow the Lost Seam"
+
+// The title bar, the line below it and the key hints.
+const fixed_rows = 3
+
+// The longest caption, or line about the cursor, fits in this many columns.
+const caption_columns = 72
 
 const replay_tick = 70ms
 
@@ -36,9 +41,9 @@ pub fn show(edit app: App) {
     if columns < min_columns or rows < min_rows {
       ui.text("The cliff needs a window of at least {min_columns} by {min_rows}. Press q to quit.")
     } else if app.phase is :replaying(replay) {
-      watch(edit app, replay, columns, rows - text_rows)
+      watch(edit app, replay, columns, rows - fixed_rows - caption_rows(columns))
     } else {
-      explore(edit app, columns, rows - text_rows)
+      explore(edit app, columns, rows - fixed_rows - caption_rows(columns))
     }
   })
 
@@ -48,7 +53,7 @@ pub fn show(edit app: App) {
 }
 
 fn help_page(edit app: App) {
-  ui.dialog("help", "Follow the Lost Seam", width: :fixed(76), () => {
+  ui.dialog("help", title, width: :fixed(76), () => {
     ui.column(gap: 1, padding: (1, 0), () => {
       ui.text(help_text)
       ui.label("Press Enter to go to the cliff.", style: Style { bold: true })
@@ -59,16 +64,13 @@ fn help_page(edit app: App) {
   })
 }
 
+// `rows` are for the picture and the advice.
 fn explore(edit app: App, columns: Int, rows: Int) {
   beside = if app.sketch is none { 0 } else { sketch_columns(columns) }
   advice = words.advice(app, columns)
-
-  // Any lines of advice after the first come out of the picture's rows.
-  camera = Camera.new(app.zoom, app.cursor, columns - beside, rows - advice.count("\n"))
-  title_bar(
-    app,
-    "{in_feet(camera.columns * camera.cell_width)} across  {words.digs_left(app.game)}",
-  )
+  camera = Camera.new(app.zoom, app.cursor, columns - beside, rows - advice.lines().size)
+  scale = "{in_feet(camera.columns * camera.cell_width)} across"
+  title_bar(app, "{scale}  {words.digs_left(app.game)}", columns)
   ui.label(words.route_map(app, columns), style: Style { dim: true })
   ui.row(height: :fill, () => {
     ui.canvas((edit frame) => scene.draw_cliff(edit frame, app, camera))
@@ -79,9 +81,9 @@ fn explore(edit app: App, columns: Int, rows: Int) {
     }
   })
 
-  ui.label(words.lens(app, camera), style: Style { bold: true })
+  caption(words.lens(app, camera), columns)
   for line in advice.lines() { ui.label(line, style: Style { color: :yellow }) }
-  ui.label(key_hints(app), style: Style { dim: true })
+  hint_bar(key_hints(app), columns)
 
   handle_travel_keys(edit app, camera)
   handle_notebook_keys(edit app)
@@ -100,16 +102,17 @@ fn key_hints(app: App) -> Str {
   "←↑↓→ move  +- zoom  [] jump  m measure  s sketch  d dig  ? help  q quit"
 }
 
+// `rows` are for the picture and the line about the outcome.
 fn watch(edit app: App, replay: Replay, columns: Int, rows: Int) {
   history = app.game.cliff().history
-  (snapshot, camera) = (replay.snapshot(history), Camera.fitting(replay_heights, columns, rows))
+  (snapshot, camera) = (replay.snapshot(history), Camera.fitting(replay_heights, columns, rows - 1))
   (done, stages) = (replay.stage_index() + 1, stage_count(history))
-  title_bar(app, if replay.is_paused { "replay paused" } else { "replay" })
+  title_bar(app, if replay.is_paused { "replay paused" } else { "replay" }, columns)
   ui.label("● ".repeat(done) + "○ ".repeat(stages - done), style: Style { dim: true })
   ui.canvas((edit frame) => scene.draw_replay(edit frame, app, snapshot, camera))
-  ui.label(words.caption(history, snapshot.stage), style: Style { bold: true })
+  caption(words.caption(history, snapshot.stage), columns)
   ui.label(words.outcome(app.game), style: Style { color: :yellow })
-  ui.label("space pause  ←→ step  Enter skip to the end  q quit", style: Style { dim: true })
+  hint_bar("space pause  ←→ step  Enter skip  q quit", columns)
 
   var next = replay
   if not (replay.is_paused or app.shows_help) and ui.every("replay", replay_tick) {
@@ -123,12 +126,38 @@ fn watch(edit app: App, replay: Replay, columns: Int, rows: Int) {
   if ui.is_pressed(:enter) { app.review() }
 }
 
-fn title_bar(app: App, detail: Str) {
+// A narrow window goes without the game's title, and then without the first of the details.
+fn title_bar(app: App, details: Str, columns: Int) {
+  number = "cliff {app.seed}"
   ui.row(gap: 2, () => {
-    ui.label("Follow the Lost Seam", style: Style { bold: true })
-    ui.label("cliff {app.seed}", style: Style { dim: true }, width: :fill)
-    ui.label(detail)
+    if display_width("{title}  {number}  {details}") <= columns {
+      ui.label(title, style: Style { bold: true })
+    }
+
+    ui.label(number, style: Style { dim: true }, width: :fill)
+    ui.label(last_that_fit(details, columns - display_width(number) - 2))
   })
+}
+
+// The rows depend only on the window, so that the picture holds still as the words change.
+fn caption_rows(columns: Int) -> Size {
+  if columns < caption_columns { 2 } else { 1 }
+}
+
+fn caption(text: Str, columns: Int) {
+  ui.column(height: :fixed(caption_rows(columns)), () => ui.text(text, style: Style { bold: true }))
+}
+
+fn hint_bar(hints: Str, columns: Int) {
+  ui.label(last_that_fit(hints, columns), style: Style { dim: true })
+}
+
+// Leaves out the first of these phrases, which are two spaces apart, until the rest fit.
+fn last_that_fit(phrases: Str, columns: Int) -> Str {
+  var kept = phrases
+  while display_width(kept) > columns { kept = kept.cut_text("  ").1 else break }
+
+  kept
 }
 
 fn is_typed(chars: Str) -> Bool {

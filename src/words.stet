@@ -88,9 +88,11 @@ pub fn digs_left(game: Game) -> Text {
   "digs {"●".repeat(game.digs_left())}{"○".repeat(max_digs - game.digs_left())}"
 }
 
-// Says what has just happened, or else what to do. A dig's report takes as many lines as it needs
-// to fit in `columns`, since every bed in it counts.
-pub fn advice(app: App, columns: Size) -> Text {
+// Says what has just happened, or else what to do, in as many lines as it takes to fit in
+// `columns`.
+pub fn advice(app: App, columns: Size) -> Text { wrapped(latest_advice(app), columns) }
+
+fn latest_advice(app: App) -> Text {
   if app.refusal is some(reason) { return explain(reason) }
   if app.is_aiming {
     return "Move the pit if you like. Enter digs it, and Esc thinks again."
@@ -102,7 +104,7 @@ pub fn advice(app: App, columns: Size) -> Text {
   }
 
   if app.phase is :reviewing(_) { return scorecard(app.game) }
-  if dig_report(app.game) is some(report) { return wrapped(report, columns) }
+  if dig_report(app.game) is some(report) { return report }
   "The gold seam is lost at a fault. Follow it east, and dig for it in the meadow."
 }
 
