@@ -41,6 +41,15 @@ test "brackets jump between the outcrop, the faults and the meadow" {
   expect after_keys("KKKKKK]").cursor == at_feet(1000, 240)
 }
 
+test "a jump from high up lands on a fault that leans" {
+  var player = Player.of(App { ..App.new(9), medium: :ink })
+  expect player.press("]]]]]]KKK[[[[[+++").contains("|")
+}
+
+test "a jump to the seam lands on it, from any height" {
+  expect screen_after("]]{each("KK", "J")}[[+++").contains("shell bed, packed with ammonites")
+}
+
 test "a window that's too small says so, and q still quits" {
   var player = Player((39, 24))
   expect player.press("q").contains("needs a window") and player.session.has_quit()
