@@ -1,7 +1,7 @@
 // A Session runs the view with no terminal. Unless it has a number, the cliff is the one in
 // samples.tests.
 import random
-import ./cliff { cliff_height }
+import ./cliff { cliff_height, cliff_length }
 import ./game { Game, Pit }
 import ./palette { Medium }
 import ./players { Player, dig_somewhere, somewhere }
@@ -48,6 +48,41 @@ test "a jump from high up lands on a fault that leans" {
 
 test "a jump to the seam lands on it, from any height" {
   expect screen_after("]]{each("KK", "J")}[[+++").contains("shell bed, packed with ammonites")
+}
+
+type Height = Int where 0 <= it < cliff_height
+
+test "jumps visit the seam, each fault and the meadow once, from any height" (
+  seed: u32,
+  y: Height,
+  is_eastward: Bool,
+) {
+  set_time_limit(120s)
+  var app = App.new(seed), visits = List<Text>()
+  cliff = copy app.game.cliff()
+  faults = cliff.history.faults()
+  app.cursor = Point { x: if is_eastward { 0 } else { cliff_length - 1 }, y }
+  loop {
+    before = app.cursor
+    if is_eastward { app.jump_east() } else { app.jump_west() }
+    if app.cursor == before { break }
+    expect app.sight(app.cursor) is :grass | :rock(_)
+    if app.sight(app.cursor) == :rock(cliff.seam) and app.cursor.x == cliff.outcrop.x {
+      visits.push("seam")
+    } else if faults.find_where(fault => fault.distance(app.cursor) == 0) is some(index) {
+      visits.push("fault {index}")
+    } else {
+      visits.push(if cliff.meadow.has(app.cursor.x) { "meadow" } else { "nowhere" })
+    }
+
+    // She sets out from the seam at any height, too.
+    if visits.last() == "seam" { app.cursor.y = y }
+  }
+
+  var route = List.filled_by(faults.size, index => "fault {index}")
+  route.insert(0, "seam")
+  route.push("meadow")
+  expect visits == if is_eastward { route } else { route.reversed() }
 }
 
 test "a window that's too small says so, and q still quits" {
