@@ -28,6 +28,7 @@ None.
 - A bed that's partly bare gives its whole thickness, and a sketch gives the height of its middle, even if that's under grass. A bed that's wholly under grass gives nothing away.
 - A figure on the picture is whole or left out. A tape's reading goes east of its end, or else west, and where readings crowd each other, the latest is kept.
 - If a sketch's label doesn't fit, its name is shortened or left out, and its figure is kept whole.
+- A jump to a fault or the meadow keeps the cursor's height, unless that would leave it in the air. A jump to the outcrop lands on the seam.
 - The wide views stretch heights, so folds and faults look steeper than they are. Only the closest is true to shape.
 - A cliff's number is from 0 to 4,294,967,295. `n` goes to the next number. Nothing is saved.
 - Below 40 by 12, the window asks for more room, and the game waits.

@@ -63,28 +63,31 @@ pub fn App.move(edit self, camera: Camera, east: Int, up: Int) {
   @refusal = none
 }
 
-// Returns where the outcrop, each fault and the meadow are at the cursor's height, from the west.
-fn App.stops(self) -> List<Int> {
+// Returns where a jump lands at the outcrop, each fault and the meadow, from the west.
+fn App.stops(self) -> List<Point> {
   cliff = @game.cliff()
-  var stops: List<Int> = [cliff.outcrop.x]
-  for fault in cliff.history.faults() { stops.push(fault.x_at(@cursor.y)) }
-  stops.push(cliff.meadow.middle())
+  var stops: List<Point> = [cliff.outcrop]
+  for fault in cliff.history.faults() { stops.push(@landing(y => fault.x_at(y))) }
+  stops.push(@landing(_ => cliff.meadow.middle()))
   stops
 }
 
+// Returns the point on this line that's at the cursor's height, or as near as keeps out of the air.
+fn App.landing(self, x_at: fn(Int) -> Int) -> Point {
+  var y = @cursor.y
+  while y > @game.cliff().history.skyline.height_at(x_at(y)) - 10 * foot { y -= 1 }
+  Point { x: x_at(y), y }
+}
+
 pub fn App.jump_east(edit self) {
-  if @stops().first_where(x => x > @cursor.x) is some(x) { @jump_to(x) }
+  if @stops().first_where(stop => stop.x > @cursor.x) is some(stop) { @jump_to(stop) }
 }
 
 pub fn App.jump_west(edit self) {
-  if @stops().last_where(x => x < @cursor.x) is some(x) { @jump_to(x) }
+  if @stops().last_where(stop => stop.x < @cursor.x) is some(stop) { @jump_to(stop) }
 }
 
-// The cursor keeps its height, unless that would leave it in the air.
-fn App.jump_to(edit self, x: Int) {
-  @cursor = Point { x, y: min(@cursor.y, @game.cliff().history.skyline.height_at(x) - 10 * foot) }
-  @refusal = none
-}
+fn App.jump_to(edit self, stop: Point) { (@cursor, @refusal) = (stop, none) }
 
 // Marks out a pit at the cursor, from close enough to see its edges.
 pub fn App.aim(edit self) {
