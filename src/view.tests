@@ -356,6 +356,14 @@ test "the review strips the grass, and tells the seam from its look-alike" {
   expect player.press("g").contains("meadow grass")
 }
 
+test "a sketch in the review shows the rock that stripping the grass has bared" {
+  var player = Player()
+  _ = player.press("{three_misses}r\r")
+  player.app.cursor = at_feet(1250, 41)
+  expect player.press("s").contains("shell bed ↑0 ft")
+  expect not player.press("g").contains("shell bed")
+}
+
 test "the next cliff starts afresh, but only from the review" {
   expect after_keys(each("n", "{three_misses}n")).seed == 0
   expect after_keys("ms{three_misses}r\rn") == App.new(1)
