@@ -1,6 +1,7 @@
 // Sketches generated cliffs at every zoom, and holds the strip and its labels against the history.
-import random
+import random { Rng }
 import ./camera { Zoom }
+import ./game { max_digs }
 import ./inspector { Cell, Inspector, cells_of }
 import ./palette { Medium }
 import ./players { dig_somewhere, somewhere }
@@ -32,9 +33,9 @@ fn extent_of(game: Game, bed: Size, inside: Point) -> Span {
 }
 
 // Whether the label could be that of the bed which is in sight at this point.
-fn Label.fits(self, game: Game, made_at: Point, point: Point) -> Bool {
-  :rock(index) = game.sight(point) else return false
-  bed = game.cliff().bed(index)
+fn Label.fits(self, app: App, made_at: Point, point: Point) -> Bool {
+  :rock(index) = app.sight(point) else return false
+  bed = app.game.cliff().bed(index)
   is_named = if @name.strip_suffix("…") is some(start) {
     bed.rock.title.starts_with(start)
   } else {
@@ -46,7 +47,7 @@ fn Label.fits(self, game: Game, made_at: Point, point: Point) -> Bool {
 
   // A reading is to the nearest foot, and rounding can leave a boundary an inch or two out. A bed
   // that's cut short by a fault or by the skyline is read as if it went on.
-  (extent, half) = (extent_of(game, index, point), bed.thickness() / 2)
+  (extent, half) = (extent_of(app.game, index, point), bed.thickness() / 2)
   bed.rock.kind is not :common and [extent.low + half, extent.high - half].any(middle => {
     (made_at.y + rise - middle).abs() <= 6 + 3
   })
@@ -68,7 +69,7 @@ fn sketch_errors(app: App, made_at: Point, columns: Int, rows: Int) -> List<Text
   }
 
   inspector = Inspector { medium: app.medium, camera, history: game.cliff().history }
-  var errors = inspector.errors(5, cells.map(row => row[5]), point => game.sight(point))
+  var errors = inspector.errors(5, cells.map(row => row[5]), point => app.sight(point))
   if not frame.text().lines()[0].trim_end().ends_with(in_miles(made_at.x)) {
     errors.push("it doesn't say where it was made")
   }
@@ -78,12 +79,12 @@ fn sketch_errors(app: App, made_at: Point, columns: Int, rows: Int) -> List<Text
     heights = camera.heights_of(row)
     points = List.filled_by(heights.size(), up => Point { ..made_at, y: heights.low + up })
     label = read_label(cells[row][9..])
-    if labels[row] != "" and not points.any(point => label.fits(game, made_at, point)) {
+    if labels[row] != "" and not points.any(point => label.fits(app, made_at, point)) {
       errors.push("{labels[row]} isn't in row {row}")
     }
 
     // A vivid bed that's bare for 4 inches around its middle has a reading in that row.
-    is_due = points[4..points.size - 4].any(point => is_bare_middle(game, point))
+    is_due = points[4..points.size - 4].any(point => is_bare_middle(app, point))
     if is_due and label.rise is none { errors.push("row {row} has no reading") }
     if label.rise is not none and labels[row] == labels[row - 1] {
       errors.push("{labels[row]} is there twice")
@@ -93,15 +94,23 @@ fn sketch_errors(app: App, made_at: Point, columns: Int, rows: Int) -> List<Text
   errors
 }
 
-fn is_bare_middle(game: Game, point: Point) -> Bool {
-  :rock(index) = game.sight(point) else return false
-  bed = game.cliff().bed(index)
+fn is_bare_middle(app: App, point: Point) -> Bool {
+  :rock(index) = app.sight(point) else return false
+  bed = app.game.cliff().bed(index)
   bed.rock.kind is not :common
-    and game.cliff().history.origin(point).y == bed.middle()
-    and every y in point.y - 4..=point.y + 4 { game.sight(Point { ..point, y }) == :rock(index) }
+    and app.game.cliff().history.origin(point).y == bed.middle()
+    and every y in point.y - 4..=point.y + 4 { app.sight(Point { ..point, y }) == :rock(index) }
 }
 
-test "a sketch is true to the place where it was made, at every zoom" (
+fn expect_true_sketches(edit app: App, edit rng: Rng, columns: Int, rows: Int) {
+  for zoom in Zoom.all {
+    (app.cursor, app.zoom, app.medium) =
+      (somewhere(app.game, edit rng), zoom, Medium.all[rng.below(2)])
+    expect sketch_errors(app, somewhere(app.game, edit rng), columns, rows) == []
+  }
+}
+
+test "a sketch is true to the place where it was made, at every zoom and in the review" (
   seed: u32,
   columns: Width,
   rows: Rows,
@@ -109,9 +118,9 @@ test "a sketch is true to the place where it was made, at every zoom" (
   set_time_limit(120s)
   var app = App.new(seed), rng = random.new(seed)
   for _ in 0..rng.below(4) { dig_somewhere(edit app, edit rng) }
-  for zoom in Zoom.all {
-    (app.cursor, app.zoom, app.medium) =
-      (somewhere(app.game, edit rng), zoom, Medium.all[rng.below(2)])
-    expect sketch_errors(app, somewhere(app.game, edit rng), columns, rows) == []
-  }
+  expect_true_sketches(edit app, edit rng, columns, rows)
+
+  for _ in 0..max_digs { dig_somewhere(edit app, edit rng) }
+  app.review()
+  expect_true_sketches(edit app, edit rng, columns, rows)
 }
