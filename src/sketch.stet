@@ -3,7 +3,6 @@
 import extra/tui { Frame, Style }
 import ./app { App }
 import ./camera { Camera }
-import ./game { Game }
 import ./notebook { Measurement }
 import ./picture { Painter }
 import ./rock { Rock }
@@ -17,7 +16,7 @@ pub fn sketch_columns(screen_columns: Int) -> Int { min(28, screen_columns * 2 /
 pub fn draw_sketch(edit frame: Frame, app: App, made_at: Point, view: Camera) {
   claim before Painter.paint(painter, _, _) { painter.spotlight is none }
 
-  game = app.game
+  cliff = app.game.cliff()
   cursor_row = view.row_of(app.cursor.y)
   camera = Camera {
     ..view,
@@ -27,23 +26,18 @@ pub fn draw_sketch(edit frame: Frame, app: App, made_at: Point, view: Camera) {
   }
 
   var strip = Frame.new((strip_columns, camera.rows))
-  painter = Painter {
-    medium: app.medium,
-    camera,
-    history: game.cliff().history,
-    meadow: game.cliff().meadow,
-  }
+  painter = Painter { medium: app.medium, camera, history: cliff.history, meadow: cliff.meadow }
 
-  painter.paint(edit strip, point => game.sight(point))
+  painter.paint(edit strip, point => app.sight(point))
   frame.put_frame(2, 0, strip)
   frame.put(1, cursor_row, ">", Style { bold: true })
 
   room = frame.columns - label_column
   for row in 1..camera.rows {
-    if named_bed(game, made_at.x, camera.heights_of(row), camera.shows_grain())
+    if named_bed(app, made_at.x, camera.heights_of(row), camera.shows_grain())
         is some((bed, middle)) {
       reading = Measurement { from: made_at, to: middle }.reading()
-      frame.put(label_column, row, label(game.cliff().bed(bed).rock, reading, room), Style {})
+      frame.put(label_column, row, label(cliff.bed(bed).rock, reading, room), Style {})
     }
   }
 
@@ -52,15 +46,15 @@ pub fn draw_sketch(edit frame: Frame, app: App, made_at: Point, view: Camera) {
 
 // Finds a bare bed whose middle is between these heights, and returns it with that middle. Markers
 // and shell beds come first. Common beds are named only from close by.
-fn named_bed(game: Game, x: Int, heights: Span, is_close: Bool) -> (Size, Point)? {
-  claim if result is some((bed, _)) { is_bare_within(game, bed, x, heights) }
+fn named_bed(app: App, x: Int, heights: Span, is_close: Bool) -> (Size, Point)? {
+  claim if result is some((bed, _)) { is_bare_within(app, bed, x, heights) }
 
-  history = game.cliff().history
+  history = app.game.cliff().history
   var named: (Size, Point)? = none
   for y in heights.low..heights.high by foot / 4 {
     point = Point { x, y }
-    :rock(index) = game.sight(point) else continue
-    bed = game.cliff().bed(index)
+    :rock(index) = app.sight(point) else continue
+    bed = app.game.cliff().bed(index)
     is_common = bed.rock.kind is :common
     if is_common and not is_close { continue }
     if not history.has_level_within(bed.middle(), point, heights) { continue }
@@ -71,8 +65,8 @@ fn named_bed(game: Game, x: Int, heights: Span, is_close: Bool) -> (Size, Point)
   named
 }
 
-spec fn is_bare_within(game: Game, bed: Size, x: Int, heights: Span) -> Bool {
-  any y in heights.low..heights.high { game.sight(Point { x, y }) == :rock(bed) }
+spec fn is_bare_within(app: App, bed: Size, x: Int, heights: Span) -> Bool {
+  any y in heights.low..heights.high { app.sight(Point { x, y }) == :rock(bed) }
 }
 
 // A marker or a shell bed comes with its height from where the sketch was made. This is told only

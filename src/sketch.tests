@@ -1,7 +1,7 @@
 // Sketches generated cliffs at every zoom, and holds the strip and its labels against the history.
 import random { Rng }
 import ./camera { Zoom }
-import ./game { max_digs }
+import ./game { Game, max_digs }
 import ./inspector { Cell, Inspector, cells_of }
 import ./palette { Medium }
 import ./players { dig_somewhere, somewhere }
