@@ -287,6 +287,14 @@ test "the replay can be paused, stepped through and skipped" {
   expect player.app.phase is :reviewing(..)
 }
 
+test "the replay shows the seam settling, even where it's low and the window is short" {
+  var app = App { ..App.new(5008), medium: :ink }, rng = random.new(0)
+  while not app.game.is_over() { dig_somewhere(edit app, edit rng) }
+  var player = Player.of(app, (80, min_rows))
+  screen = player.press("r h")
+  expect screen.contains("The seam is gold.") and screen.contains("@@@@")
+}
+
 test "the review says how far off each dig was" {
   expect screen_after("{three_misses}r\r")
     .contains("Dig 1 was 24 ft too high. Dig 2 was 16 ft too low. Dig 3 was 41 ft too low.")
