@@ -40,6 +40,11 @@ pub fn Camera.new(zoom: Zoom, focus: Point, columns: Int, rows: Int) -> Camera {
 pub fn Camera.fitting(heights: Span, columns: Int, rows: Int) -> Camera {
   require columns >= 1, rows >= 2, heights.size() > 0
 
+  // The bottom row reaches down to the lowest height, and the top row up to the highest.
+  claim result.rows == rows
+  claim (result.top - (rows - 1)) * result.cell_height <= heights.low
+  claim (result.top + 1) * result.cell_height >= heights.high
+
   cell_height = heights.size().ceil_div(rows).round_up(2)
   top = heights.low.ceil_div(cell_height) + rows - 1
   Camera { cell_width: cliff_length.ceil_div(columns), cell_height, left: 0, top, columns, rows }
