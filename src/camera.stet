@@ -45,8 +45,9 @@ pub fn Camera.fitting(heights: Span, columns: Int, rows: Int) -> Camera {
   claim (result.top - (rows - 1)) * result.cell_height <= heights.low
   claim (result.top + 1) * result.cell_height >= heights.high
 
-  cell_height = heights.size().ceil_div(rows).round_up(2)
-  top = heights.low.ceil_div(cell_height) + rows - 1
+  // Cells are fixed to the cliff, so part of the bottom row may go unused.
+  cell_height = heights.size().ceil_div(rows - 1).round_up(2)
+  top = heights.low.floor_div(cell_height) + rows - 1
   Camera { cell_width: cliff_length.ceil_div(columns), cell_height, left: 0, top, columns, rows }
 }
 
