@@ -387,6 +387,21 @@ test "the help fits the screen, and keeps keys from the game until it's closed" 
   expect player.session.has_quit()
 }
 
+// The program starts with the help open.
+fn first_screen(columns: Int, rows: Int) -> Text {
+  var player = Player.of(App { ..App.of(0, small_game()), shows_help: true }, (columns, rows))
+  player.screen()
+}
+
+test "the help doesn't hide that the window is too small" {
+  expect first_screen(39, 11).contains("needs a window")
+}
+
+test "help that doesn't fit says how to read on, and how to close it" {
+  screen = first_screen(60, 20)
+  expect screen.contains("PgDn") and screen.contains("Enter")
+}
+
 test "without colors, the beds, the grass and the fault are drawn in letters" {
   var player = Player()
   player.app.medium = :ink
