@@ -402,6 +402,19 @@ test "help that doesn't fit says how to read on, and how to close it" {
   expect screen.contains("PgDn") and screen.contains("Enter")
 }
 
+type Tall = Int where 4 <= it <= 30
+type Wide = Int where 30 <= it <= 90
+
+test "the first screen says what to do next, in a window of any size" (columns: Wide, rows: Tall) {
+  screen = first_screen(columns, rows)
+  if columns < 40 or rows < 12 {
+    expect screen.contains("needs a window")
+  } else {
+    is_all_shown = screen.contains("A thin gold seam") and screen.contains("Press Enter")
+    expect is_all_shown or (screen.contains("PgDn") and screen.contains("Enter"))
+  }
+}
+
 test "without colors, the beds, the grass and the fault are drawn in letters" {
   var player = Player()
   player.app.medium = :ink
