@@ -40,20 +40,27 @@ pub fn show(edit app: App) {
   ui.with_size((columns, rows) => {
     if columns < min_columns or rows < min_rows {
       ui.text("The cliff needs a window of at least {min_columns} by {min_rows}. Press q to quit.")
-    } else if app.phase is :replaying(replay) {
-      watch(edit app, replay, columns, rows - fixed_rows - caption_rows(columns))
-    } else {
-      explore(edit app, columns, rows - fixed_rows - caption_rows(columns))
+      return
     }
+
+    spare_rows = rows - fixed_rows - caption_rows(columns)
+    if app.phase is :replaying(replay) {
+      watch(edit app, replay, columns, spare_rows)
+    } else {
+      explore(edit app, columns, spare_rows)
+    }
+
+    if is_typed("?") { app.shows_help = true }
+    if app.shows_help { help_page(edit app, is_cramped: columns < 80 or rows < 24) }
   })
 
   if is_typed("q") { ui.quit() }
-  if is_typed("?") { app.shows_help = true }
-  if app.shows_help { help_page(edit app) }
 }
 
-fn help_page(edit app: App) {
-  ui.dialog("help", title, width: :fixed(76), () => {
+// In a cramped window the page's last line may be out of view, so its heading gives the keys.
+fn help_page(edit app: App, is_cramped: Bool) {
+  heading = if is_cramped { "PgDn reads on, and Enter closes" } else { title }
+  ui.dialog("help", heading, width: :fixed(76), () => {
     ui.column(gap: 1, padding: (1, 0), () => {
       ui.text(help_text)
       ui.label("Press Enter to go to the cliff.", style: Style { bold: true })
