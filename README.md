@@ -26,7 +26,7 @@ No proof here covers a calculation that overflows, which would stop with a panic
 
 **What's in sight**
 - Any bed that's in sight at a point, on the bare cliff, in a pit or with the grass stripped, is the one that the cliff's history carried there. No tilt, fold or fault loses rock or makes any.
-- Rock above the sea is either bare or under grass. Below the turf, it's bare within 75 ft of a fault or a scar, unless it's by a grassy ledge or the meadow's slope. Elsewhere, no proof says where the patches of grass are.
+- Rock above the sea is either bare or under grass. Below the turf, it's bare within 75 ft of a fault or a scar, unless it's by one of the grassy ledges, which start at the first fault, or by the broad slope beyond the last. Elsewhere, no proof says where the patches of grass are.
 - A pit bares all of its rock, and changes nothing outside it. Stripping the grass bares all of the rock above the sea.
 - Between the sea and the turf, a seam that's under 16 ft thick is bare as far as the first fault. East of that, it isn't in sight anywhere until the game is won, or is over and the grass is stripped.
 

@@ -87,11 +87,16 @@ spec fn is_washed(cliff: Cliff, point: Point) -> Bool {
 }
 
 // Whether the rock here is on a ledge or the slope, or near enough for their grass to spill over
-// it.
+// it. The ledges start at the first fault, and the slope at the last.
 spec fn is_by_ledge(cliff: Cliff, point: Point) -> Bool {
   (level, slope) = (cliff.history.origin(point).y, cliff.overgrowth.slope)
-  cliff.overgrowth.ledges.any(ledge => ledge.low - 11 * foot <= level < ledge.high + 11 * foot)
-    or slope.low - 22 * foot <= level < slope.high + 22 * foot
+  block = cliff.history.block_at(point)
+  (block > 0
+      and cliff.overgrowth.ledges.any(
+        ledge => ledge.low - 11 * foot <= level < ledge.high + 11 * foot
+      ))
+    or (block == cliff.history.fault_count()
+      and slope.low - 22 * foot <= level < slope.high + 22 * foot)
 }
 
 fn Cliff.is_overgrown(self, point: Point) -> Bool {
