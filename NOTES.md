@@ -1,7 +1,7 @@
 # Notes
 
 ## Open questions
-None.
+- Should a bed that's partly under grass give its whole thickness, and a sketch the height of its middle? It does now, so a corner of a marker is as good as the whole bed. On cliff 2, at 2.89 mi and 217 ft up, blue clay whose middle is under grass reads "3 ft thick". The alternative is "partly hidden" and no figure, which makes the game harder. Neither gives the seam away.
 
 ## Rules that must always hold
 1. Everything I see, at any zoom, in a pit or in the replay, comes from one history of the cliff.

@@ -67,7 +67,8 @@ These are tried on cliffs with numbers that are drawn at random:
 - The sketch's readings are right, and so is the line under the picture.
 - Until the game is over, the whole screen stays the same if the beds that are out of sight are given other rocks and thicknesses.
 - A miss names the beds that the dig found, in full, and in the order in which they lie in the pit.
+- The jumps land on the seam, on each fault and in the meadow, once each.
 - A narrow window has the same words under the picture as a wide one.
 - The replay's captions give each tilt, wavelength and throw as it's measured in the rock, and the review says which way each miss was from the seam, and how far.
 
-The keys, the tape, the signs and windows of any size are tested on a small cliff that's built by hand.
+The other keys, the tape, the signs, the help and windows of any size are tested on a small cliff that's built by hand.
