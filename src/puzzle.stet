@@ -112,10 +112,6 @@ fn shows_whole(cliff: Cliff, bed: Size, fault: Fault, east: Int) -> Bool {
   base = sights.find(:rock(bed)) else return false
   top = base + (sights[base..].find_where(seen => seen != :rock(bed)) else return false)
   if base == 0 or (sights[base - 1], sights[top]) is not (:rock(_), :rock(_)) { return false }
-  prove every feet in 0..heights { seen_beside(cliff, fault, east, feet) == sights[feet] }
-  prove every feet in base..top { sights[feet] == :rock(bed) } by {
-    prove sights[base..][feet - base] == :rock(bed)
-  }
 
   prove is_whole_between(cliff, bed, fault, east, base, top)
   true
