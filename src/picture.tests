@@ -57,3 +57,20 @@ test "a thin bed whose middle is on the edge between two pixels is still drawn" 
     point => stripped(history, point),
   ) == []
 }
+
+test "a shell bed that rounding has made an inch thinner than a pixel is still drawn" {
+  cliff = generate(43_263).cliff
+  (history, thin) = (cliff.history, Point { x: 186_588, y: 1704 })
+  camera = Camera.new(:outcrop, thin, 24, 5)
+  var frame = Frame.new((24, 5))
+  Painter { medium: :paint, camera, history, meadow: cliff.meadow }.paint(
+    edit frame,
+    point => stripped(history, point),
+  )
+  column = camera.column_of(thin.x)
+  expect Inspector { medium: :paint, camera, history }.errors(
+    column,
+    cells_of(frame).map(row => row[column]),
+    point => stripped(history, point),
+  ) == []
+}
