@@ -74,3 +74,23 @@ test "a shell bed that rounding has made an inch thinner than a pixel is still d
     point => stripped(history, point),
   ) == []
 }
+
+test "the bare seam can't slip between two pixels, wherever their edges fall" (seed: u32) {
+  set_time_limit(120s)
+  cliff = generate(seed).cliff
+  (history, camera) = (cliff.history, Camera.new(:outcrop, cliff.outcrop, 24, 5))
+  painter = Painter { medium: :paint, camera, history, meadow: cliff.meadow }
+  for x in cliff.meadow.low..cliff.meadow.high by 7 * foot {
+    middle = history.point_at_level(cliff.bed(cliff.seam).middle(), Point { x, y: 0 }).y
+    for height in 12..=30 {
+      for offset in 0..height {
+        expect any step in -1..=1 {
+          low = middle - offset + step * height
+          pixel =
+            painter.pixel(x, Span { low, high: low + height }, point => stripped(history, point))
+          pixel.sight == :rock(cliff.seam)
+        }
+      }
+    }
+  }
+}
