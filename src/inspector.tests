@@ -57,11 +57,13 @@ fn Inspector.describe(self, patch: Patch) -> Text {
 // Whether the pixel shows what's at its center, or from afar a vivid bed that's bare within it.
 fn Inspector.is_true(self, patch: Patch) -> Bool {
   at_center = patch.sights[patch.center.y - patch.heights.low]
-  if patch.heights.size() <= 2 * foot { return @shows(patch, at_center) }
+  if patch.heights.size() <= 20 { return @shows(patch, at_center) }
   beds = Set.of(patch.sights.filter_map(seen => if seen is :rock(bed) { bed } else { none })).keys()
   @shows(patch, at_center)
     or beds.any(bed => @is_vivid(bed) and @shows(patch, :rock(bed)))
-    or (at_center is :rock(_) and @is_blend(patch, beds.filter(bed => not @is_vivid(bed))))
+    or (patch.heights.size() > 2 * foot
+      and at_center is :rock(_)
+      and @is_blend(patch, beds.filter(bed => not @is_vivid(bed))))
 }
 
 // A vivid bed that's bare right through has to be drawn, however thin it is beside a pixel, unless

@@ -8,8 +8,12 @@ import ./history { History }
 import ./palette { Medium, Rgb, grain_mark, ink_mark, rock_color }
 import ./units { Point, Span, foot }
 
-// A pixel that's no taller than the seam can't miss it, so it just shows what's at its center.
-const sharp_height = 2 * foot
+// A pixel that's no taller than this can't miss the seam, even where rounding has thinned it by an
+// inch or two, so it just shows what's at its center.
+const sharp_height = 20
+
+// Common beds blur together only in a pixel that's taller than the thinnest of them.
+const blur_height = 2 * foot
 
 // If there's a `spotlight`, every bed but that one is faded.
 pub data Painter {
@@ -75,7 +79,7 @@ fn Painter.pixel(self, x: Int, heights: Span, sight: fn(Point) -> Sight) -> Pixe
 
   // A pixel shows something that's in sight within it, and from close by what's at its center.
   claim is_in_sight(result.sight, x, heights, sight)
-  claim if heights.high - heights.low <= 2 * foot {
+  claim if heights.high - heights.low <= 20 {
     result.sight == sight(Point { x, y: heights.middle() })
   }
 
@@ -103,7 +107,7 @@ spec fn is_in_sight(seen: Sight, x: Int, heights: Span, sight: fn(Point) -> Sigh
   any y in heights.low..heights.high { sight(Point { x, y }) == seen }
 }
 
-// For a pixel that's tall enough to hold several beds. Common ones blur together, while a marker or
+// For a pixel that's tall enough to miss a bed. Common ones blur together, while a marker or
 // a shell bed takes the whole of the pixel that its middle is in, so that it stays a fine line.
 fn Painter.from_afar(
   self,
@@ -127,7 +131,7 @@ fn Painter.from_afar(
     if part.size() <= 0 { break }
     is_common = bed.rock.kind is :common
     matters = if is_common {
-      seen is :rock(_)
+      seen is :rock(_) and heights.size() > blur_height
     } else {
       @history.has_level_within(bed.middle(), center, heights)
     }
