@@ -1,7 +1,7 @@
 # Notes
 
 ## Open questions
-- Should a bed that's partly under grass give its whole thickness, and a sketch the height of its middle? It does now, so a corner of a marker is as good as the whole bed. On cliff 2, at 2.89 mi and 217 ft up, blue clay whose middle is under grass reads "3 ft thick". The alternative is "partly hidden" and no figure, which makes the game harder. Neither gives the seam away.
+None.
 
 ## Rules that must always hold
 1. Everything I see, at any zoom, in a pit or in the replay, comes from one history of the cliff.
@@ -11,6 +11,8 @@
 5. The seam really is lost: past the first fault, I can't see it until I dig it up.
 6. Every cliff can be solved from what's in sight, and the seam is there to be dug.
 7. What a dig's report tells me is true of that pit: it names the beds that are there and no others, in the order in which they lie.
+8. Every height in my notebook is true of the cliff, to the nearest foot.
+9. Until the game is over, my notebook holds only what my own ties establish, and no landing, tie or page tells me about a bed that's out of sight.
 
 ## Other rules
 - She digs only in the fenced meadow beyond the last fault.
@@ -21,14 +23,27 @@
 - If any part of a look-alike is in the pit, a miss says only that. No miss says which way the seam is until the review.
 - Words under the picture that are too long for the window go on to more rows, which are taken from the picture.
 - A narrow window leaves out the game's title, the first of the key hints and, last of all, the scale. The cliff's number and the digs left always show.
-- A dig that's made while the tape is pegged ends that measurement, and writes it on the cliff.
+- A dig that's made while the tape is pegged ends that measurement, and writes it on the cliff. It's a tie if it would be one with the pit dug, but the advice gives the dig's report.
 - A cliff has four or five faults, and each of them moves the seam. Between them, the seam may be below the sea or worn off the top.
 - The seam has two look-alikes, with the same rock, fossils and thickness. Any shell bed that's bare east of the first fault is one of them.
 - The replay starts 5 seconds after the last dig, or sooner at `r`. Space pauses it, the arrows step through it, and Enter skips it.
-- A bed that's partly bare gives its whole thickness, and a sketch gives the height of its middle, even if that's under grass. A bed that's wholly under grass gives nothing away.
+- A bed that's partly bare gives its whole thickness, and a sketch gives the height of its middle, even if that's under grass. Ties use that middle too. A bed that's wholly under grass gives nothing away.
 - A figure on the picture is whole or left out. A tape's reading goes east of its end, or else west, and where readings crowd each other, the latest is kept.
 - If a sketch's label doesn't fit, its name is shortened or left out, and its figure is kept whole.
-- A jump to a fault or the meadow keeps the cursor's height, unless that would leave it in the air. A jump to the outcrop lands on the seam.
+- A jump to a fault keeps the cursor's height, unless that would leave it in the air. A jump to the outcrop lands on the seam.
+- A jump to the meadow lands on a bare marker above or below it: the lowest on the upright line that's nearest the meadow's middle and has one, and the western of two such lines. Pits and stripping the grass don't move that place.
+- `.` and `,` go straight up and down to the next marker or shell bed in sight, even if it's off the screen. They land on its middle, or the nearest point to that which is in sight and lies that way. A bed that a fault repeats is met twice, and one that grass parts is met once.
+- A measurement is a tie if its ends are in sight on two different known beds, on one upright line, with no fault between them. Known beds are the markers, and the seam west of the first fault, or anywhere once the game is over. A tie records their true spacing, middle to middle.
+- Whether a measurement is a tie is settled when it's finished. `u` undoes a tie with its measurement.
+- If both ends were on markers or shell beds and it's no tie, the advice gives the first reason of these: it isn't upright, a fault is between them, a shell bed isn't known, they're the same bed. So it never says whether two shell beds are the same.
+- What the advice says of a tie or a landing stays until she moves, measures or digs.
+- The notebook's column has the seam and each marker that her ties connect to it, uppermost first. Sums are exact, and rounded only when shown. A new cliff starts it empty.
+- Markers that are tied only to each other stand apart in groups, with the spacing between neighbors. The groups are in the order of their uppermost markers' names, since she doesn't know which group is higher.
+- The notebook's page takes the whole window, and scrolls if it's too long. The game and the replay wait while it's open, and the 5 seconds before the replay start again when it's closed.
+- While the cursor or the tape's peg is on a marker that's in her column and in sight, the advice gives its height from the seam. The game never marks the spot.
+- In the review, the page also lists a chain of ties from the seam to a marker that's bare above or below the meadow. She could have made each before digging. The cliff shows them as numbered double lines.
+- The seam's sign is whole or left out. A tape passes behind it, and it goes below the seam if the cursor or a figure is in its way.
+- Grass is green in 256 colors too.
 - The wide views stretch heights, so folds and faults look steeper than they are. Only the closest is true to shape.
 - A cliff's number is from 0 to 4,294,967,295. `n` goes to the next number. Nothing is saved.
 - Below 40 by 12, the window asks for more room, and the game waits.
