@@ -37,9 +37,10 @@ pub const high_sky = rgb(0x87b4f0)
 pub const sea = rgb(0x24597f)
 
 // Duller greens than these turn gray on a terminal with 256 colors, and so do duller dark markers.
-pub const dark_grass = rgb(0x2a6414)
-pub const light_grass = rgb(0x4c881e)
-pub const meadow_grass = rgb(0x92b530)
+// Greens with any more red in them turn olive.
+pub const dark_grass = rgb(0x226414)
+pub const light_grass = rgb(0x2e881e)
+pub const meadow_grass = rgb(0x6cd828)
 
 // Common rocks are drab, so that markers stand out.
 pub table rock_color(rock: Rock) -> Rgb {

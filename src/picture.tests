@@ -1,8 +1,9 @@
+import extra/tui { Color, Run, format_runs }
 import ./camera { Zoom }
 import ./generator { generate }
 import ./inspector { Inspector, cells_of }
 import ./rock { Rock }
-import ./samples { at_feet, small_cliff }
+import ./samples { at_feet, feet, small_cliff }
 
 fn picture_at(zoom: Zoom, focus: Point) -> Frame {
   cliff = small_cliff()
@@ -93,4 +94,37 @@ test "the bare seam can't slip between two pixels, wherever their edges fall" (s
       }
     }
   }
+}
+
+// Returns the number that a terminal with 256 colors is sent for this one.
+fn numbered(color: Color) -> Int {
+  codes = format_runs([Run { text: "x", style: Style { color } }], :ansi256)
+  codes.cut('m').0.cut_last(';').1?.to_int() else panic("{codes} has no color")
+}
+
+// Returns the colors, out of 256, of a view that's all grass: first its ground, and then its tufts.
+fn grass_colors(zoom: Zoom, meadow: Span) -> (Set<Int>, Set<Int>) {
+  var frame = Frame.new((80, 20)), ground = Set<Int>(), tufts = Set<Int>()
+  history = History { ..small_cliff().history, movements: [] }
+  camera = Camera.new(zoom, at_feet(5000, 100), 80, 20)
+  Painter { medium: :paint, camera, history, meadow }.paint(edit frame, _ => :grass)
+  for row in cells_of(frame) {
+    for cell in row {
+      ground.add(numbered(cell.style.background))
+      if cell.mark == "▀" { ground.add(numbered(cell.style.color)) }
+      if cell.mark == "\"" or cell.mark == "," { tufts.add(numbered(cell.style.color)) }
+    }
+  }
+
+  (ground, tufts)
+}
+
+test "in 256 colors grass is green and not olive, and the meadow stands out from the rest" {
+  zoom = each(Zoom.all)
+  (rough, rough_tufts) = grass_colors(zoom, feet(0, 0))
+  (meadow, meadow_tufts) = grass_colors(zoom, feet(0, 20_000))
+
+  // These are #005f00, #008700, #5faf00 and #87af87. The olives are 58, 64 and 100.
+  expect rough == Set.of([22, 28]) and meadow == Set.of([70])
+  expect Set.of([22, 108]).has_all(rough_tufts.union(meadow_tufts))
 }
