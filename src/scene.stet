@@ -36,10 +36,10 @@ pub fn draw_cliff(edit frame: Frame, app: App, camera: Camera) {
   }
 
   painter.paint(edit frame, point => app.sight(point))
-  draw_signs(edit frame, cliff, camera)
   var tapes = copy app.notebook.measurements
   if app.notebook.peg is some(from) { tapes.push(Measurement { from, to: app.cursor }) }
   for tape in tapes { draw_tape(edit frame, tape, camera) }
+  draw_meadow_signs(edit frame, cliff, camera)
 
   // Figures go on last, so that nothing covers part of one. They make way for the cursor.
   var figures = Figures.new()
@@ -51,6 +51,7 @@ pub fn draw_cliff(edit frame: Frame, app: App, camera: Camera) {
   draw_pit_numbers(edit frame, edit figures, app.game.pits, camera)
   for tape in reverse tapes { draw_reading(edit frame, edit figures, tape, camera) }
   draw_ruler(edit frame, edit figures, camera)
+  draw_seam_sign(edit frame, edit figures, cliff.outcrop, camera)
 }
 
 pub fn draw_replay(edit frame: Frame, app: App, snapshot: Snapshot, camera: Camera) {
@@ -64,9 +65,12 @@ pub fn draw_replay(edit frame: Frame, app: App, snapshot: Snapshot, camera: Came
   }
 
   painter.paint(edit frame, point => snapshot.sight(cliff, point))
-  if snapshot.stage is :greening { draw_signs(edit frame, cliff, camera) }
+  if snapshot.stage is :greening { draw_meadow_signs(edit frame, cliff, camera) }
   var figures = Figures.new()
   draw_ruler(edit frame, edit figures, camera)
+  if snapshot.stage is :greening {
+    draw_seam_sign(edit frame, edit figures, cliff.outcrop, camera)
+  }
 }
 
 // Puts text so that it's centered on a point, and `rows_above` it.
@@ -94,8 +98,15 @@ fn draw_ruler(edit frame: Frame, edit figures: Figures, camera: Camera) {
   }
 }
 
-fn draw_signs(edit frame: Frame, cliff: Cliff, camera: Camera) {
-  put_label(edit frame, camera, cliff.outcrop, 1, "seam", seam_style)
+// The sign goes above the outcrop, or below it if something is in the way.
+fn draw_seam_sign(edit frame: Frame, edit figures: Figures, outcrop: Point, camera: Camera) {
+  (column, row) = (camera.column_of(outcrop.x), camera.row_of(outcrop.y))
+  for beside in [row - 1, row + 1] {
+    if figures.put(edit frame, column - 2, beside, "seam", seam_style) { return }
+  }
+}
+
+fn draw_meadow_signs(edit frame: Frame, cliff: Cliff, camera: Camera) {
   for x in [cliff.meadow.low, cliff.meadow.high] {
     put_label(
       edit frame,

@@ -233,6 +233,13 @@ test "two readings in one row don't cut each other short" {
   expect screen.contains("↑120 ft") and screen.contains("↑80 ft")
 }
 
+test "neither the tape, its reading nor the cursor cuts the seam's sign" {
+  var player = Player()
+  player.app.medium = each(Medium.all)
+  picture = player.press(each("mK", "mKm", "mk", "hKmJJ", "hhhhmk", "k")).lines()[2..21]
+  expect picture.count(row => row.contains("seam")) == 1
+}
+
 test "a dig at the end of the tape writes its reading down, and is reported" {
   screen = screen_after("{to_meadow}Kkmjjjjjjjjjd\r")
   expect screen.contains("struck the lost seam") and screen.contains("↓72 ft")
