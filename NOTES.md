@@ -36,7 +36,7 @@ None.
 - A measurement is a tie if its ends are in sight on two different known beds, on one upright line, with no fault between them. Known beds are the markers, and the seam west of the first fault, or anywhere once the game is over. A tie records their true spacing, middle to middle.
 - Whether a measurement is a tie is settled when it's finished. `u` undoes a tie with its measurement.
 - If both ends were on markers or shell beds and it's no tie, the advice gives the first reason of these: it isn't upright, a fault is between them, a shell bed isn't known, they're the same bed. So it never says whether two shell beds are the same.
-- What the advice says of a tie or a landing stays until she moves, measures or digs.
+- What the advice says of a tie or a landing stays until she moves, measures, digs or changes the grass.
 - The notebook's column has the seam and each marker that her ties connect to it, uppermost first. Sums are exact, and rounded only when shown. A new cliff starts it empty.
 - Markers that are tied only to each other stand apart in groups, with the spacing between neighbors. The groups are in the order of their uppermost markers' names, since she doesn't know which group is higher.
 - The notebook's page takes the whole window, and scrolls if it's too long. The game and the replay wait while it's open, and the 5 seconds before the replay start again when it's closed.

@@ -3,6 +3,7 @@ import ./camera { Camera, Zoom }
 import ./cliff { Sight }
 import ./game { Game, Refusal }
 import ./generator { generate }
+import ./landing { Way, next_landing }
 import ./notebook { Notebook }
 import ./palette { Medium }
 import ./replay { Replay }
@@ -10,6 +11,9 @@ import ./units { Point, foot }
 
 // The replay and the review give the answer away, so they come only once the game is over.
 pub type Phase = searching | replaying(Replay) | reviewing(is_stripped: Bool)
+
+// What came of the latest key, if the picture doesn't show it.
+pub type Notice = nothing_to_land_on(Way)
 
 pub data App {
   seed: u32,
@@ -26,6 +30,8 @@ pub data App {
   is_aiming: Bool = false,
   // Why the dig that was just tried was refused. Moving clears it.
   refusal: Refusal? = none,
+  // Moving clears this too, and so does measuring or digging.
+  notice: Notice? = none,
 } where phase is :searching or game.is_over()
 
 pub fn App.new(seed: u32) -> App { App.of(seed, Game.new(generate(seed))) }
@@ -59,21 +65,28 @@ pub fn App.sight(self, point: Point) -> Sight {
 
 // Moves the cursor by some of this camera's cells.
 pub fn App.move(edit self, camera: Camera, east: Int, up: Int) {
-  @cursor = camera.step(@cursor, east, up)
-  @refusal = none
+  @jump_to(camera.step(@cursor, east, up))
+}
+
+// Moves the cursor straight up or down to the next marker or shell bed in sight.
+pub fn App.land(edit self, way: Way) {
+  match next_landing(@game.cliff().history, @cursor, way, point => @sight(point)) {
+    some(point) => @jump_to(point)
+    none => @notice = :nothing_to_land_on(way)
+  }
 }
 
 // Returns where a jump lands at the outcrop, each fault and the meadow, from the west.
 fn App.stops(self) -> List<Point> {
   cliff = @game.cliff()
   var stops: List<Point> = [cliff.outcrop]
-  for fault in cliff.history.faults() { stops.push(@landing(y => fault.x_at(y))) }
-  stops.push(@landing(_ => cliff.meadow.middle()))
+  for fault in cliff.history.faults() { stops.push(@stop_on(y => fault.x_at(y))) }
+  stops.push(@stop_on(_ => cliff.meadow.middle()))
   stops
 }
 
 // Returns the point on this line that's at the cursor's height, or as near as keeps out of the air.
-fn App.landing(self, x_at: fn(Int) -> Int) -> Point {
+fn App.stop_on(self, x_at: fn(Int) -> Int) -> Point {
   var y = @cursor.y
   while y > @game.cliff().history.skyline.height_at(x_at(y)) - 10 * foot { y -= 1 }
   Point { x: x_at(y), y }
@@ -87,26 +100,37 @@ pub fn App.jump_west(edit self) {
   if @stops().last_where(stop => stop.x < @cursor.x) is some(stop) { @jump_to(stop) }
 }
 
-fn App.jump_to(edit self, stop: Point) { (@cursor, @refusal) = (stop, none) }
+fn App.jump_to(edit self, stop: Point) { (@cursor, @refusal, @notice) = (stop, none, none) }
+
+// Pegs the tape at the cursor, or finishes the measurement there.
+pub fn App.measure(edit self) {
+  @notebook.measure(@cursor)
+  @notice = none
+}
+
+pub fn App.take_back(edit self) {
+  @notebook.take_back()
+  @notice = none
+}
 
 // Marks out a pit at the cursor, from close enough to see its edges.
 pub fn App.aim(edit self) {
-  @refusal = @game.refusal(@cursor)
+  (@refusal, @notice) = (@game.refusal(@cursor), none)
   if @refusal is not none { return }
   @is_aiming = true
   if Int(@zoom) < Int(Zoom.beds) { @zoom = :beds }
 }
 
-pub fn App.stop_aiming(edit self) { (@is_aiming, @refusal) = (false, none) }
+pub fn App.stop_aiming(edit self) { (@is_aiming, @refusal, @notice) = (false, none, none) }
 
 pub fn App.dig(edit self) {
   @game.dig(@cursor) catch reason {
-    @refusal = reason
+    (@refusal, @notice) = (reason, none)
     return
   }
 
   // A tape that led here has done its job, and its reading would hide the dig's report.
-  if @notebook.peg is not none { @notebook.measure(@cursor) }
+  if @notebook.peg is not none { @measure() }
   @stop_aiming()
   @zoom = :grain
 }
@@ -123,11 +147,11 @@ pub fn App.continue_replay(edit self, replay: Replay) {
 }
 
 pub fn App.review(edit self) {
-  (@phase, @zoom, @refusal) = (:reviewing(true), :headland, none)
+  (@phase, @zoom, @refusal, @notice) = (:reviewing(true), :headland, none, none)
 }
 
 pub fn App.toggle_grass(edit self) {
-  if @phase is :reviewing(is_stripped) { @phase = :reviewing(not is_stripped) }
+  if @phase is :reviewing(is_stripped) { (@phase, @notice) = (:reviewing(not is_stripped), none) }
 }
 
 pub fn App.next_cliff(edit self) { self = App { ..App.new(@seed +% 1), medium: @medium } }

@@ -99,14 +99,14 @@ fn explore(edit app: App, columns: Int, rows: Int) {
 
 fn key_hints(app: App) -> Str {
   if app.phase is :reviewing(_) {
-    return "←↑↓→ move  +- zoom  g grass  r replay  n next cliff  q quit"
+    return "←↑↓→ move  +- zoom  ,. land  g grass  r replay  n next cliff  q quit"
   }
 
   if app.game.is_over() {
     return "←↑↓→ move  +- zoom  r replay the cliff's history  q quit"
   }
 
-  "←↑↓→ move  +- zoom  [] jump  m measure  s sketch  d dig  ? help  q quit"
+  "←↑↓→ move  +- zoom  [] jump  ,. land  m measure  s sketch  d dig  ? help  q quit"
 }
 
 // `rows` are for the picture and the line about the outcome.
@@ -190,11 +190,13 @@ fn handle_travel_keys(edit app: App, camera: Camera) {
   if is_typed("-_") { app.zoom = app.zoom.wider() }
   if is_typed("]") { app.jump_east() }
   if is_typed("[") { app.jump_west() }
+  if is_typed(".") { app.land(:up) }
+  if is_typed(",") { app.land(:down) }
 }
 
 fn handle_notebook_keys(edit app: App) {
-  if is_typed("m") { app.notebook.measure(app.cursor) }
-  if is_typed("u") { app.notebook.take_back() }
+  if is_typed("m") { app.measure() }
+  if is_typed("u") { app.take_back() }
   if is_typed("s") { app.sketch = app.cursor }
   if is_typed("x") { app.sketch = none }
 }

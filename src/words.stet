@@ -1,6 +1,6 @@
 // What the lines of text around the picture say.
 import extra/tui { Run, wrap }
-import ./app { App }
+import ./app { App, Notice }
 import ./camera { Camera }
 import ./cliff { cliff_length }
 import ./column { Bed }
@@ -93,6 +93,7 @@ pub fn digs_left(game: Game) -> Text {
 pub fn advice(app: App, columns: Size) -> Text { wrapped(latest_advice(app), columns) }
 
 fn latest_advice(app: App) -> Text {
+  if app.notice is some(notice) { return tell(notice) }
   if app.refusal is some(reason) { return explain(reason) }
   if app.is_aiming {
     return "Move the pit if you like. Enter digs it, and Esc thinks again."
@@ -111,6 +112,12 @@ fn latest_advice(app: App) -> Text {
 fn wrapped(text: Str, columns: Size) -> Text {
   rows = wrap([Run { text }], columns)
   rows.map(row => Text(row.map(run => run.text).join("").trim_end())).join("\n")
+}
+
+fn tell(notice: Notice) -> Text {
+  match notice {
+    :nothing_to_land_on(way) => "There's nothing {way.side} to land on."
+  }
 }
 
 table explain(reason: Refusal) -> Str {

@@ -1,0 +1,118 @@
+import random
+import ./app { App }
+import ./camera { Zoom }
+import ./players { Player, dig_somewhere, somewhere }
+import ./samples { at_feet, marker, small_cliff }
+import ./units { foot }
+
+test "the cursor lands on the middle of each vivid bed in turn, at any zoom, pegged or not" {
+  var player = Player(), heights = List<Int>()
+  player.app.zoom = each(Zoom.all)
+  _ = player.press(each("", "m"))
+  player.app.cursor.x = 950 * foot
+  for key in [".", ".", ".", ",", ",", ","] {
+    _ = player.press(key)
+    expect player.app.cursor.x == 950 * foot
+    heights.push(player.app.cursor.y)
+  }
+
+  expect heights == [152, 181, 181, 152, 81, 81].map(feet => feet * foot)
+}
+
+test "with nothing to land on, the advice says so until the cursor moves" {
+  var player = Player.of(App.new(2))
+  expect player.advice_after(",") == "There's nothing below to land on."
+  expect player.app.cursor == player.app.game.cliff().outcrop
+  expect player.advice_after("l").starts_with("The gold seam")
+  expect player.advice_after("mKKKKKK.") == "There's nothing above to land on."
+}
+
+test "a bed under grass is passed over, until a pit or the review bares it" {
+  var player = Player()
+  player.app.cursor = at_feet(1300, 112)
+  expect player.advice_after(each(".", ",")).contains("nothing")
+
+  // This pit reaches down to 141 ft 6 in, and so bares the top 6 inches of the look-alike.
+  player.app.cursor = Point { x: 1300 * foot, y: 145 * foot + 6 }
+  _ = player.press("d\r,")
+  expect player.app.cursor == Point { x: 1300 * foot, y: 141 * foot + 6 }
+
+  player.app.cursor = at_feet(1250, 41)
+  _ = player.press("d\rr\r")
+  player.app.cursor = at_feet(1350, 112)
+  _ = player.press(",")
+  expect player.app.cursor == at_feet(1350, 41)
+}
+
+test "a bed that a fault repeats is met twice" {
+  var player = Player.of(App.new(2))
+  expect player.press(".]]],").contains("89 ft up: coal")
+  expect player.press(".").contains("127 ft up: coal")
+}
+
+test "a bed that grass parts is met once, and no landing goes backward" {
+  (history, middle) = (small_cliff().history, at_feet(900, 152))
+  (below, above) = (Point { ..middle, y: middle.y - 3 }, Point { ..middle, y: middle.y + 9 })
+  (from, way, landing) = each<(Point, Way, Point?)>(
+    (Point { ..middle, y: 0 }, Way.up, below),
+    (Point { ..middle, y: cliff_height - 1 }, Way.down, below),
+    (below, Way.up, none),
+    (middle, Way.up, above),
+  )
+
+  expect landing == next_landing(history, from, way, point => {
+    is_bare = history.bed_at(point) == marker and not below.y < point.y < above.y
+    if is_bare { :rock(marker) } else { :grass }
+  })
+}
+
+// A vivid bed as she sees it on an upright line: the heights where it shows, between two faults.
+data Showing { bed: Size, faults_below: Int, heights: List<Int> }
+
+fn showings(app: App, x: Int) -> List<Showing> {
+  cliff = app.game.cliff()
+  faults = cliff.history.faults()
+  var found = List<Showing>(), faults_below = 0
+  for y in 0..cliff_height {
+    faults_below += faults.count(fault => (fault.x_at(y - 1) <= x) != (fault.x_at(y) <= x))
+    :rock(bed) = app.sight(Point { x, y }) else continue
+    if cliff.bed(bed).rock.kind is :common { continue }
+    if not found.any(seen => (seen.bed, seen.faults_below) == (bed, faults_below)) {
+      found.push(Showing { bed, faults_below, heights: [] })
+    }
+
+    found[found.size - 1].heights.push(y)
+  }
+
+  found
+}
+
+test "landings visit each vivid bed in sight once, as near its middle as shows" (seed: u32) {
+  set_time_limit(120s)
+  var app = App.new(seed), rng = random.new(seed)
+  for _ in 0..rng.below(4) { dig_somewhere(edit app, edit rng) }
+  if app.game.is_over() { app.phase = :reviewing(rng.below(2) == 0) }
+  cliff = copy app.game.cliff()
+  for _ in 0..6 {
+    x = somewhere(app.game, edit rng).x
+    app.cursor = Point { x, y: cliff_height - 1 }
+    for seen in reverse showings(app, x) {
+      app.land(:down)
+      expect app.notice is none and app.cursor.x == x and seen.heights.has(app.cursor.y)
+
+      // Rounding can leave a level an inch or two out.
+      middle = cliff.history.point_at_level(cliff.bed(seen.bed).middle(), app.cursor).y
+      expect seen.heights.all(y => (app.cursor.y - middle).abs() <= (y - middle).abs() + 2)
+
+      // It's the same point on the way back up.
+      var back = copy app
+      back.land(:down)
+      if back.notice is none { back.land(:up) }
+      expect back.cursor == app.cursor
+    }
+
+    last = app.cursor
+    app.land(:down)
+    expect app.cursor == last and app.notice == :nothing_to_land_on(:down)
+  }
+}
