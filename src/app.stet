@@ -3,7 +3,7 @@ import ./camera { Camera, Zoom }
 import ./cliff { Sight }
 import ./game { Game, Refusal }
 import ./generator { generate }
-import ./landing { Way, next_landing }
+import ./landing { Way, meadow_landing, next_landing }
 import ./notebook { Notebook }
 import ./palette { Medium }
 import ./replay { Replay }
@@ -81,7 +81,12 @@ fn App.stops(self) -> List<Point> {
   cliff = @game.cliff()
   var stops: List<Point> = [cliff.outcrop]
   for fault in cliff.history.faults() { stops.push(@stop_on(y => fault.x_at(y))) }
-  stops.push(@stop_on(_ => cliff.meadow.middle()))
+
+  // The meadow's marker can take a moment to find, so it's left out until it could be next.
+  if stops.all(stop => stop.x <= @cursor.x) {
+    stops.push(meadow_landing(cliff) else @stop_on(_ => cliff.meadow.middle()))
+  }
+
   stops
 }
 

@@ -1,7 +1,10 @@
 // Finds where the cursor lands on a marker or a shell bed. It goes only by what's in sight.
-import ./cliff { Sight, cliff_height }
+import ./cliff { Cliff, Sight, cliff_height }
 import ./history { History }
-import ./units { Point, Span }
+import ./units { Point, Span, foot }
+
+// Rounding leaves rock only an inch or two from where its level says, which is well within this.
+const rounding_margin = foot / 2
 
 pub table Way | sign: Int | side: Str {
   up          | 1         | "above"
@@ -49,4 +52,42 @@ fn nearest_middle(
     .filled_by(heights.size(), up => Point { x, y: heights.low + up })
     .filter(point => exposure_at(history, point, sight) == exposure)
     .min_by(point => (history.origin(point).y - middle).abs())
+}
+
+// Returns where to land on the lowest bare marker, on the upright line nearest the meadow's middle
+// that has one.
+pub fn meadow_landing(cliff: Cliff) -> Point? {
+  middle = cliff.meadow.middle()
+  for distance in 0..=cliff.meadow.size() / 2 {
+    for x in [middle - distance, middle + distance] {
+      if cliff.meadow.has(x) and lowest_bare_marker(cliff, x) is some(point) { return point }
+    }
+  }
+
+  none
+}
+
+// No fault crosses the meadow, so its beds lie in the order of the column, and each needs looking
+// for only at its own level.
+fn lowest_bare_marker(cliff: Cliff, x: Int) -> Point? {
+  for index, bed in cliff.history.column.beds {
+    if bed.rock.kind is not :marker { continue }
+    base = cliff.history.point_at_level(bed.base, Point { x, y: 0 }).y
+    heights = Span {
+      low: max(base - rounding_margin, 0),
+      high: min(base + bed.thickness() + rounding_margin, cliff_height),
+    }
+
+    if bare_landing(cliff, index, x, heights) is some(point) { return point }
+  }
+
+  none
+}
+
+// Returns where to land on this marker or shell bed, if any of it is bare between these heights on
+// an upright line that no fault crosses.
+fn bare_landing(cliff: Cliff, bed: Size, x: Int, heights: Span) -> Point? {
+  if heights.size() <= 0 { return none }
+  exposure = Exposure { bed, block: cliff.history.block_at(Point { x, y: 0 }) }
+  nearest_middle(cliff.history, exposure, x, heights, point => cliff.sight(point))
 }

@@ -116,3 +116,47 @@ test "landings visit each vivid bed in sight once, as near its middle as shows" 
     expect app.cursor == last and app.notice == :nothing_to_land_on(:down)
   }
 }
+
+test "the jump to the meadow lands on a marker that the picture shows" {
+  var player = Player.of(App { ..App.new(2), medium: :ink })
+  screen = player.press("]]]]]")
+  expect screen.contains("2.86 mi east, 244 ft up: ironstone") and screen.contains(">I<")
+}
+
+test "neither a pit nor stripping the grass moves the jump to the meadow" {
+  var player = Player()
+  _ = player.press(each("]]Jd\r", "]]Jjjjjd\rr\r"))
+  expect not player.app.game.pits.is_empty()
+  _ = player.press("[]")
+  expect player.app.cursor == at_feet(1300, 112)
+}
+
+fn bare_markers(app: App, x: Int) -> List<Showing> {
+  showings(app, x).filter(seen => app.game.cliff().bed(seen.bed).rock.kind is :marker)
+}
+
+// Looks at every inch of height, on the lines just nearer the middle and at some of the others.
+fn expect_meadow_jump_is_right(seed: u32) {
+  var app = App.new(seed), rng = random.new(seed)
+  for _ in 0..6 { app.jump_east() }
+  (meadow, landed) = (app.game.cliff().meadow, app.cursor)
+  expect meadow.has(landed.x) and bare_markers(app, landed.x)[0].heights.has(landed.y)
+
+  distance = (landed.x - meadow.middle()).abs()
+  if distance == 0 { return }
+  for nearer in [0, distance - 1] + List.filled_by(20, _ => rng.below(distance)) {
+    expect [-nearer, nearer].all(east => bare_markers(app, meadow.middle() + east).is_empty())
+  }
+}
+
+test "the jump to the meadow finds the lowest bare marker on the nearest line" (seed: u32) {
+  set_time_limit(120s)
+  expect_meadow_jump_is_right(seed)
+}
+
+test "the jump looks to either side if grass hides every marker in the middle of the meadow" {
+  set_time_limit(120s)
+
+  // On cliff 427 the marker is a corner at the waterline.
+  expect_meadow_jump_is_right(u32(each(26, 427, 527, 581)))
+}

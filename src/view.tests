@@ -36,7 +36,7 @@ test "the cursor stops at the ends of the cliff" {
 
 test "brackets jump between the outcrop, the faults and the meadow" {
   expect after_keys("]").cursor == at_feet(1000, 81)
-  expect after_keys(each("]]", "]]]")).cursor == at_feet(1300, 81)
+  expect after_keys(each("]]", "]]]")).cursor == at_feet(1300, 112)
   expect after_keys("]][[[").cursor == at_feet(900, 81)
   expect after_keys("KKKKKK]").cursor == at_feet(1000, 240)
 }
@@ -90,8 +90,8 @@ test "a window that's too small says so, and q still quits" {
   expect player.press("q").contains("needs a window") and player.session.has_quit()
 }
 
-// These keys go from the outcrop to the middle of the meadow, 65 ft up.
-const to_meadow = "]]jj"
+// These keys walk from the outcrop to the middle of the meadow, 65 ft up.
+const to_meadow = "]Lllllll+ll-jj"
 
 test "a dig is marked out first, and can be called off" {
   expect screen_after("{to_meadow}d").contains("Enter digs it")
@@ -115,28 +115,22 @@ test "a miss shows the rock in the pit" {
   expect screen.contains("marl, full of burrows")
 }
 
-// Goes to the meadow of a numbered cliff, types some keys, digs, and returns the report.
-fn report_after(seed: u32, keys: Str) -> Text {
-  var player = Player.of(App { ..App.new(seed), shows_help: true })
-  player.advice_after("\r]]]]]]]{keys}d\r")
-}
-
-test "a miss names its beds from the uppermost to the lowest" {
-  (seed, keys, found) = each(
-    (188, "k".repeat(7), "siltstone over ironstone over shale"),
-    (187, "j".repeat(3), "marl over shale over marl"),
-    (556, "k".repeat(15), "sandstone over white ash over shale over sandstone"),
-    (35, "j".repeat(1), "limestone over sandstone over mudstone over sandstone"),
-    (142, "k".repeat(18), "siltstone over shale"),
-    (2, "k".repeat(0), "shale over limestone"),
-  )
-
-  expect report_after(u32(seed), keys) == "Dig 1 missed. It found {found}."
-}
-
 fn report_at(seed: u32, cursor: Point) -> Text {
   var player = Player.of(App { ..App.new(seed), cursor })
   player.advice_after("d\r")
+}
+
+test "a miss names its beds from the uppermost to the lowest" {
+  (seed, x, y, found) = each(
+    (188, 182_340, 1559, "siltstone over ironstone over shale"),
+    (187, 180_036, 523, "marl over shale over marl"),
+    (556, 179_676, 1946, "sandstone over white ash over shale over sandstone"),
+    (35, 175_740, 629, "limestone over sandstone over mudstone over sandstone"),
+    (142, 177_960, 2390, "siltstone over shale"),
+    (2, 181_524, 649, "shale over limestone"),
+  )
+
+  expect report_at(u32(seed), Point { x, y }) == "Dig 1 missed. It found {found}."
 }
 
 test "a sliver that touches neither side of the pit is reported too" {
@@ -148,8 +142,8 @@ test "a sliver that touches neither side of the pit is reported too" {
 }
 
 test "a miss that's longer than the window is wide goes on to another row" {
-  var player = Player.of(App.new(144))
-  expect player.press("]]]]]]]d\r").lines()[21..23].map(line => line.trim()) == [
+  var player = Player.of(App { ..App.new(144), cursor: Point { x: 178_644, y: 926 } })
+  expect player.press("d\r").lines()[21..23].map(line => line.trim()) == [
     "Dig 1 missed. It found limestone over mudstone over limestone over siltstone",
     "over limestone.",
   ]
@@ -225,7 +219,7 @@ test "the tape measures a fault's offset, and the reading stays on the cliff" {
 
 test "a reading by the edge of the picture keeps all of its digits" {
   // The tape ends up five columns from the edge, where this once read "↑13".
-  expect screen_after("]]Jm{"k".repeat(17)}m{"h".repeat(35)}").contains("↑136 ft")
+  expect screen_after("{to_meadow}kkJm{"k".repeat(17)}m{"h".repeat(35)}").contains("↑136 ft")
 }
 
 test "two readings in one row don't cut each other short" {
@@ -251,7 +245,7 @@ fn line_with(screen: Str, text: Str) -> Text {
 
 test "a sketch is carried along, level with the cursor, until it's put away" {
   var player = Player((80, 30))
-  screen = player.press("s]]jjj")
+  screen = player.press("s{to_meadow}j")
   expect screen.contains("sketch at 0.17 mi") and screen.contains("coal ↑71 ft")
   expect line_with(screen, "> <").contains("shell bed ↑0 ft")
   expect not player.press("x").contains("sketch at")

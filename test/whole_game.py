@@ -56,14 +56,15 @@ def press(keys, text):
 try:
     press("", "Press Enter")
     press("\r--", "15,867 ft across")
-    press("++++]]]]]", "54 ft up: meadow grass")
+    press("++++]]]]]", "244 ft up: ironstone")
+    press("J" * 19, "54 ft up: meadow grass")
     press("d\r", "Dig 1 missed")
 
     # The seam is 88 ft up, and each row is 2 ft.
     press("-" + "k" * 17 + "d\r", "Dig 2 struck the lost seam")
     press("", "Settling")
     press(" " + "l" * 7, "Breaking")
-    press("\r", "Dig 1 was 34 ft too low")
+    press("\r", "Dig 1 was 35 ft too low")
     press("n", "cliff 3")
 
     os.write(keyboard, b"q")
