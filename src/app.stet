@@ -7,13 +7,14 @@ import ./landing { Way, meadow_landing, next_landing }
 import ./notebook { Notebook }
 import ./palette { Medium }
 import ./replay { Replay }
+import ./ties { Tie, Verdict, judge }
 import ./units { Point, foot }
 
 // The replay and the review give the answer away, so they come only once the game is over.
 pub type Phase = searching | replaying(Replay) | reviewing(is_stripped: Bool)
 
 // What came of the latest key, if the picture doesn't show it.
-pub type Notice = nothing_to_land_on(Way)
+pub type Notice = nothing_to_land_on(Way) | measured(Verdict)
 
 pub data App {
   seed: u32,
@@ -109,8 +110,16 @@ fn App.jump_to(edit self, stop: Point) { (@cursor, @refusal, @notice) = (stop, n
 
 // Pegs the tape at the cursor, or finishes the measurement there.
 pub fn App.measure(edit self) {
-  @notebook.measure(@cursor)
+  var tie: Tie? = none
   @notice = none
+  if @notebook.peg is some(from)
+      and from != @cursor
+      and judge(@game, from, @cursor, point => @sight(point)) is some(verdict) {
+    @notice = :measured(verdict)
+    if verdict is :tie(made) { tie = made }
+  }
+
+  @notebook.measure(@cursor, tie)
 }
 
 pub fn App.take_back(edit self) {
@@ -134,7 +143,8 @@ pub fn App.dig(edit self) {
     return
   }
 
-  // A tape that led here has done its job, and its reading would hide the dig's report.
+  // A tape that led here has done its job, and neither its reading nor its tie may hide the
+  // dig's report.
   if @notebook.peg is not none { @measure() }
   @stop_aiming()
   @zoom = :grain

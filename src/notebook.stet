@@ -1,7 +1,8 @@
 // What the player has measured.
+import ./ties { Tie }
 import ./units { Point, in_feet }
 
-pub data Measurement { from: Point, to: Point }
+pub data Measurement { from: Point, to: Point, tie: Tie? = none }
 
 // Returns the height from one end to the other, such as "↓34 ft".
 pub fn Measurement.reading(self) -> Text {
@@ -17,12 +18,14 @@ pub type Notebook {
 
 pub fn Notebook.new() -> Notebook { Notebook {} }
 
-// Pegs the tape here, or writes down its reading if it's pegged already.
-pub fn Notebook.measure(edit self, at: Point) {
+pub fn Notebook.ties(self) -> List<Tie> { @measurements.filter_map(line => line.tie) }
+
+// Pegs the tape here, or if it's pegged already, writes down its reading and any tie that it makes.
+pub fn Notebook.measure(edit self, at: Point, tie: Tie? = none) {
   match @peg {
     none => @peg = at
     some(from) => {
-      if from != at { @measurements.push(Measurement { from, to: at }) }
+      if from != at { @measurements.push(Measurement { from, to: at, tie }) }
       @peg = none
     }
   }

@@ -2,12 +2,13 @@
 import extra/tui { Run, wrap }
 import ./app { App, Notice }
 import ./camera { Camera }
-import ./cliff { cliff_length }
+import ./cliff { Cliff, cliff_length }
 import ./column { Bed }
 import ./game { Game, Refusal, max_digs }
 import ./history { History }
 import ./notebook { Measurement }
 import ./replay { Stage }
+import ./ties { Flaw, Tie }
 import ./units { in_feet, in_miles }
 
 // Two beds that look alike get the same words.
@@ -93,7 +94,7 @@ pub fn digs_left(game: Game) -> Text {
 pub fn advice(app: App, columns: Size) -> Text { wrapped(latest_advice(app), columns) }
 
 fn latest_advice(app: App) -> Text {
-  if app.notice is some(notice) { return tell(notice) }
+  if app.notice is some(notice) { return tell(app.game.cliff(), notice) }
   if app.refusal is some(reason) { return explain(reason) }
   if app.is_aiming {
     return "Move the pit if you like. Enter digs it, and Esc thinks again."
@@ -114,11 +115,43 @@ fn wrapped(text: Str, columns: Size) -> Text {
   rows.map(row => Text(row.map(run => run.text).join("").trim_end())).join("\n")
 }
 
-fn tell(notice: Notice) -> Text {
+fn tell(cliff: Cliff, notice: Notice) -> Text {
   match notice {
     :nothing_to_land_on(way) => "There's nothing {way.side} to land on."
+    :measured(:tie(tie)) => "Tied. {capitalized(spacing(cliff, tie))}."
+    :measured(:no_tie(flaw)) => "That's no tie: {explain_flaw(flaw)}."
   }
 }
+
+table explain_flaw(flaw: Flaw) -> Str {
+  :not_upright       => "its ends aren't on one upright line"
+  :across_fault      => "a fault lies between its ends"
+  :unknown_shell_bed => "an end is on a shell bed that isn't known to be the seam"
+  :same_bed          => "both ends are on the same bed"
+}
+
+// This is only for beds that have been tied, since it tells the seam from a look-alike.
+pub fn tied_name(cliff: Cliff, bed: Size) -> Str {
+  if bed == cliff.seam { "the seam" } else { cliff.bed(bed).rock.title }
+}
+
+// Returns words such as "45 ft above". A height rounds the same way above and below.
+pub fn offset(rise: Int) -> Text {
+  "{in_feet(rise.abs())} {if rise < 0 { "below" } else { "above" }}"
+}
+
+// Returns words such as "coal is 45 ft above the seam". The seam is always what's measured from.
+fn spacing(cliff: Cliff, tie: Tie) -> Text {
+  (base, bed, rise) = if tie.to == cliff.seam {
+    (tie.to, tie.from, -tie.rise)
+  } else {
+    (tie.from, tie.to, tie.rise)
+  }
+
+  "{tied_name(cliff, bed)} is {offset(rise)} {tied_name(cliff, base)}"
+}
+
+fn capitalized(words: Str) -> Text { words.first_bytes(1).upper_ascii() + words[1..] }
 
 table explain(reason: Refusal) -> Str {
   :game_over      => "The digging is over."
