@@ -7,6 +7,7 @@ import ./landing { Way, meadow_landing, next_landing }
 import ./notebook { Notebook }
 import ./palette { Medium }
 import ./replay { Replay }
+import ./sums { heights_from }
 import ./ties { Tie, Verdict, judge }
 import ./units { Point, foot }
 
@@ -62,6 +63,17 @@ pub fn App.sight(self, point: Point) -> Sight {
   }
 
   seen
+}
+
+// Returns her column, which is the height from the seam of each bed that she has tied to it.
+pub fn App.column(self) -> Map<Size, Int> { heights_from(@notebook.ties(), @game.cliff().seam) }
+
+// Returns how a marker that's in sight at this point lies from the seam, if it's in her column.
+pub fn App.tie_to_seam(self, point: Point) -> Tie? {
+  seam = @game.cliff().seam
+  :rock(bed) = @sight(point) else return none
+  if bed == seam { return none }
+  Tie { from: seam, to: bed, rise: try @column().get(bed) }
 }
 
 // Moves the cursor by some of this camera's cells.

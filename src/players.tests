@@ -9,6 +9,10 @@ import ./samples { small_game }
 import ./units { Point, foot }
 import ./view { show }
 
+// On cliff 2, these keys tie pink salt, blue clay and ironstone to the seam, with one measurement
+// on the way that's no tie. They end on pink salt, at the third fault.
+pub const ties_on_cliff_2 = "m.m]],m.mm..m]],m,,m"
+
 pub data Player { app: App, session: ui.Session }
 
 pub fn Player.new(size: (Int, Int) = (80, 24)) -> Player {

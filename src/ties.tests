@@ -1,5 +1,5 @@
 import ./app { App }
-import ./players { Player }
+import ./players { Player, ties_on_cliff_2 }
 import ./samples { at_feet, look_alike, marker, seam }
 
 fn on_cliff(seed: u32) -> Player { Player.of(App.new(seed)) }
@@ -20,9 +20,10 @@ test "ties are made and refused along cliff 2" {
   expect player.advice_after("]],m.m") == "That's no tie: a fault lies between its ends."
   expect player.screen().contains("↑26 ft") and player.app.notebook.ties().size == 1
 
-  expect player.advice_after("m..m").starts_with("Tied. Ironstone is 39 ft above blue clay.")
+  expect player.advice_after("m..m") == "Tied. Ironstone is 39 ft above blue clay."
   expect player.press("]]").contains("1.96 mi east")
-  expect player.advice_after(",m,,m").starts_with("Tied. Pink salt is 72 ft below blue clay.")
+  expect player.advice_after(",m,,m")
+    == "Tied. Pink salt is 72 ft below blue clay. Pink salt is 45 ft above the seam."
   expect player.app.notebook.ties().size == 3
 
   expect not player.advice_after("u").contains("Tied") and player.app.notebook.ties().size == 2
@@ -55,7 +56,7 @@ test "a tie is from middle to middle, wherever in the beds its ends are and whic
 test "both ends on one bed are no tie" {
   var player = Player()
   expect player.measure(at_feet(950, 150), at_feet(950, 153))
-    .starts_with("That's no tie: both ends are on the same bed.")
+    == "That's no tie: both ends are on the same bed."
 }
 
 test "a look-alike is never known, even in the west" {
@@ -98,4 +99,44 @@ test "once the game is over, the seam is known wherever it shows, and a look-ali
   _ = player.press("g")
   _ = player.measure(at_feet(1300, 112), at_feet(1300, 41))
   expect player.app.notebook.ties().size == 1
+}
+
+test "her column gives the height of the meadow's marker, and a dig that far below it wins" {
+  var player = on_cliff(2)
+  height = "Ironstone is 156 ft above the seam."
+  expect player.advice_after("{ties_on_cliff_2}]]]") == height
+  expect player.caption().starts_with("2.86 mi east, 244 ft up: ironstone")
+
+  expect player.advice_after("m+{"j".repeat(39)}")
+    == "Tape: ↓156 ft, and 0 ft along. m writes it on the cliff. {height}"
+  expect player.caption().ends_with("meadow grass")
+  expect player.advice_after("d").ends_with(height)
+  expect player.advice_after("\r") == "Ammonites! Dig 1 struck the lost seam."
+}
+
+test "the peg and the cursor each give their marker's height, even in the smallest window" {
+  var player = Player.of(App.new(2), (40, 12))
+  advice = player.advice_after("{ties_on_cliff_2}m..{each("", "d")}")
+  expect advice.ends_with(
+    ". Pink salt is 45 ft above the seam. Blue clay is 117 ft above the seam."
+  )
+}
+
+test "a marker that isn't in her column gives no height, and nor does one that's under grass" {
+  var player = on_cliff(2)
+  expect player.advice_after("{ties_on_cliff_2}.").starts_with("The gold seam")
+  expect player.caption().contains("coal")
+
+  cliff = player.app.game.cliff()
+  salt = player.app.notebook.ties()[0].to
+  player.app.cursor =
+    cliff.history.point_at_level(cliff.bed(salt).middle(), Point { x: cliff.meadow.low, y: 0 })
+  expect player.caption().ends_with("meadow grass") and player.advice().starts_with("The gold seam")
+}
+
+test "sums are exact, and rounded only when they're shown" {
+  var player = on_cliff(4)
+  expect player.advice_after("m.m") == "Tied. Lava is 38 ft above the seam."
+  expect player.advice_after("]]].m..m")
+    == "Tied. Copper slate is 83 ft above lava. Copper slate is 120 ft above the seam."
 }

@@ -1,5 +1,5 @@
 // What the lines of text around the picture say.
-import extra/tui { Run, wrap }
+import extra/tui { Run, display_width, wrap }
 import ./app { App, Notice }
 import ./camera { Camera }
 import ./cliff { Cliff, cliff_length }
@@ -10,6 +10,9 @@ import ./notebook { Measurement }
 import ./replay { Stage }
 import ./ties { Flaw, Tie }
 import ./units { in_feet, in_miles }
+
+const standing_advice =
+  "The gold seam is lost at a fault. Follow it east, and dig for it in the meadow."
 
 // Two beds that look alike get the same words.
 pub fn describe_bed(bed: Bed) -> Text {
@@ -90,10 +93,33 @@ pub fn digs_left(game: Game) -> Text {
 }
 
 // Says what has just happened, or else what to do, in as many lines as it takes to fit in
-// `columns`.
-pub fn advice(app: App, columns: Size) -> Text { wrapped(latest_advice(app), columns) }
+// `columns`. Then it gives the heights of the markers at the peg and the cursor, each on one line.
+pub fn advice(app: App, columns: Size) -> Text {
+  heights = marker_heights(app)
+  news = latest_news(app) else if heights.is_empty() { standing_advice } else { "" }
+  var text = wrapped(news, columns)
+  for height in heights {
+    if news.contains(height) { continue }
+    if text.lines().last() is some(line) {
+      text.add(if display_width("{line} {height}") <= columns { " " } else { "\n" })
+    }
 
-fn latest_advice(app: App) -> Text {
+    text.add(height)
+  }
+
+  text
+}
+
+fn marker_heights(app: App) -> List<Text> {
+  var heights = List<Text>()
+  for point in [app.notebook.peg else app.cursor, app.cursor] {
+    if app.tie_to_seam(point) is some(tie) { heights.push_unique(sentence(app.game.cliff(), tie)) }
+  }
+
+  heights
+}
+
+fn latest_news(app: App) -> Text? {
   if app.notice is some(notice) { return tell(app.game.cliff(), notice) }
   if app.refusal is some(reason) { return explain(reason) }
   if app.is_aiming {
@@ -106,8 +132,7 @@ fn latest_advice(app: App) -> Text {
   }
 
   if app.phase is :reviewing(_) { return scorecard(app.game) }
-  if dig_report(app.game) is some(report) { return report }
-  "The gold seam is lost at a fault. Follow it east, and dig for it in the meadow."
+  dig_report(app.game)
 }
 
 fn wrapped(text: Str, columns: Size) -> Text {
@@ -118,7 +143,7 @@ fn wrapped(text: Str, columns: Size) -> Text {
 fn tell(cliff: Cliff, notice: Notice) -> Text {
   match notice {
     :nothing_to_land_on(way) => "There's nothing {way.side} to land on."
-    :measured(:tie(tie)) => "Tied. {capitalized(spacing(cliff, tie))}."
+    :measured(:tie(tie)) => "Tied. {sentence(cliff, tie)}"
     :measured(:no_tie(flaw)) => "That's no tie: {explain_flaw(flaw)}."
   }
 }
@@ -151,7 +176,10 @@ fn spacing(cliff: Cliff, tie: Tie) -> Text {
   "{tied_name(cliff, bed)} is {offset(rise)} {tied_name(cliff, base)}"
 }
 
-fn capitalized(words: Str) -> Text { words.first_bytes(1).upper_ascii() + words[1..] }
+fn sentence(cliff: Cliff, tie: Tie) -> Text {
+  words = spacing(cliff, tie)
+  "{words[..1].upper_ascii()}{words[1..]}."
+}
 
 table explain(reason: Refusal) -> Str {
   :game_over      => "The digging is over."
