@@ -15,6 +15,7 @@ It's best in a window of 80 by 24 or more, with 256 colors or more. With fewer, 
 | `[` `]` | Jump to the seam's outcrop, each fault and the meadow. |
 | `.` `,` | Land on the next marker or shell bed that's in sight straight above, or below. |
 | `m`, `u` | Peg the tape, and then write its reading on the cliff. `u` undoes that. |
+| `b` | Open the notebook, or close it. The arrows scroll it. |
 | `s`, `x` | Sketch the beds here, and carry them beside the view. `x` puts the sketch away. |
 | `d`, Enter | Mark out a pit in the meadow, and dig it. Esc calls it off. |
 | `r`, `g`, `n` | Once it's over: replay, show or strip the grass, and go to the next cliff. |

@@ -26,6 +26,7 @@ pub data App {
   medium: Medium = :paint,
   shows_help: Bool = false,
   notebook: Notebook = Notebook.new(),
+  shows_notebook: Bool = false,
   // Where the sketch that she's carrying was made.
   sketch: Point? = none,
   // A dig takes two keys: one to mark out the pit, and one to dig it.

@@ -68,6 +68,21 @@ pub fn Player.advice_after(edit self, keys: Str) -> Text {
   @advice()
 }
 
+// Returns the rows of the open notebook that are in view, with single spaces and no scroll bar.
+pub fn Player.page_rows(edit self) -> List<Text> {
+  screen = @screen()
+  rows = screen.lines()
+  rows[1..rows.size - 1].map(row => row.words().filter(word => word.is_ascii()).join(" "))
+}
+
+// Opens the notebook, returns its rows that aren't blank, and closes it.
+pub fn Player.page(edit self) -> List<Text> {
+  _ = @press("b")
+  rows = @page_rows().filter(row => row != "")
+  _ = @press("b")
+  rows
+}
+
 // Digs in the meadow, either close to a shell bed or at any height, unless the game is over.
 pub fn dig_somewhere(edit app: App, edit rng: Rng) {
   digs = app.game.pits.size

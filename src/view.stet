@@ -4,6 +4,7 @@ import extra/tui { Key, Style, display_width }
 import ./app { App }
 import ./camera { Camera }
 import ./help { help_text }
+import ./page { page_lines }
 import ./replay { Replay, replay_heights, stage_count }
 import ./scene
 import ./sketch { draw_sketch, sketch_columns }
@@ -44,12 +45,15 @@ pub fn show(edit app: App) {
     }
 
     spare_rows = rows - fixed_rows - caption_rows(columns)
-    if app.phase is :replaying(replay) {
+    if app.shows_notebook {
+      notebook_page(edit app, columns)
+    } else if app.phase is :replaying(replay) {
       watch(edit app, replay, columns, spare_rows)
     } else {
       explore(edit app, columns, spare_rows)
     }
 
+    if is_typed("b") { app.shows_notebook = not app.shows_notebook }
     if is_typed("?") { app.shows_help = true }
     if app.shows_help { help_page(edit app, is_cramped: columns < 80 or rows < 24) }
   })
@@ -69,6 +73,18 @@ fn help_page(edit app: App, is_cramped: Bool) {
     if ui.is_pressed(:enter) or ui.is_pressed(:escape) or is_typed(" ?") { app.shows_help = false }
     if is_typed("q") { ui.quit() }
   })
+}
+
+fn notebook_page(edit app: App, columns: Int) {
+  title_bar(app, "notebook  {words.digs_left(app.game)}", columns)
+  ui.scroll("notebook", () => {
+    for line in page_lines(app) { ui.styled_text(line) }
+  })
+
+  hint_bar("↑↓ scroll  b close  ? help  q quit", columns)
+  if is_typed("j") { ui.scroll_by("notebook", 1) }
+  if is_typed("k") { ui.scroll_by("notebook", -1) }
+  if ui.is_pressed(:escape) { app.shows_notebook = false }
 }
 
 // `rows` are for the picture and the advice.
@@ -99,14 +115,15 @@ fn explore(edit app: App, columns: Int, rows: Int) {
 
 fn key_hints(app: App) -> Str {
   if app.phase is :reviewing(_) {
-    return "←↑↓→ move  +- zoom  ,. land  g grass  r replay  n next cliff  q quit"
+    return "←↑↓→ move  +- zoom  ,. land  b book  g grass  r replay  n next cliff  q quit"
   }
 
   if app.game.is_over() {
-    return "←↑↓→ move  +- zoom  r replay the cliff's history  q quit"
+    return "←↑↓→ move  +- zoom  b book  r replay the cliff's history  q quit"
   }
 
-  "←↑↓→ move  +- zoom  [] jump  ,. land  m measure  s sketch  d dig  ? help  q quit"
+  // These just fit in 80 columns.
+  "←↑↓→  +- zoom  [] jump  ,. land  m tape  b book  s sketch  d dig  ? help  q quit"
 }
 
 // `rows` are for the picture and the line about the outcome.

@@ -382,10 +382,17 @@ test "the help fits the screen, and keeps keys from the game until it's closed" 
   var player = Player()
   screen = player.press("?l")
   expect screen.contains("A thin gold seam") and screen.contains("Press Enter")
+  expect screen.contains(".  ,  ") and screen.contains("open your notebook")
   expect player.app.cursor == at_feet(900, 81)
   expect not player.press(each("\r", "\x1b", "?", " ")).contains("Press Enter")
   _ = player.press("?q")
   expect player.session.has_quit()
+}
+
+test "every key hint fits in 80 columns" {
+  hints = screen_after(each("", three_misses, "{three_misses}r\r")).lines()[23]
+  expect hints.starts_with("←↑↓→") and hints.contains("b book") and hints.contains("q quit")
+  expect screen_after("").contains(",. land")
 }
 
 // The program starts with the help open.
