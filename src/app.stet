@@ -1,5 +1,6 @@
 // The state of the interface, and what the player can do to it. This knows nothing about keys.
 import ./camera { Camera, Zoom }
+import ./chain { Link, find_chain }
 import ./cliff { Sight }
 import ./game { Game, Refusal }
 import ./generator { generate }
@@ -35,7 +36,9 @@ pub data App {
   refusal: Refusal? = none,
   // Moving clears this too, and so does measuring or digging.
   notice: Notice? = none,
-} where phase is :searching or game.is_over()
+  // The chain that the review shows, which takes too long to find again for each frame.
+  chain: List<Link> = [],
+} where (phase is :searching and chain.is_empty()) or game.is_over()
 
 pub fn App.new(seed: u32) -> App { App.of(seed, Game.new(generate(seed))) }
 
@@ -176,6 +179,7 @@ pub fn App.continue_replay(edit self, replay: Replay) {
 
 pub fn App.review(edit self) {
   (@phase, @zoom, @refusal, @notice) = (:reviewing(true), :headland, none, none)
+  @chain = find_chain(@game.puzzle)
 }
 
 pub fn App.toggle_grass(edit self) {

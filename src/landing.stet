@@ -86,7 +86,7 @@ fn lowest_bare_marker(cliff: Cliff, x: Int) -> Point? {
 
 // Returns where to land on this marker or shell bed, if any of it is bare between these heights on
 // an upright line that no fault crosses.
-fn bare_landing(cliff: Cliff, bed: Size, x: Int, heights: Span) -> Point? {
+pub fn bare_landing(cliff: Cliff, bed: Size, x: Int, heights: Span) -> Point? {
   if heights.size() <= 0 { return none }
   exposure = Exposure { bed, block: cliff.history.block_at(Point { x, y: 0 }) }
   nearest_middle(cliff.history, exposure, x, heights, point => cliff.sight(point))

@@ -3,8 +3,8 @@ import extra/tui { Run, Style }
 import ./app { App }
 import ./palette { ink_mark, rock_color }
 import ./sums { heights_from }
-import ./units { in_feet }
-import ./words { offset, tied_name }
+import ./units { in_feet, in_miles }
+import ./words { offset, spacing, tied_name }
 
 pub type Line = List<Run>
 
@@ -34,8 +34,26 @@ pub fn page_lines(app: App) -> List<Line> {
     }
   }
 
-  if app.notebook.ties().is_empty() { lines.append([[], plain(how_to_tie)]) }
+  if app.phase is :reviewing(_) {
+    lines.append(chain_lines(app))
+  } else if app.notebook.ties().is_empty() {
+    lines.append([[], plain(how_to_tie)])
+  }
+
   lines
+}
+
+fn chain_lines(app: App) -> List<Line> {
+  cliff = app.game.cliff()
+  last = app.chain.last() else return []
+  var lines: List<Line> = [[], heading("a chain to the meadow, drawn as ║ on the cliff")]
+  for index, link in app.chain {
+    place = "{in_miles(link.from.x)} east, {in_feet(link.from.y)} up"
+    lines.push(plain("Tie {index + 1}, at {place}: {spacing(cliff, link.tie)}."))
+  }
+
+  (name, height) = (tied_name(cliff, last.tie.to), app.chain.sum(link => link.tie.rise))
+  lines + [plain("So the {name} that's bare by the meadow is {offset(height)} the seam.")]
 }
 
 fn uppermost_first(heights: Map<Size, Int>) -> List<Entry> {

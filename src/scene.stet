@@ -2,6 +2,7 @@
 import extra/tui { Frame, Style, display_width }
 import ./app { App }
 import ./camera { Camera }
+import ./chain { Link }
 import ./cliff { Cliff, cliff_height }
 import ./figures { Figures }
 import ./game { Pit }
@@ -14,6 +15,7 @@ import ./units { Point, foot }
 const label_style = sign(ink: 0xf0f0e8, paper: 0x202228)
 const seam_style = sign(ink: 0x000000, paper: 0xffd530)
 const tape_style = sign(ink: 0xffffff, paper: 0x961e6e)
+const chain_style = sign(ink: 0x000000, paper: 0x7df0ff)
 const cursor_style = sign(ink: 0x000000, paper: 0xffffff)
 
 // Signs are in reverse video, so that they stand out on a terminal that has no colors.
@@ -36,6 +38,7 @@ pub fn draw_cliff(edit frame: Frame, app: App, camera: Camera) {
   }
 
   painter.paint(edit frame, point => app.sight(point))
+  for link in app.chain { draw_link(edit frame, link, camera) }
   var tapes = copy app.notebook.measurements
   if app.notebook.peg is some(from) { tapes.push(Measurement { from, to: app.cursor }) }
   for tape in tapes { draw_tape(edit frame, tape, camera) }
@@ -49,7 +52,14 @@ pub fn draw_cliff(edit frame: Frame, app: App, camera: Camera) {
   }
 
   draw_pit_numbers(edit frame, edit figures, app.game.pits, camera)
-  for tape in reverse tapes { draw_reading(edit frame, edit figures, tape, camera) }
+  for tape in reverse tapes {
+    draw_tag(edit frame, edit figures, tape.to, tape.reading(), tape_style, camera)
+  }
+
+  for index, link in app.chain {
+    draw_tag(edit frame, edit figures, link.to, "tie {index + 1}", chain_style, camera)
+  }
+
   draw_ruler(edit frame, edit figures, camera)
   draw_seam_sign(edit frame, edit figures, cliff.outcrop, camera)
 }
@@ -165,10 +175,27 @@ fn draw_tape(edit frame: Frame, tape: Measurement, camera: Camera) {
   frame.put(camera.column_of(tape.from.x), start, "+", tape_style)
 }
 
-// The reading goes east of the tape's far end, or west if there's no room.
-fn draw_reading(edit frame: Frame, edit figures: Figures, tape: Measurement, camera: Camera) {
-  (column, row, reading) = (camera.column_of(tape.to.x), camera.row_of(tape.to.y), tape.reading())
-  for start in [column + 2, column - 1 - display_width(reading)] {
-    if figures.put(edit frame, start, row, reading, tape_style) { return }
+// A tie of the review's chain is a double line, so that it differs from her tape without color too.
+fn draw_link(edit frame: Frame, link: Link, camera: Camera) {
+  (start, end) = (camera.row_of(link.from.y), camera.row_of(link.to.y))
+  (top, bottom) = (min(start, end), max(start, end))
+  for row in max(top, 0)..min(bottom + 1, camera.rows) {
+    mark = if row == top { "╦" } else if row == bottom { "╩" } else { "║" }
+    frame.put(camera.column_of(link.to.x), row, mark, chain_style)
+  }
+}
+
+// A tag goes east of a tape's far end, or west if there's no room.
+fn draw_tag(
+  edit frame: Frame,
+  edit figures: Figures,
+  end: Point,
+  text: Str,
+  style: Style,
+  camera: Camera,
+) {
+  (column, row) = (camera.column_of(end.x), camera.row_of(end.y))
+  for start in [column + 2, column - 1 - display_width(text)] {
+    if figures.put(edit frame, start, row, text, style) { return }
   }
 }

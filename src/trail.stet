@@ -6,7 +6,7 @@ import ./fairness {
 }
 import ./units { Point, Span, foot }
 
-const trail_step = 60 * foot
+pub const trail_step = 60 * foot
 
 // Whether a walk from west to east can relate the seam to a marker that shows above or below the
 // meadow. Beds keep their spacing, so a marker is related once it's seen above or below the seam,

@@ -166,7 +166,7 @@ pub fn offset(rise: Int) -> Text {
 }
 
 // Returns words such as "coal is 45 ft above the seam". The seam is always what's measured from.
-fn spacing(cliff: Cliff, tie: Tie) -> Text {
+pub fn spacing(cliff: Cliff, tie: Tie) -> Text {
   (base, bed, rise) = if tie.to == cliff.seam {
     (tie.to, tie.from, -tie.rise)
   } else {
