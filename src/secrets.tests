@@ -1,18 +1,19 @@
 // Shows the same view of two cliffs that differ only in beds which aren't in sight there. Until the
 // game is over, the two screens have to be the same.
-import random
+import random { Rng }
 import ./app { App }
 import ./camera { Camera, Zoom }
 import ./cliff { Cliff, cliff_height }
 import ./column { Column }
 import ./game { Game, max_digs }
 import ./history { History }
+import ./page { page_lines }
 import ./palette { Medium }
 import ./players { Player, dig_somewhere, somewhere }
 import ./puzzle { Puzzle }
 import ./rock { Grain, Rock }
 import ./sketch { sketch_columns }
-import ./units { Point, foot }
+import ./units { Point, Span, foot }
 import ./words { advice }
 
 const columns = 60
@@ -79,6 +80,27 @@ fn disguised(cliff: Cliff, known: Set<Size>) -> Cliff {
   Cliff { ..cliff, history: History { ..cliff.history, column } }
 }
 
+// Now and then, moving a boundary spoils the other cliff's trail, or puts its seam in an old pit.
+fn disguised_game(game: Game, known: Set<Size>) -> Game? {
+  var other = Game.new(try Puzzle.of(disguised(game.cliff(), known)))
+  for pit in game.pits {
+    other.dig(pit.center) catch _ { return none }
+  }
+
+  if other.is_won { none } else { other }
+}
+
+fn unfinished_game(seed: u32, edit rng: Rng) -> App {
+  var app = App.new(seed)
+  for _ in 0..rng.below(max_digs) {
+    var next = copy app
+    dig_somewhere(edit next, edit rng)
+    if not next.game.is_over() { app = next }
+  }
+
+  app
+}
+
 test "nothing on the screen depends on a bed that's out of sight" (
   seed: u32,
   zoom: Zoom,
@@ -86,26 +108,45 @@ test "nothing on the screen depends on a bed that's out of sight" (
   has_sketch: Bool,
 ) {
   set_time_limit(120s)
-  var app = App.new(seed), rng = random.new(seed)
-  for _ in 0..rng.below(max_digs) {
-    var next = copy app
-    dig_somewhere(edit next, edit rng)
-    if not next.game.is_over() { app = next }
-  }
-
+  var rng = random.new(seed)
+  var app = unfinished_game(seed, edit rng)
   (app.cursor, app.zoom, app.medium) = (somewhere(app.game, edit rng), zoom, medium)
   if has_sketch { app.sketch = somewhere(app.game, edit rng) }
   if rng.below(4) == 0 and app.game.refusal(app.cursor) is none { app.aim() }
 
-  // Now and then, moving a boundary spoils the other cliff's trail, or puts its seam in an old pit.
-  var other = Game.new(Puzzle.of(disguised(app.game.cliff(), known_beds(app))) else return)
-  for pit in app.game.pits {
-    other.dig(pit.center) catch _ { return }
-  }
-
-  if other.is_won { return }
-
+  other = disguised_game(app.game, known_beds(app)) else return
   var one = Player.of(app, (columns, rows))
   var two = Player.of(App { ..app, game: other }, (columns, rows))
   expect one.frame().runs() == two.frame().runs()
+}
+
+test "no landing, tie or page depends on a bed that's out of sight" (seed: u32) {
+  set_time_limit(120s)
+  var rng = random.new(seed)
+  var one = unfinished_game(seed, edit rng)
+  places = [one.game.cliff().outcrop, somewhere(one.game, edit rng), somewhere(one.game, edit rng)]
+  var known = Set.of(one.game.latest_beds)
+  whole_height = Camera.fitting(Span { low: 0, high: cliff_height }, columns, rows)
+  for place in places { note_beds(edit known, one.game, whole_height, place.x) }
+  var two = App { ..one, game: disguised_game(one.game, known) else return }
+
+  for place in places {
+    (one.cursor, two.cursor) = (place, place)
+    for _ in 0..20 {
+      (choice, y) = (rng.below(6), rng.below(cliff_height))
+      act(edit one, choice, y)
+      act(edit two, choice, y)
+      expect one.cursor == two.cursor and advice(one, columns) == advice(two, columns)
+      expect page_lines(one) == page_lines(two)
+    }
+  }
+}
+
+fn act(edit app: App, choice: Int, y: Int) {
+  match choice {
+    0 => app.land(:up)
+    1 => app.land(:down)
+    2 => app.cursor.y = y
+    else => app.measure()
+  }
 }
