@@ -9,7 +9,7 @@ import ./notebook { Notebook }
 import ./palette { Medium }
 import ./replay { Replay }
 import ./sums { heights_from }
-import ./ties { Tie, Verdict, judge }
+import ./ties { Tie, Verdict, judge, makes_tie }
 import ./units { Point, foot }
 
 // The replay and the review give the answer away, so they come only once the game is over.
@@ -38,7 +38,11 @@ pub data App {
   notice: Notice? = none,
   // The chain that the review shows, which takes too long to find again for each frame.
   chain: List<Link> = [],
-} where (phase is :searching and chain.is_empty()) or game.is_over()
+}
+  where ((phase is :searching and chain.is_empty()) or game.is_over())
+    and notebook.measurements.all(line => {
+      if line.tie is some(tie) { tie.is_true_of(game.puzzle.cliff.history.column) } else { true }
+    })
 
 pub fn App.new(seed: u32) -> App { App.of(seed, Game.new(generate(seed))) }
 
@@ -70,10 +74,22 @@ pub fn App.sight(self, point: Point) -> Sight {
 }
 
 // Returns her column, which is the height from the seam of each bed that she has tied to it.
-pub fn App.column(self) -> Map<Size, Int> { heights_from(@notebook.ties(), @game.cliff().seam) }
+pub fn App.column(self) -> Map<Size, Int> {
+  claim every bed, height in result {
+    @game.puzzle.cliff.history.column.has_spacing(@game.puzzle.cliff.seam, bed, height)
+  }
+
+  heights_from(@notebook.ties(), @game.cliff().seam)
+}
 
 // Returns how a marker that's in sight at this point lies from the seam, if it's in her column.
 pub fn App.tie_to_seam(self, point: Point) -> Tie? {
+  claim if result is some(tie) {
+    @sight(point) == :rock(tie.to)
+      and tie.from == @game.puzzle.cliff.seam
+      and @game.puzzle.cliff.history.column.has_spacing(tie.from, tie.to, tie.rise)
+  }
+
   seam = @game.cliff().seam
   :rock(bed) = @sight(point) else return none
   if bed == seam { return none }
@@ -126,6 +142,18 @@ fn App.jump_to(edit self, stop: Point) { (@cursor, @refusal, @notice) = (stop, n
 
 // Pegs the tape at the cursor, or finishes the measurement there.
 pub fn App.measure(edit self) {
+  spec before = old self
+
+  // A finished measurement is written down, and has a tie exactly if its ends make one.
+  claim if before.notebook.peg is some(from) and from != @cursor {
+    @notebook.measurements.last() is some(line)
+      and @notebook.measurements == before.notebook.measurements + [line]
+      and (line.tie is not none)
+        == makes_tie(@game, from, @cursor, before.sight(from), before.sight(@cursor))
+  } else {
+    @notebook.measurements == before.notebook.measurements
+  }
+
   var tie: Tie? = none
   @notice = none
   if @notebook.peg is some(from)

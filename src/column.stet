@@ -48,6 +48,13 @@ pub fn Column.bed_at(self, level: Int) -> Size? {
   if index < @beds.size and @beds[index].holds(level) { index } else { none }
 }
 
+// Whether the middle of the bed `to` settled this far above the middle of the bed `from`.
+pub spec fn Column.has_spacing(self, from: Size, to: Size, rise: Int) -> Bool {
+  from < @beds.size and to < @beds.size and rise == midway(@beds[to]) - midway(@beds[from])
+}
+
+spec fn midway(bed: Bed) -> Int { (bed.base + bed.top).floor_div(2) }
+
 // Whether no other bed is made of the same rock as this one.
 pub fn Column.is_unmistakable(self, index: Size) -> Bool {
   require index < @beds.size

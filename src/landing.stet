@@ -15,6 +15,11 @@ pub table Way | sign: Int | side: Str {
 data Exposure { bed: Size, block: Int }
 
 fn exposure_at(history: History, point: Point, sight: fn(Point) -> Sight) -> Exposure? {
+  claim (result is not none) == is_vivid(history, sight(point))
+  claim if result is some(found) {
+    sight(point) == :rock(found.bed) and found.block == block_of(history, point)
+  }
+
   :rock(bed) = sight(point) else return none
   if history.column.beds[bed].rock.kind is :common { return none }
   Exposure { bed, block: history.block_at(point) }
@@ -22,6 +27,21 @@ fn exposure_at(history: History, point: Point, sight: fn(Point) -> Sight) -> Exp
 
 // Returns where to land on the next marker or shell bed that's straight above or below `from`.
 pub fn next_landing(history: History, from: Point, way: Way, sight: fn(Point) -> Sight) -> Point? {
+  // It's straight that way, on a marker or a shell bed that's in sight, and not the one she's on.
+  claim if result is some(point) {
+    point.x == from.x
+      and is_ahead(from, way, point.y)
+      and is_another(history, from, point, sight(from), sight(point))
+  }
+
+  // She stays only if there's no such place.
+  claim if result is none and 0 <= from.y < cliff_height {
+    every y in 0..cliff_height {
+      not (is_ahead(from, way, y)
+        and is_another(history, from, Point { ..from, y }, sight(from), sight(Point { ..from, y })))
+    }
+  }
+
   ahead = match way {
     :up => Span { low: from.y + 1, high: cliff_height }
     :down => Span { low: 0, high: from.y }
@@ -29,6 +49,11 @@ pub fn next_landing(history: History, from: Point, way: Way, sight: fn(Point) ->
 
   start = exposure_at(history, from, sight)
   for step in 0..ahead.size() {
+    invariant every y in from.y - step..=from.y + step {
+      not (is_ahead(from, way, y)
+        and is_another(history, from, Point { ..from, y }, sight(from), sight(Point { ..from, y })))
+    }
+
     point = Point { ..from, y: from.y + way.sign * (step + 1) }
     if exposure_at(history, point, sight) is some(met) and start != met {
       return nearest_middle(history, met, from.x, ahead, sight)
@@ -36,6 +61,32 @@ pub fn next_landing(history: History, from: Point, way: Way, sight: fn(Point) ->
   }
 
   none
+}
+
+spec fn is_ahead(from: Point, way: Way, y: Int) -> Bool {
+  if way is :up { y > from.y } else { y < from.y }
+}
+
+// Whether what's seen at this point is that marker or shell bed, in that block.
+spec fn shows(history: History, exposure: Exposure, point: Point, seen: Sight) -> Bool {
+  is_vivid(history, seen)
+    and seen == :rock(exposure.bed)
+    and block_of(history, point) == exposure.block
+}
+
+// Whether what's seen at `to` is a marker or a shell bed, other than one at `from` in the same
+// block.
+spec fn is_another(history: History, from: Point, to: Point, start: Sight, seen: Sight) -> Bool {
+  is_vivid(history, seen) and (start != seen or block_of(history, from) != block_of(history, to))
+}
+
+spec fn is_vivid(history: History, seen: Sight) -> Bool {
+  beds = history.column.beds
+  seen is :rock(bed) and bed < beds.size and beds[bed].rock.kind is :marker | :fossil
+}
+
+spec fn block_of(history: History, point: Point) -> Int {
+  history.movements.count(step => step is :fault(fault) and fault.crack_at(point.y) <= point.x)
 }
 
 // Returns the point in sight that's nearest the bed's middle, on this upright line and between
@@ -47,11 +98,34 @@ fn nearest_middle(
   heights: Span,
   sight: fn(Point) -> Sight,
 ) -> Point? {
+  claim if result is some(point) {
+    point.x == x and heights.has(point.y) and shows(history, exposure, point, sight(point))
+  }
+
+  claim if result is none {
+    every y in heights.low..heights.high {
+      not shows(history, exposure, Point { x, y }, sight(Point { x, y }))
+    }
+  }
+
   middle = history.column.beds[exposure.bed].middle()
-  List
-    .filled_by(heights.size(), up => Point { x, y: heights.low + up })
-    .filter(point => exposure_at(history, point, sight) == exposure)
-    .min_by(point => (history.origin(point).y - middle).abs())
+  var nearest: Point? = none, least = 0
+  for y in heights.low..heights.high {
+    invariant if nearest is some(found) {
+      found.x == x and heights.has(found.y) and shows(history, exposure, found, sight(found))
+    } else {
+      every below in heights.low..y {
+        not shows(history, exposure, Point { x, y: below }, sight(Point { x, y: below }))
+      }
+    }
+
+    point = Point { x, y }
+    if exposure_at(history, point, sight) != exposure { continue }
+    distance = (history.origin(point).y - middle).abs()
+    if nearest is none or distance < least { (nearest, least) = (point, distance) }
+  }
+
+  nearest
 }
 
 // Returns where to land on the lowest bare marker, on the upright line nearest the meadow's middle
@@ -87,7 +161,6 @@ fn lowest_bare_marker(cliff: Cliff, x: Int) -> Point? {
 // Returns where to land on this marker or shell bed, if any of it is bare between these heights on
 // an upright line that no fault crosses.
 pub fn bare_landing(cliff: Cliff, bed: Size, x: Int, heights: Span) -> Point? {
-  if heights.size() <= 0 { return none }
   exposure = Exposure { bed, block: cliff.history.block_at(Point { x, y: 0 }) }
   nearest_middle(cliff.history, exposure, x, heights, point => cliff.sight(point))
 }
