@@ -13,6 +13,7 @@ import time
 COLUMNS, ROWS = 400, 120
 screen = [[" "] * COLUMNS for _ in range(ROWS)]
 row = column = 0
+output = b""  # What has been read, but not played yet.
 
 keyboard, terminal = pty.openpty()
 fcntl.ioctl(terminal, termios.TIOCSWINSZ, struct.pack("4H", ROWS, COLUMNS, 0, 0))
@@ -40,8 +41,9 @@ def play(output):
 
 def press(keys, text):
     """Types the keys, and waits until the screen shows the text."""
+    global output
     os.write(keyboard, keys.encode())
-    deadline, output = time.monotonic() + 60, b""
+    deadline = time.monotonic() + 60
     while not any(text in "".join(line) for line in screen):
         assert select.select([keyboard], [], [], max(deadline - time.monotonic(), 0))[0], text
         assert time.monotonic() < deadline, text
@@ -56,7 +58,9 @@ def press(keys, text):
 try:
     press("", "Press Enter")
     press("\r--", "15,867 ft across")
-    press("++++]]]]]", "244 ft up: ironstone")
+    press("++++m.m", "Tied. Pink salt is 45 ft above the seam.")
+    press("]],m.mm..mb", "not yet tied to the seam")
+    press("b]],m,,m]]]", "Ironstone is 156 ft above the seam.")
     press("J" * 19, "54 ft up: meadow grass")
     press("d\r", "Dig 1 missed")
 
@@ -65,7 +69,8 @@ try:
     press("", "Settling")
     press(" " + "l" * 7, "Breaking")
     press("\r", "Dig 1 was 35 ft too low")
-    press("n", "cliff 3")
+    press("b", "Tie 2, at 0.76 mi east")
+    press("bn", "cliff 3")
 
     os.write(keyboard, b"q")
     try:
