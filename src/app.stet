@@ -18,6 +18,8 @@ pub type Phase = searching | replaying(Replay) | reviewing(is_stripped: Bool)
 // What came of the latest key, if the picture doesn't show it.
 pub type Notice = nothing_to_land_on(Way) | measured(Verdict)
 
+// Every tie in the notebook is true of the cliff.
+// allow(slow-guard): each frame goes through her measurements anyway.
 pub data App {
   seed: u32,
   game: Game,
