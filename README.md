@@ -12,7 +12,7 @@ It's best in a window of 80 by 24 or more, with 256 colors or more. With fewer, 
 |-|-|
 | arrows or `hjkl` | Move the cursor. With Shift, take long strides. |
 | `+` `-` | Zoom in to read the grain, and out to see the folds. |
-| `[` `]` | Jump to the seam's outcrop, each fault and the meadow. |
+| `[` `]` | Jump to the seam's outcrop, each fault and a bare marker by the meadow. |
 | `.` `,` | Land on the next marker or shell bed that's in sight straight above, or below. |
 | `m`, `u` | Peg the tape, and then write its reading on the cliff. `u` undoes that. |
 | `b` | Open the notebook, or close it. The arrows scroll it. |
@@ -22,6 +22,8 @@ It's best in a window of 80 by 24 or more, with 256 colors or more. With fewer, 
 | `?`, `q` | Help, and quit. |
 
 Beds keep their order and spacing wherever they've been moved. So if the coal is 40 ft above the seam in the west, it's 40 ft above it everywhere. The beds that show by the meadow are seldom those that you saw at the start, and it takes a chain of measurements to get from one to the other.
+
+The notebook keeps that chain. Markers are the vivid beds that occur only once. Measure straight up or down between two of them, or between one and the seam west of the first fault, with no fault in between, and that's a *tie*. Try `m . m` at the start. The notebook adds your ties up, and when you're on a marker that they connect to the seam, the words under the picture give its height. Laying off that distance in the meadow is up to you. The review shows a chain that would have worked.
 
 ## What's proved
 No proof here covers a calculation that overflows, which would stop with a panic.
@@ -38,6 +40,13 @@ No proof here covers a calculation that overflows, which would stop with a panic
 - Until the game is over, a dig that's aimed at the seam in the meadow, above the sea, is accepted and wins.
 - The beds that a dig finds are exactly those with any part in its pit, each once, from the last to settle to the first.
 - No fault crosses a pit. If one bit of its rock settled straight above another, it's still higher by just as much. On an upright line through today's pit, rounding can blur a boundary by an inch or two, so the order there is only tested.
+
+**The notebook**
+- A finished measurement is a tie exactly when its ends are in sight on two different known beds, on one upright line, with no fault between them. The tie has their true spacing, middle to middle. If the ends are on markers or shell beds and it's no tie, the reason is a true one.
+- Adding up ties reaches exactly the beds that they connect, and each height in your column is that bed's true height from the seam, to the inch. The height at the cursor or the peg is for a bed that's in sight there.
+- `.` and `,` land straight above or below, on another marker or shell bed that's in sight, and stay put only if there's none. That it's the next one, and its middle, is only tested.
+
+Rounding the heights and putting them into words is only tested.
 
 **Every cliff that's played**
 
@@ -59,7 +68,9 @@ The game can only start on a cliff that has passed some checks, and they're prov
 These stop at single pixels and phrases. That the right ones reach the right cells is only tested.
 
 ## What's checked as it runs
-- The replay and the review can't begin until the game is over.
+- The replay and the review can't begin, and the review's chain isn't there, until the game is over.
+- Every tie in the notebook is true of the cliff that's being played. The proof of the column's heights rests on this.
+- Each tie of the review's chain could have been made before any dig.
 
 ## What's only tested
 These are tried on cliffs with numbers that are drawn at random:
@@ -69,8 +80,12 @@ These are tried on cliffs with numbers that are drawn at random:
 - The sketch's readings are right, and so is the line under the picture.
 - Until the game is over, the whole screen stays the same if the beds that are out of sight are given other rocks and thicknesses.
 - A miss names the beds that the dig found, in full, and in the order in which they lie in the pit.
-- The jumps land on the seam, on each fault and in the meadow, once each.
+- The jumps land on the seam, on each fault and in the meadow, once each. In the meadow, that's on the lowest bare marker of the nearest line that has one.
+- `.` and `,` meet each marker and shell bed in sight once, as near its middle as shows.
+- After any ties, digs and undoing, the page lists just the beds that the ties connect, with their true heights to the nearest foot.
+- Until the game is over, landings, ties and the page stay the same if the beds that are out of sight are changed.
+- The review has a chain, and making its ties in a new game wins with the first dig.
 - A narrow window has the same words under the picture as a wide one.
 - The replay's captions give each tilt, wavelength and throw as it's measured in the rock, and the review says which way each miss was from the seam, and how far.
 
-The other keys, the tape, the signs, the help and windows of any size are tested on a small cliff that's built by hand.
+The other keys, the tape, the signs, the help and windows of any size are tested on a small cliff that's built by hand, or on a few numbered ones. So is the color of the grass in 256 colors.
