@@ -62,7 +62,7 @@ The game can only start on a cliff that has passed some checks, and they're prov
 
 **The screen**
 - A pixel stands for something that's in sight within it, and takes no color from a bed that isn't. A sketch's label is for a bed that's bare in its row.
-- Until the game is over, two beds of the same rock and grain, such as the seam and a look-alike, get the same color, mark and letter. Two places that look the same get the same words under the picture.
+- Until the game is over, two beds of the same rock and grain, such as the seam and a look-alike, get the same color, mark and letter. Two places that look the same get the same words in the line about the cursor.
 - Those words call a bed by its own rock, and in the review they say "the seam itself" of no other shell bed. A dig's report begins with "Ammonites!" exactly when the game is won.
 
 These stop at single pixels and phrases. That the right ones reach the right cells is only tested.
