@@ -13,6 +13,8 @@ None.
 7. What a dig's report tells me is true of that pit: it names the beds that are there and no others, in the order in which they lie.
 8. Every height in my notebook is true of the cliff, to the nearest foot.
 9. Until the game is over, my notebook holds only what my own ties establish, and no landing, tie or page tells me about a bed that's out of sight.
+10. Following a bed never leaves me on a different one.
+11. Following a bed only moves the cursor. My measurements, my ties and my digs stay as they were.
 
 ## Other rules
 - She digs only in the fenced meadow beyond the last fault.
@@ -33,10 +35,15 @@ None.
 - A jump to a fault keeps the cursor's height, unless that would leave it in the air. A jump to the outcrop lands on the seam.
 - A jump to the meadow lands on a bare marker above or below it: the lowest on the upright line that's nearest the meadow's middle and has one, and the western of two such lines. Pits and stripping the grass don't move that place.
 - `.` and `,` go straight up and down to the next marker or shell bed in sight, even if it's off the screen. They land on its middle, or the nearest point to that which is in sight and lies that way. A bed that a fault repeats is met twice, and one that grass parts is met once.
+- `>` and `<` follow the marker or shell bed that's in sight under the cursor. They go east or west by the fewest whole strides that reach a line where that bed is in sight, and land as near its middle as shows. A stride is what Shift and an arrow take, but it's never cut short at the end of the cliff.
+- Following passes over a bed that's under grass, as it does one that's worn away or below the sea (rules 5 and 9). So the seam can't be followed past the first fault until a pit or the review bares it.
+- If a fault shows the followed bed twice on a line, she gets the landing that's nearer the cursor's height, and the lower of two that are as near.
+- If the bed can't be followed further, the cursor stays, and the advice says so without saying why. If no marker or shell bed is in sight under the cursor, it says to land on one first.
+- A shell bed is followed as itself, and never onto one that looks like it. That shows her that two shell beds in sight are the same, but doesn't make either a known bed.
 - A measurement is a tie if its ends are in sight on two different known beds, on one upright line, with no fault between them. Known beds are the markers, and the seam west of the first fault, or anywhere once the game is over. A tie records their true spacing, middle to middle.
 - Whether a measurement is a tie is settled when it's finished. `u` undoes a tie with its measurement.
-- If both ends were on markers or shell beds and it's no tie, the advice gives the first reason of these: it isn't upright, a fault is between them, a shell bed isn't known, they're the same bed. So it never says whether two shell beds are the same.
-- What the advice says of a tie or a landing stays until she moves, measures, digs or changes the grass.
+- If both ends were on markers or shell beds and it's no tie, the advice gives the first reason of these: it isn't upright, a fault is between them, a shell bed isn't known, they're the same bed. So a measurement never says whether two shell beds are the same.
+- What the advice says of a tie, a landing or following a bed stays until she moves, measures, digs or changes the grass.
 - The notebook's column has the seam and each marker that her ties connect to it, uppermost first. Sums are exact, and rounded only when shown. A new cliff starts it empty.
 - Markers that are tied only to each other stand apart in groups, with the spacing between neighbors. The groups are in the order of their uppermost markers' names, since she doesn't know which group is higher.
 - The notebook's page takes the whole window, and scrolls if it's too long. The game and the replay wait while it's open, and the 5 seconds before the replay start again when it's closed.
