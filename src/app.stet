@@ -4,7 +4,7 @@ import ./chain { Link, find_chain }
 import ./cliff { Sight }
 import ./game { Game, Refusal }
 import ./generator { generate }
-import ./landing { Way, meadow_landing, next_landing }
+import ./landing { Heading, Way, landing_along, meadow_landing, next_landing, vivid_bed_at }
 import ./notebook { Notebook }
 import ./palette { Medium }
 import ./replay { Replay }
@@ -16,7 +16,11 @@ import ./units { Point, foot }
 pub type Phase = searching | replaying(Replay) | reviewing(is_stripped: Bool)
 
 // What came of the latest key, if the picture doesn't show it.
-pub type Notice = nothing_to_land_on(Way) | measured(Verdict)
+pub type Notice =
+  | nothing_to_land_on(Way)
+  | nothing_to_follow
+  | no_further(Heading)
+  | measured(Verdict)
 
 // Every tie in the notebook is true of the cliff.
 // allow(slow-guard): each frame goes through her measurements anyway.
@@ -108,6 +112,23 @@ pub fn App.land(edit self, way: Way) {
   match next_landing(@game.cliff().history, @cursor, way, point => @sight(point)) {
     some(point) => @jump_to(point)
     none => @notice = :nothing_to_land_on(way)
+  }
+}
+
+// Moves the cursor along the marker or shell bed that it's on, by one or more strides of this
+// length.
+pub fn App.follow(edit self, heading: Heading, stride: Int) {
+  require stride > 0
+
+  history = @game.cliff().history
+  bed = vivid_bed_at(history, @cursor, point => @sight(point)) else {
+    @notice = :nothing_to_follow
+    return
+  }
+
+  match landing_along(history, bed, @cursor, heading.sign * stride, point => @sight(point)) {
+    some(point) => @jump_to(point)
+    none => @notice = :no_further(heading)
   }
 }
 

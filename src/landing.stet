@@ -1,5 +1,5 @@
 // Finds where the cursor lands on a marker or a shell bed. It goes only by what's in sight.
-import ./cliff { Cliff, Sight, cliff_height }
+import ./cliff { Cliff, Sight, cliff_height, cliff_length }
 import ./history { History }
 import ./units { Point, Span, foot }
 
@@ -9,6 +9,11 @@ const rounding_margin = foot / 2
 pub table Way | sign: Int | side: Str {
   up          | 1         | "above"
   down        | -1        | "below"
+}
+
+pub table Heading | sign: Int {
+  west            | -1
+  east            | 1
 }
 
 // A marker or a shell bed, as it shows in one block. A bed that a fault repeats makes two of these.
@@ -128,6 +133,54 @@ fn nearest_middle(
   nearest
 }
 
+// Returns the marker or shell bed that's in sight at this point.
+pub fn vivid_bed_at(history: History, point: Point, sight: fn(Point) -> Sight) -> Size? {
+  exposure_at(history, point, sight)?.bed
+}
+
+// Returns where to land on this marker or shell bed, at the first whole stride from `from` where
+// it's in sight. A stride to the west is negative.
+pub fn landing_along(
+  history: History,
+  bed: Size,
+  from: Point,
+  stride: Int,
+  sight: fn(Point) -> Sight,
+) -> Point? {
+  require stride != 0
+
+  var x = from.x + stride
+  while 0 <= x < cliff_length {
+    if landing_near(history, bed, Point { ..from, x }, sight) is some(point) { return point }
+    x += stride
+  }
+
+  none
+}
+
+// Returns where to land on this marker or shell bed, straight above or below `near`. If a fault
+// repeats the bed, it's the nearer landing, or the lower of two that are as near.
+fn landing_near(history: History, bed: Size, near: Point, sight: fn(Point) -> Sight) -> Point? {
+  // Faults are too far apart for two to cross one line, so each block on it holds one of its ends.
+  [Point { ..near, y: 0 }, Point { ..near, y: cliff_height - 1 }]
+    .filter_map(end => {
+      exposure = Exposure { bed, block: history.block_at(end) }
+      nearest_middle(history, exposure, near.x, heights_to_search(history, bed, end), sight)
+    })
+    .min_by(point => ((point.y - near.y).abs(), point.y))
+}
+
+// Returns the only heights where this bed could be, straight above or below `near` and in its
+// block.
+fn heights_to_search(history: History, index: Size, near: Point) -> Span {
+  bed = history.column.beds[index]
+  base = history.point_at_level(bed.base, near).y
+  Span {
+    low: max(base - rounding_margin, 0),
+    high: min(base + bed.thickness() + rounding_margin, cliff_height),
+  }
+}
+
 // Returns where to land on the lowest bare marker, on the upright line nearest the meadow's middle
 // that has one.
 pub fn meadow_landing(cliff: Cliff) -> Point? {
@@ -146,12 +199,7 @@ pub fn meadow_landing(cliff: Cliff) -> Point? {
 fn lowest_bare_marker(cliff: Cliff, x: Int) -> Point? {
   for index, bed in cliff.history.column.beds {
     if bed.rock.kind is not :marker { continue }
-    base = cliff.history.point_at_level(bed.base, Point { x, y: 0 }).y
-    heights = Span {
-      low: max(base - rounding_margin, 0),
-      high: min(base + bed.thickness() + rounding_margin, cliff_height),
-    }
-
+    heights = heights_to_search(cliff.history, index, Point { x, y: 0 })
     if bare_landing(cliff, index, x, heights) is some(point) { return point }
   }
 

@@ -209,6 +209,8 @@ fn handle_travel_keys(edit app: App, camera: Camera) {
   if is_typed("[") { app.jump_west() }
   if is_typed(".") { app.land(:up) }
   if is_typed(",") { app.land(:down) }
+  if is_typed(">") { app.follow(:east, Direction.east.stride * camera.cell_width) }
+  if is_typed("<") { app.follow(:west, Direction.west.stride * camera.cell_width) }
 }
 
 fn handle_notebook_keys(edit app: App) {

@@ -143,6 +143,8 @@ fn wrapped(text: Str, columns: Size) -> Text {
 fn tell(cliff: Cliff, notice: Notice) -> Text {
   match notice {
     :nothing_to_land_on(way) => "There's nothing {way.side} to land on."
+    :nothing_to_follow => "Land on a marker or a shell bed first, with the . or , key."
+    :no_further(heading) => "This bed can't be followed further {heading.name}."
     :measured(:tie(tie)) => "Tied. {sentence(cliff, tie)}"
     :measured(:no_tie(flaw)) => "That's no tie: {explain_flaw(flaw)}."
   }
