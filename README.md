@@ -14,6 +14,7 @@ It's best in a window of 80 by 24 or more, with 256 colors or more. With fewer, 
 | `+` `-` | Zoom in to read the grain, and out to see the folds. |
 | `[` `]` | Jump to the seam's outcrop, each fault and a bare marker by the meadow. |
 | `.` `,` | Land on the next marker or shell bed that's in sight straight above, or below. |
+| `>` `<` | Follow the marker or shell bed under the cursor a long stride east, or west, through folds and faults. Where it's out of sight, carry on by whole strides to where it shows. |
 | `m`, `u` | Peg the tape, and then write its reading on the cliff. `u` undoes that. |
 | `b` | Open the notebook, or close it. The arrows scroll it. |
 | `s`, `x` | Sketch the beds here, and carry them beside the view. `x` puts the sketch away. |

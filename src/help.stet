@@ -1,4 +1,4 @@
-// The page that explains the game. It fits a window of 80 by 24.
+// The page that explains the game. It fits a window of 80 by 24, and leaves the title bar in view.
 
 pub const help_text = """
   A thin gold seam of ammonites runs along this cliff, and is lost at a fault. It lies somewhere under the meadow, miles to the east. You have three digs there, each 8 ft tall. Other shell beds look just like it.
@@ -9,9 +9,9 @@ pub const help_text = """
   + -           zoom in to read the grain, and out to see the folds
   [ ]           jump to the seam, each fault and the meadow
   .  ,          land on the next marker or shell bed above; below
+  >  <          follow that bed a long stride to the east; west
   m  u          peg the tape, then write its reading; undo that
-  b             open your notebook, or close it
   s  x          sketch the beds here and carry them; put that away
   d, Enter      mark out a pit in the meadow, and dig it
-  ?  q          show this page; quit
+  b  ?  q       open your notebook, or close it; show this page; quit
   """

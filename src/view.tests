@@ -383,6 +383,7 @@ test "the help fits the screen, and keeps keys from the game until it's closed" 
   screen = player.press("?l")
   expect screen.contains("A thin gold seam") and screen.contains("Press Enter")
   expect screen.contains(".  ,  ") and screen.contains("open your notebook")
+  expect line_with(screen, ">  <  ").contains("follow that bed")
   expect player.app.cursor == at_feet(900, 81)
   expect not player.press(each("\r", "\x1b", "?", " ")).contains("Press Enter")
   _ = player.press("?q")
