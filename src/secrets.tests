@@ -7,6 +7,7 @@ import ./cliff { Cliff, cliff_height }
 import ./column { Column }
 import ./game { Game, max_digs }
 import ./history { History }
+import ./landing { Heading }
 import ./page { page_lines }
 import ./palette { Medium }
 import ./players { Player, dig_somewhere, somewhere }
@@ -148,5 +149,29 @@ fn act(edit app: App, choice: Int, y: Int) {
     1 => app.land(:down)
     2 => app.cursor.y = y
     else => app.measure()
+  }
+}
+
+test "following a bed doesn't depend on any that's out of sight where she sets out" (
+  seed: u32,
+  heading: Heading,
+) {
+  set_time_limit(120s)
+  var rng = random.new(seed)
+  var one = unfinished_game(seed, edit rng)
+  one.cursor = somewhere(one.game, edit rng)
+  if rng.below(4) > 0 { one.land(:up) }
+
+  // The seam is left alone, since it decides where grass grows in the west.
+  var known = Set.of(one.game.latest_beds + [one.game.cliff().seam])
+  whole_height = Camera.fitting(Span { low: 0, high: cliff_height }, columns, rows)
+  note_beds(edit known, one.game, whole_height, one.cursor.x)
+  var two = App { ..one, game: disguised_game(one.game, known) else return }
+
+  for _ in 0..20 {
+    stride = rng.between(4, 600) * foot
+    one.follow(heading, stride)
+    two.follow(heading, stride)
+    expect one.cursor == two.cursor and advice(one, columns) == advice(two, columns)
   }
 }
