@@ -219,6 +219,27 @@ test "following lands where a plain model does, and changes nothing else" (seed:
   }
 }
 
+test "by any fault, the top or bottom inch of a bed is enough to land on" (seed: u32) {
+  set_time_limit(120s)
+  app = App.new(seed)
+  history = app.game.cliff().history
+  var rng = random.new(seed)
+  for fault in history.faults() {
+    x = fault.x_at(rng.below(cliff_height))
+    line = List.filled_by(cliff_height, y => Point { x, y })
+    for piece in line.chunks_by(point => (history.bed_at(point), history.block_at(point))) {
+      bed = history.bed_at(piece[0]) else continue
+      if history.column.beds[bed].rock.kind is :common { continue }
+      for bare in [piece[0], piece[piece.size - 1]] {
+        from = Point { x: x - 2376 * foot, y: rng.below(cliff_height) }
+        expect bare == landing_along(history, bed, from, 2376 * foot, point => {
+          if point == bare { :rock(bed) } else { :grass }
+        })
+      }
+    }
+  }
+}
+
 // Following looks for a bed only in the blocks at the two ends of a line.
 test "no upright line crosses two faults" (seed: u32) {
   set_time_limit(120s)
