@@ -120,6 +120,23 @@ pub fn App.land(edit self, way: Way) {
 pub fn App.follow(edit self, heading: Heading, stride: Int) {
   require stride > 0
 
+  spec before = old self
+
+  // She's never left on another bed, nor taken to a part of this one that's out of sight.
+  claim @sight(@cursor) == before.sight(before.cursor)
+  claim @game.puzzle.cliff.history.bed_at(@cursor)
+    == before.game.puzzle.cliff.history.bed_at(before.cursor)
+
+  // Only the cursor and the advice change.
+  claim identical(self, App { ..before, cursor: @cursor, refusal: @refusal, notice: @notice })
+
+  // She goes that way by whole strides, or else stays and is told.
+  claim if @notice is none {
+    landing.is_strides_from(before.cursor.x, heading.sign * stride, @cursor.x)
+  } else {
+    @cursor == before.cursor
+  }
+
   history = @game.cliff().history
   bed = vivid_bed_at(history, @cursor, point => @sight(point)) else {
     @notice = :nothing_to_follow
