@@ -58,7 +58,10 @@ def press(keys, text):
 try:
     press("", "Press Enter")
     press("\r--", "15,867 ft across")
-    press("++++m.m", "Tied. Pink salt is 45 ft above the seam.")
+
+    # The closest view has the shortest stride, so the last of these tries the most lines.
+    press("+++>>++" + ">" * 12, "This bed can't be followed further east.")
+    press("[-m.m", "Tied. Pink salt is 45 ft above the seam.")
     press("]],m.mm..mb", "not yet tied to the seam")
     press("b]],m,,m]]]", "Ironstone is 156 ft above the seam.")
     press("J" * 19, "54 ft up: meadow grass")
