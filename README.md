@@ -49,6 +49,12 @@ No proof here covers a calculation that overflows, which would stop with a panic
 
 Rounding the heights and putting them into words is only tested.
 
+**Following a bed**
+- `>` and `<` leave the cursor on the very bed that it was on, and on a part that's in sight. It goes that way by whole strides, or else stays put with a notice.
+- They change nothing but the cursor and the advice. Your measurements, the tape's peg, your ties and your digs stay as they were.
+
+That they land whenever they can, at the first such stride and nearest the bed's middle, is only tested. So is the length of a stride.
+
 **Every cliff that's played**
 
 The game can only start on a cliff that has passed some checks, and they're proved to ensure all of this. That any cliff passes them is only tested.
@@ -83,6 +89,7 @@ These are tried on cliffs with numbers that are drawn at random:
 - A miss names the beds that the dig found, in full, and in the order in which they lie in the pit.
 - The jumps land on the seam, on each fault and in the meadow, once each. In the meadow, that's on the lowest bare marker of the nearest line that has one.
 - `.` and `,` meet each marker and shell bed in sight once, as near its middle as shows.
+- `>` and `<` land where a plain search of each line does, and an inch of the bed is enough to land on. Until the game is over, they do the same if other beds that are out of sight are changed.
 - After any ties, digs and undoing, the page lists just the beds that the ties connect, with their true heights to the nearest foot.
 - Until the game is over, landings, ties and the page stay the same if the beds that are out of sight are changed.
 - The review has a chain, and making its ties in a new game wins with the first dig.
