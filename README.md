@@ -50,10 +50,10 @@ No proof here covers a calculation that overflows, which would stop with a panic
 Rounding the heights and putting them into words is only tested.
 
 **Following a bed**
-- `>` and `<` leave the cursor on the very bed that it was on, and on a part that's in sight. It goes that way by whole strides, or else stays put with a notice.
+- `>` and `<` never take the cursor to another bed, even a look-alike, or to a part of this one that's out of sight. It moves by whole strides, or else stays put with a notice.
 - They change nothing but the cursor and the advice. Your measurements, the tape's peg, your ties and your digs stay as they were.
 
-That they land whenever they can, at the first such stride and nearest the bed's middle, is only tested. So is the length of a stride.
+That they land whenever they can, at the first such stride and nearest the bed's middle, is only tested. So are a stride's length and direction.
 
 **Every cliff that's played**
 
