@@ -27,30 +27,32 @@ Beds keep their order and spacing wherever they've been moved. So if the coal is
 The notebook keeps that chain. Markers are the vivid beds that occur only once. Measure straight up or down between two of them, or between one and the seam west of the first fault, with no fault in between, and that's a *tie*. Try `m . m` at the start. The notebook adds your ties up, and when you're on a marker that they connect to the seam, the words under the picture give its height. Laying off that distance in the meadow is up to you. The review shows a chain that would have worked.
 
 ## What's proved
-No proof here covers a calculation that overflows, which would stop with a panic.
+The proofs cover the rules behind the keys. That each key uses the right rule is only tested. So is rounding a height and putting it into words. The proofs don't rule out a panic, as from a number that overflows.
+
+All bare rock counts as *in sight*, even a sliver that's too thin to be drawn.
 
 **What's in sight**
 - Any bed that's in sight at a point, on the bare cliff, in a pit or with the grass stripped, is the one that the cliff's history carried there. No tilt, fold or fault loses rock or makes any.
-- Rock above the sea is either bare or under grass. Below the turf, it's bare within 75 ft of a fault or a scar, unless it's by one of the grassy ledges, which start at the first fault, or by the broad slope beyond the last. Elsewhere, no proof says where the patches of grass are.
+- Rock above the sea is either bare or under grass. It's bare within 75 ft of a fault or a landslip's scar, except in the turf on top, by the grassy ledges past the first fault, and by the broad slope past the last. No proof says where the other patches of grass are.
 - A pit bares all of its rock, and changes nothing outside it. Stripping the grass bares all of the rock above the sea.
-- Between the sea and the turf, a seam that's under 16 ft thick is bare as far as the first fault. East of that, it isn't in sight anywhere until the game is won, or is over and the grass is stripped.
+- West of the first fault, the seam is bare wherever it's between the sea and the turf, so long as it's under 16 ft thick. East of that fault, it's never in sight until you win, or strip the grass in the review.
 
 **Digging**
 - The game is won exactly when a pit holds rock that settled as the seam. How a bed looks doesn't come into it.
 - There are three digs at most, and none after a win. Until then a dig is accepted exactly when it's on grass in the meadow, and one that's refused changes nothing.
 - Until the game is over, a dig that's aimed at the seam in the meadow, above the sea, is accepted and wins.
 - The beds that a dig finds are exactly those with any part in its pit, each once, from the last to settle to the first.
-- No fault crosses a pit. If one bit of its rock settled straight above another, it's still higher by just as much. On an upright line through today's pit, rounding can blur a boundary by an inch or two, so the order there is only tested.
+- No fault crosses a pit, and rock in it that settled straight above other rock is still higher by just as much. That a report's order is the one that you see in the pit is only tested.
 
 **The notebook**
-- A finished measurement is a tie exactly when its ends are in sight on two different known beds, on one upright line, with no fault between them. The tie has their true spacing, middle to middle. If the ends are on markers or shell beds and it's no tie, the reason is a true one.
-- Adding up ties reaches exactly the beds that they connect, and each height in your column is that bed's true height from the seam, to the inch. The height at the cursor or the peg is for a bed that's in sight there.
-- `.` and `,` land straight above or below, on another marker or shell bed that's in sight, and stay put only if there's none. That it's the next one, and its middle, is only tested.
-
-Rounding the heights and putting them into words is only tested.
+- A finished measurement is a tie exactly when its ends are in sight on two different known beds, on one upright line, with no fault between them. Known beds are the markers, and the seam west of the first fault, or anywhere once the game is over.
+- A tie has its beds' true spacing, middle to middle. If the ends are on markers or shell beds and it's no tie, the reason is a true one.
+- Adding up ties reaches exactly the beds that they connect, and each height in your column is that bed's true height from the seam, to the inch. That the page lists all of those beds is only tested.
+- A height that's given for the cursor or the tape's peg is that of the bed in sight there.
+- The search behind `.` and `,` finds a marker or shell bed that's in sight straight above or below, whenever there is one. It's another bed, or the same one across a fault. That it's the next one, and that the cursor lands on its middle, is only tested.
 
 **Following a bed**
-- `>` and `<` never take the cursor to another bed, even a look-alike, or to a part of this one that's out of sight. It moves by whole strides, or else stays put with a notice.
+- `>` and `<` never take the cursor to another bed, even a look-alike, or to a part of this one that's out of sight. The cursor moves by whole strides, or else stays put with a notice.
 - They change nothing but the cursor and the advice. Your measurements, the tape's peg, your ties and your digs stay as they were.
 
 That they land whenever they can, at the first such stride and nearest the bed's middle, is only tested. So are a stride's length and direction.
@@ -61,7 +63,7 @@ The game can only start on a cliff that has passed some checks, and they're prov
 - Each fault has a bed, of a rock that occurs nowhere else in the cliff, that's bare at 5, 20 and 40 ft from it on both sides. On each side, at one of those distances or more, it's bare at every foot from the bed below to the bed above. The faults are over 80 ft apart.
 - There's a fault, and each one moved the rock of the meadow, seam and all, by at least the seam's thickness.
 - The seam is bare at the start. It's under grass, above the sea, at every inch along the meadow.
-- A chain of measurements leads from the seam to the meadow. Each is on an upright line that no fault crosses, between beds that are the seam or one of a kind. Those are bare at every foot from the bed below to the bed above. That adding the measurements up finds the seam is only tested.
+- A chain of measurements leads from the seam to a bed that's bare above or below the meadow. Each is on an upright line that no fault crosses. Its beds are the seam or of a rock that occurs only once, and are bare there at every foot from the bed below to the bed above. That the notebook takes them as ties, and that adding them up finds the seam, is only tested.
 
 **The replay**
 - Each frame is the cliff's own history, cut short. Any bed that it shows at a point was carried there by the movements so far, and until the grass comes, all of the rock shows.
@@ -72,7 +74,7 @@ The game can only start on a cliff that has passed some checks, and they're prov
 - Until the game is over, two beds of the same rock and grain, such as the seam and a look-alike, get the same color, mark and letter. Two places that look the same get the same words in the line about the cursor.
 - Those words call a bed by its own rock, and in the review they say "the seam itself" of no other shell bed. A dig's report begins with "Ammonites!" exactly when the game is won.
 
-These stop at single pixels and phrases. That the right ones reach the right cells is only tested.
+These stop at single pixels and phrases. That the right ones reach the right cells is only tested. No proof says that a bed in sight gets drawn or labeled, and one that's only partly bare may not be.
 
 ## What's checked as it runs
 - The replay and the review can't begin, and the review's chain isn't there, until the game is over.
@@ -84,7 +86,7 @@ These are tried on cliffs with numbers that are drawn at random:
 - The generator finds a cliff, with four or five faults, a solid face, a seam that's 2 ft thick and two look-alikes. A simulated geologist who measures only bare rock wins it with her first dig.
 - At every zoom, in color and in letters, the picture, the sketch and the replay agree with what's in sight. No marker or shell bed that's bare right through is left out of the picture, unless it shares a pixel with another, a fault or a sign.
 - No reading or height on the picture is cut off or partly covered.
-- The sketch's readings are right, and so is the line under the picture.
+- The readings that a sketch gives are right, and so is the line under the picture. A marker or shell bed whose middle is under grass may get none.
 - Until the game is over, the whole screen stays the same if the beds that are out of sight are given other rocks and thicknesses.
 - A miss names the beds that the dig found, in full, and in the order in which they lie in the pit.
 - The jumps land on the seam, on each fault and in the meadow, once each. In the meadow, that's on the lowest bare marker of the nearest line that has one.
