@@ -4,7 +4,7 @@ import ./camera { Zoom }
 import ./game { Game, max_digs }
 import ./inspector { Cell, Inspector, cells_of }
 import ./palette { Medium }
-import ./players { dig_somewhere, somewhere }
+import ./players { Player, dig_somewhere, somewhere }
 
 type Width = Int where 40 <= it <= 90
 type Rows = Int where 5 <= it <= 30
@@ -123,4 +123,30 @@ test "a sketch is true to the place where it was made, at every zoom and in the 
   for _ in 0..max_digs { dig_somewhere(edit app, edit rng) }
   app.review()
   expect_true_sketches(edit app, edit rng, columns, rows)
+}
+
+// Returns the rows of the sketch that these keys make in a new game.
+fn sketch_after(seed: u32, keys: Str, medium: Medium = :paint) -> List<Text> {
+  var player = Player.of(App { ..App.new(seed), medium })
+  _ = player.press(keys)
+  cells_of(player.frame())[2..21].map(row => row[52..].map(cell => cell.mark).join(""))
+}
+
+fn has_label(rows: [Text], text: Str) -> Bool { rows.any(row => row.trim_end().ends_with(text)) }
+
+test "a sketch labels the partly bare marker that she's on, however far she zooms in" {
+  keys = "]]]]]llllllll,,s"
+  label = each("ironstone ↑38 ft", "shell bed ↑25 ft", "blue clay ↓1 ft")
+  expect has_label(sketch_after(2, keys), label)
+  expect has_label(sketch_after(2, keys + each("+", "++", "+++")), "blue clay ↓1 ft")
+}
+
+test "a sketch by the meadow labels a marker whose middle is under grass or below the sea" {
+  (seed, label) = each((1, "red jasper ↑2 ft"), (1, "shell bed ↓13 ft"), (26, "lava ↓2 ft"))
+  expect has_label(sketch_after(u32(seed), "]]]]]]s"), label)
+}
+
+test "of two beds that need one row, the label goes to the one that's drawn" {
+  row = sketch_after(36, "-]]]s", :ink).last_where(row => row.contains("@")) else ""
+  expect has_label([row], "shell bed ↓69 ft")
 }
