@@ -3,7 +3,7 @@ import random { Rng }
 import ./camera { Zoom }
 import ./game { Game, max_digs }
 import ./inspector { Cell, Inspector, cells_of }
-import ./palette { Medium }
+import ./palette { Medium, black, ink_mark, rock_color }
 import ./players { Player, dig_somewhere, somewhere }
 
 type Width = Int where 40 <= it <= 90
@@ -91,6 +91,84 @@ fn sketch_errors(app: App, made_at: Point, columns: Int, rows: Int) -> List<Text
     }
   }
 
+  errors + label_errors(app, made_at, camera, cells)
+}
+
+// A marker or a shell bed as it shows in one block, and each height on the line where it does.
+data Showing { bed: Size, block: Int, heights: List<Int> }
+
+// Looks at every inch of the line, in the rows below the heading.
+fn showings(app: App, x: Int, camera: Camera) -> List<Showing> {
+  var found = Map<(Size, Int), Showing>()
+  for y in camera.heights_of(camera.rows - 1).low..camera.heights_of(1).high {
+    :rock(bed) = app.sight(Point { x, y }) else continue
+    if app.game.cliff().bed(bed).rock.kind is :common { continue }
+    block = app.game.cliff().history.block_at(Point { x, y })
+    found.get_or_insert((bed, block), Showing { bed, block, heights: [] }).heights.push(y)
+  }
+
+  found.values()
+}
+
+// Returns the row where the bed is bare that's nearest its middle. Rounding can leave that middle
+// an inch or two out, so there may be two.
+fn Showing.due_rows(self, app: App, x: Int, camera: Camera) -> List<Int> {
+  (cliff, base) = (app.game.cliff(), Point { x, y: @heights[0] })
+  middle = base.y + cliff.bed(@bed).middle() - cliff.history.origin(base).y
+  rows = Set.of(@heights.map(y => camera.row_of(y))).keys()
+  rows.filter(row => {
+    rows.all(
+      other => gap(camera.heights_of(row), middle) <= gap(camera.heights_of(other), middle) + 4
+    )
+  })
+}
+
+fn gap(heights: Span, y: Int) -> Int { max(heights.low - y, y - (heights.high - 1)) }
+
+// Whether any of these cells has the letter or the color of this rock. A fault darkens a color.
+fn is_drawn(rock: Rock, cells: [Cell]) -> Bool {
+  colors = [rock_color(rock).color(), rock_color(rock).toward(black, 55).color()]
+  cells.any(cell => {
+    if cell.style.background is :rgb(..) {
+      colors.has(cell.style.background) or (cell.mark == "▀" and colors.has(cell.style.color))
+    } else {
+      cell.mark == ink_mark(rock)
+    }
+  })
+}
+
+// Each marker or shell bed in sight has one label, in the row that's due to it, unless another has
+// that row. Then it isn't the better drawn of the two, either on the line or across the strip.
+fn label_errors(app: App, made_at: Point, camera: Camera, cells: [List<Cell>]) -> List<Text> {
+  var errors = List<Text>(), owners = Map<Int, Rock>(), unlabeled = List<Showing>()
+  for showing in showings(app, made_at.x, camera) {
+    rows = showing.due_rows(app, made_at.x, camera).filter(row => {
+      read_label(cells[row][9..]).fits(app, made_at, Point { ..made_at, y: showing.heights[0] })
+    })
+
+    if rows.size > 1 { errors.push("bed {showing.bed} is labeled in rows {rows}") }
+    if rows.is_empty() { unlabeled.push(showing) }
+    for row in rows { owners[row] = app.game.cliff().bed(showing.bed).rock }
+  }
+
+  for showing in unlabeled {
+    rock = app.game.cliff().bed(showing.bed).rock
+    is_displaced = showing.due_rows(app, made_at.x, camera).any(row => {
+      owners.get(row) is some(owner)
+        and [cells[row][5..6], cells[row][2..8]].all(
+          part => is_drawn(owner, part) or not is_drawn(rock, part)
+        )
+    })
+
+    if not is_displaced { errors.push("{rock.title} has no label") }
+  }
+
+  for row in 1..camera.rows {
+    if read_label(cells[row][9..]).rise is not none and not owners.has(row) {
+      errors.push("the reading in row {row} isn't due there")
+    }
+  }
+
   errors
 }
 
@@ -123,6 +201,29 @@ test "a sketch is true to the place where it was made, at every zoom and in the 
   for _ in 0..max_digs { dig_somewhere(edit app, edit rng) }
   app.review()
   expect_true_sketches(edit app, edit rng, columns, rows)
+}
+
+test "a sketch is true wherever a jump or a landing leaves her, and in a pit at sea level" (
+  seed: u32,
+  columns: Width,
+  rows: Rows,
+) {
+  set_time_limit(120s)
+  var app = App.new(seed), rng = random.new(seed), places = List<Point>()
+  for _ in 0..6 {
+    app.jump_east()
+    places.push(app.cursor)
+    app.land(if rng.below(2) == 0 { :up } else { :down })
+    places.push(app.cursor)
+  }
+
+  app.cursor.y = 0
+  app.dig()
+  places.push(app.cursor)
+  for place in places {
+    (app.cursor, app.zoom, app.medium) = (place, Zoom.all[rng.below(6)], Medium.all[rng.below(2)])
+    expect sketch_errors(app, place, columns, rows) == []
+  }
 }
 
 // Returns the rows of the sketch that these keys make in a new game.
