@@ -15,6 +15,7 @@ None.
 9. Until the game is over, my notebook holds only what my own ties establish, and no landing, tie or page tells me about a bed that's out of sight.
 10. Following a bed never leaves me on a different one.
 11. Following a bed only moves the cursor. My measurements, my ties and my digs stay as they were.
+12. A sketch labels each marker and shell bed that's in sight on its line, unless another has its row, and never one that's out of sight.
 
 ## Other rules
 - She digs only in the fenced meadow beyond the last fault.
@@ -29,8 +30,10 @@ None.
 - A cliff has four or five faults, and each of them moves the seam. Between them, the seam may be below the sea or worn off the top.
 - The seam has two look-alikes, with the same rock, fossils and thickness. Any shell bed that's bare east of the first fault is one of them.
 - The replay starts 5 seconds after the last dig, or sooner at `r`. Space pauses it, the arrows step through it, and Enter skips it.
-- A bed that's partly bare gives its whole thickness, and a sketch gives the height of its middle, even if that's under grass. Ties use that middle too. A bed that's wholly under grass gives nothing away.
+- A bed that's partly bare gives its whole thickness, and a sketch gives the height of its middle, even if that's under grass or below the sea. Ties use that middle too. A bed that's wholly under grass gives nothing away.
 - A figure on the picture is whole or left out. A tape's reading goes east of its end, or else west, and where readings crowd each other, the latest is kept.
+- A marker's or shell bed's label goes in the row below the sketch's heading where it's bare that's nearest its middle. An inch in sight is enough. A bed that a fault repeats is labeled twice.
+- If two beds need one row of a sketch, it goes to the one that's drawn there on the sketch's line, or else elsewhere in the strip. Failing that, it goes to the one whose middle is nearer the row, and then to the lower. The other isn't moved to another row.
 - If a sketch's label doesn't fit, its name is shortened or left out, and its figure is kept whole.
 - A jump to a fault keeps the cursor's height, unless that would leave it in the air. A jump to the outcrop lands on the seam.
 - A jump to the meadow lands on a bare marker above or below it: the lowest on the upright line that's nearest the meadow's middle and has one, and the western of two such lines. Pits and stripping the grass don't move that place.

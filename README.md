@@ -24,6 +24,8 @@ It's best in a window of 80 by 24 or more, with 256 colors or more. With fewer, 
 
 Beds keep their order and spacing wherever they've been moved. So if the coal is 40 ft above the seam in the west, it's 40 ft above it everywhere. The beds that show by the meadow are seldom those that you saw at the start, and it takes a chain of measurements to get from one to the other.
 
+A sketch labels each marker and shell bed that's in sight on its upright line, below its heading, with the height of the bed's middle. But a row holds only one label. If two beds need the same row, one that's drawn there comes first, and the other goes without until you zoom in.
+
 The notebook keeps that chain. Markers are the vivid beds that occur only once. Measure straight up or down between two of them, or between one and the seam west of the first fault, with no fault in between, and that's a *tie*. Try `m . m` at the start. The notebook adds your ties up, and when you're on a marker that they connect to the seam, the words under the picture give its height. Laying off that distance in the meadow is up to you. The review shows a chain that would have worked.
 
 ## What's proved
@@ -70,11 +72,12 @@ The game can only start on a cliff that has passed some checks, and they're prov
 - Each stage starts with the rock where the one before left it, and the last frame is the cliff that was played, without its pits. The heights partway through settling and erosion aren't proved.
 
 **The screen**
-- A pixel stands for something that's in sight within it, and takes no color from a bed that isn't. A sketch's label is for a bed that's bare in its row.
+- A pixel stands for something that's in sight within it, and takes no color from a bed that isn't.
+- A sketch's label is for a bed that's bare in its row. Each marker and shell bed that's in sight on its line, below the heading, gets a label, or else is bare in a row that has another's. Which row it gets, and which of two beds comes first, are only tested.
 - Until the game is over, two beds of the same rock and grain, such as the seam and a look-alike, get the same color, mark and letter. Two places that look the same get the same words in the line about the cursor.
 - Those words call a bed by its own rock, and in the review they say "the seam itself" of no other shell bed. A dig's report begins with "Ammonites!" exactly when the game is won.
 
-These stop at single pixels and phrases. That the right ones reach the right cells is only tested. No proof says that a bed in sight gets drawn or labeled, and one that's only partly bare may not be.
+These stop at single pixels and phrases. That the right ones reach the right cells is only tested. No proof says that a bed in sight gets drawn, and one that's only partly bare may not be.
 
 ## What's checked as it runs
 - The replay and the review can't begin, and the review's chain isn't there, until the game is over.
@@ -86,7 +89,8 @@ These are tried on cliffs with numbers that are drawn at random:
 - The generator finds a cliff, with four or five faults, a solid face, a seam that's 2 ft thick and two look-alikes. A simulated geologist who measures only bare rock wins it with her first dig.
 - At every zoom, in color and in letters, the picture, the sketch and the replay agree with what's in sight. No marker or shell bed that's bare right through is left out of the picture, unless it shares a pixel with another, a fault or a sign.
 - No reading or height on the picture is cut off or partly covered.
-- The readings that a sketch gives are right, and so is the line under the picture. A marker or shell bed whose middle is under grass may get none.
+- The readings that a sketch gives are right, and so is the line under the picture.
+- A sketch labels each marker and shell bed in the bare row that's nearest its middle, unless another has that row. A bed that's drawn there never loses it to one that isn't.
 - Until the game is over, the whole screen stays the same if the beds that are out of sight are given other rocks and thicknesses.
 - A miss names the beds that the dig found, in full, and in the order in which they lie in the pit.
 - The jumps land on the seam, on each fault and in the meadow, once each. In the meadow, that's on the lowest bare marker of the nearest line that has one.

@@ -17,9 +17,9 @@ pub table Heading | sign: Int {
 }
 
 // A marker or a shell bed, as it shows in one block. A bed that a fault repeats makes two of these.
-data Exposure { bed: Size, block: Int }
+pub data Exposure { bed: Size, block: Int }
 
-fn exposure_at(history: History, point: Point, sight: fn(Point) -> Sight) -> Exposure? {
+pub fn exposure_at(history: History, point: Point, sight: fn(Point) -> Sight) -> Exposure? {
   claim (result is not none) == is_vivid(history, sight(point))
   claim if result is some(found) {
     sight(point) == :rock(found.bed) and found.block == block_of(history, point)
@@ -85,7 +85,7 @@ spec fn is_another(history: History, from: Point, to: Point, start: Sight, seen:
   is_vivid(history, seen) and (start != seen or block_of(history, from) != block_of(history, to))
 }
 
-spec fn is_vivid(history: History, seen: Sight) -> Bool {
+pub spec fn is_vivid(history: History, seen: Sight) -> Bool {
   beds = history.column.beds
   seen is :rock(bed) and bed < beds.size and beds[bed].rock.kind is :marker | :fossil
 }

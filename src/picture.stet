@@ -6,6 +6,7 @@ import ./cliff { Sight, cliff_height }
 import ./curves { bumps, speckle }
 import ./history { History }
 import ./palette { Medium, Rgb, grain_mark, ink_mark, rock_color }
+import ./rock { Rock }
 import ./units { Point, Span, foot }
 
 // A pixel that's no taller than this can't miss the seam, even where rounding has thinned it by an
@@ -40,10 +41,28 @@ pub fn Painter.paint(self, edit frame: Frame, sight: fn(Point) -> Sight) {
   }
 }
 
-fn Painter.painted_cell(self, column: Int, row: Int, sight: fn(Point) -> Sight) -> (Str, Style) {
+// Whether this cell has the rock's letter, or either half of it has the rock's unfaded color.
+pub fn Painter.draws(self, rock: Rock, column: Int, row: Int, sight: fn(Point) -> Sight) -> Bool {
+  match @medium {
+    :paint => {
+      (upper, lower) = @halves(column, row, sight)
+      [upper, lower].any(pixel => pixel.color == shaded(rock_color(rock), pixel.is_cracked))
+    }
+    :ink =>
+      @inked_cell(@pixel(@camera.x_of(column), @camera.heights_of(row), sight)).0 == ink_mark(rock)
+  }
+}
+
+// Returns a cell's upper pixel, and its lower one.
+fn Painter.halves(self, column: Int, row: Int, sight: fn(Point) -> Sight) -> (Pixel, Pixel) {
   (x, heights) = (@camera.x_of(column), @camera.heights_of(row))
   upper = @pixel(x, Span { ..heights, low: heights.middle() }, sight)
   lower = @pixel(x, Span { ..heights, high: heights.middle() }, sight)
+  (upper, lower)
+}
+
+fn Painter.painted_cell(self, column: Int, row: Int, sight: fn(Point) -> Sight) -> (Str, Style) {
+  (upper, lower) = @halves(column, row, sight)
   is_uniform = upper.sight == lower.sight and not (upper.is_cracked or lower.is_cracked)
   chance = speckle(0, @camera.left + column, @camera.top - row)
   if is_uniform and @texture(upper.sight, chance) is some(mark) {
@@ -96,11 +115,11 @@ fn Painter.pixel(self, x: Int, heights: Span, sight: fn(Point) -> Sight) -> Pixe
 
   is_cracked =
     seen is :rock(_) | :grass and @history.is_near_fault(center, @camera.cell_width.ceil_div(2))
-  Pixel {
-    sight: seen,
-    color: if is_cracked { color.toward(palette.black, 55) } else { color },
-    is_cracked,
-  }
+  Pixel { sight: seen, color: shaded(color, is_cracked), is_cracked }
+}
+
+fn shaded(color: Rgb, is_cracked: Bool) -> Rgb {
+  if is_cracked { color.toward(palette.black, 55) } else { color }
 }
 
 spec fn is_in_sight(seen: Sight, x: Int, heights: Span, sight: fn(Point) -> Sight) -> Bool {

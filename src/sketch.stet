@@ -3,12 +3,13 @@
 import extra/tui { Frame, Style }
 import ./app { App }
 import ./camera { Camera }
+import ./landing { Exposure, exposure_at, is_vivid }
 import ./notebook { Measurement }
 import ./picture { Painter }
-import ./rock { Rock }
 import ./units { Point, Span, foot, in_miles }
 
 const strip_columns = 6
+const line_column = strip_columns / 2
 const label_column = strip_columns + 3
 
 pub fn sketch_columns(screen_columns: Int) -> Int { min(28, screen_columns * 2 / 5) }
@@ -20,7 +21,7 @@ pub fn draw_sketch(edit frame: Frame, app: App, made_at: Point, view: Camera) {
   cursor_row = view.row_of(app.cursor.y)
   camera = Camera {
     ..view,
-    left: made_at.x.floor_div(view.cell_width) - strip_columns / 2,
+    left: made_at.x.floor_div(view.cell_width) - line_column,
     top: made_at.y.floor_div(view.cell_height) + cursor_row,
     columns: strip_columns,
   }
@@ -33,33 +34,126 @@ pub fn draw_sketch(edit frame: Frame, app: App, made_at: Point, view: Camera) {
   frame.put(1, cursor_row, ">", Style { bold: true })
 
   room = frame.columns - label_column
+  vivid = vivid_labels(app, made_at.x, painter)
   for row in 1..camera.rows {
-    if named_bed(app, made_at.x, camera.heights_of(row), camera.shows_grain())
-        is some((bed, middle)) {
-      reading = Measurement { from: made_at, to: middle }.reading()
-      frame.put(label_column, row, label(cliff.bed(bed).rock, reading, room), Style {})
+    if vivid.get(row) is some(seen) {
+      reading = Measurement { from: made_at, to: seen.middle }.reading()
+      frame.put(label_column, row, fitted(cliff.bed(seen.bed).rock.title, reading, room), Style {})
+    } else if camera.shows_grain()
+        and common_bed(app, made_at.x, camera.heights_of(row)) is some(bed) {
+      frame.put(label_column, row, shortened(cliff.bed(bed).rock.title, room), Style {})
     }
   }
 
   frame.put(label_column, 0, fitted("sketch at", in_miles(made_at.x), room), Style { dim: true })
 }
 
-// Finds a bare bed whose middle is between these heights, and returns it with that middle. Markers
-// and shell beds come first. Common beds are named only from close by.
-fn named_bed(app: App, x: Int, heights: Span, is_close: Bool) -> (Size, Point)? {
-  claim if result is some((bed, _)) { is_bare_within(app, bed, x, heights) }
+// A point where a marker or a shell bed is bare, and the bed's middle, which may be out of sight.
+data Sighting { bed: Size, bare: Point, middle: Point }
+
+// Returns the marker or shell bed that each row is labeled with, for the upright line at `x`.
+fn vivid_labels(app: App, x: Int, painter: Painter) -> Map<Int, Sighting> {
+  spec camera = painter.camera
+
+  // A label is for a bed that's bare in its row.
+  claim every row, seen in result { is_bare_within(app, seen.bed, x, camera.heights_of(row)) }
+
+  // Each that's in sight has a label, or else is bare in a row that has another's.
+  claim every y in below_heading(camera).low..below_heading(camera).high {
+    if is_vivid(app.game.puzzle.cliff.history, app.sight(Point { x, y })) {
+      any other in below_heading(camera).low..below_heading(camera).high {
+        app.sight(Point { x, y: other }) == app.sight(Point { x, y })
+          and result.has(camera.row_of(other))
+      }
+    }
+  }
+
+  var labels = Map<Int, Sighting>()
+  sightings = best_sightings(app, x, painter.camera).values()
+  for at, seen in sightings {
+    invariant every done in sightings[..at] { labels.has(camera.row_of(done.bare.y)) }
+
+    row = painter.camera.row_of(seen.bare.y)
+    if labels.get(row) is some(rival) and rival.rank(app, painter) <= seen.rank(app, painter) {
+      continue
+    }
+
+    labels[row] = seen
+  }
+
+  labels
+}
+
+fn below_heading(camera: Camera) -> Span {
+  claim every y: Int {
+    result.has(y) == (1 <= camera.top - y.floor_div(camera.cell_height) < camera.rows)
+  }
+
+  Span { low: camera.heights_of(camera.rows - 1).low, high: camera.heights_of(0).low }
+}
+
+// Finds each marker and shell bed that's in sight, in the row that's nearest its middle. An inch of
+// it is enough, so every inch is looked at.
+fn best_sightings(app: App, x: Int, camera: Camera) -> Map<Exposure, Sighting> {
+  claim every exposure, seen in result {
+    seen.bed == exposure.bed
+      and below_heading(camera).has(seen.bare.y)
+      and app.sight(Point { x, y: seen.bare.y }) == :rock(seen.bed)
+  }
+
+  claim every y in below_heading(camera).low..below_heading(camera).high {
+    if is_vivid(app.game.puzzle.cliff.history, app.sight(Point { x, y })) {
+      any _, seen in result { app.sight(Point { x, y }) == :rock(seen.bed) }
+    }
+  }
+
+  (history, heights) = (app.game.cliff().history, below_heading(camera))
+  var best = Map<Exposure, Sighting>()
+  for y in heights.low..heights.high {
+    bare = Point { x, y }
+    exposure = exposure_at(history, bare, point => app.sight(point)) else continue
+    middle = history.point_at_level(history.column.beds[exposure.bed].middle(), bare)
+    seen = Sighting { bed: exposure.bed, bare, middle }
+    if best.get(exposure) is some(earlier) and earlier.distance(camera) <= seen.distance(camera) {
+      continue
+    }
+
+    best[exposure] = seen
+  }
+
+  best
+}
+
+// Returns how far the bed's middle is from this sighting's row, and then from its very point.
+fn Sighting.distance(self, camera: Camera) -> (Int, Int) {
+  row = camera.heights_of(camera.row_of(@bare.y))
+  (max(max(row.low - @middle.y, @middle.y - (row.high - 1)), 0), (@bare.y - @middle.y).abs())
+}
+
+// Of two beds that need one row, the lower rank gets it. That's the one that's drawn there on the
+// sketch's line, or else elsewhere in the strip, or else the one whose middle is nearer.
+fn Sighting.rank(self, app: App, painter: Painter) -> (Bool, Bool, Int) {
+  (rock, row) = (app.game.cliff().bed(@bed).rock, painter.camera.row_of(@bare.y))
+  drawn = List.filled_by(
+    strip_columns,
+    column => painter.draws(rock, column, row, point => app.sight(point)),
+  )
+  (not drawn[line_column], not drawn.has(true), @distance(painter.camera).0)
+}
+
+// Finds a bare common bed whose middle is between these heights.
+fn common_bed(app: App, x: Int, heights: Span) -> Size? {
+  claim if result is some(bed) { is_bare_within(app, bed, x, heights) }
 
   history = app.game.cliff().history
-  var named: (Size, Point)? = none
+  var named: Size? = none
   for y in heights.low..heights.high by foot / 4 {
     point = Point { x, y }
     :rock(index) = app.sight(point) else continue
     bed = app.game.cliff().bed(index)
-    is_common = bed.rock.kind is :common
-    if is_common and not is_close { continue }
-    if not history.has_level_within(bed.middle(), point, heights) { continue }
-    named = (index, history.point_at_level(bed.middle(), point))
-    if not is_common { break }
+    if bed.rock.kind is :common and history.has_level_within(bed.middle(), point, heights) {
+      named = index
+    }
   }
 
   named
@@ -67,12 +161,6 @@ fn named_bed(app: App, x: Int, heights: Span, is_close: Bool) -> (Size, Point)? 
 
 spec fn is_bare_within(app: App, bed: Size, x: Int, heights: Span) -> Bool {
   any y in heights.low..heights.high { app.sight(Point { x, y }) == :rock(bed) }
-}
-
-// A marker or a shell bed comes with its height from where the sketch was made. This is told only
-// the rock, so it can't give away which shell bed is the seam.
-fn label(rock: Rock, reading: Str, room: Int) -> Text {
-  if rock.kind is :common { shortened(rock.title, room) } else { fitted(rock.title, reading, room) }
 }
 
 // Shortens the words to make room for the figure, since a figure that's cut off reads as another.

@@ -5,6 +5,7 @@ import ./game { Game, max_digs }
 import ./inspector { Cell, Inspector, cells_of }
 import ./palette { Medium, black, ink_mark, rock_color }
 import ./players { Player, dig_somewhere, somewhere }
+import ./rock { Rock }
 
 type Width = Int where 40 <= it <= 90
 type Rows = Int where 5 <= it <= 30
