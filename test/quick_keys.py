@@ -33,4 +33,11 @@ with Terminal(cliff=2931, columns=80, rows=24) as terminal:
         expect_quick(terminal, keys)
         terminal.press("", by_the_meadow)
 
+    # The cliff's one wait is over, so no key may be slow at the meadow, the last fault or the seam.
+    for stop in [6, 5, 0]:
+        for keys in ["lh", "LH", "kj", "+-", "][", "[]", ".,", "><", "mu", "sx", "d"]:
+            terminal.press("]" + "[" * 7 + "]" * stop + "b", "b close")
+            terminal.press("b", "s sketch")
+            expect_quick(terminal, (keys * 30)[:30])
+
     terminal.quit()
