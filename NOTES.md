@@ -37,6 +37,7 @@ None.
 - If a sketch's label doesn't fit, its name is shortened or left out, and its figure is kept whole.
 - A jump to a fault keeps the cursor's height, unless that would leave it in the air. A jump to the outcrop lands on the seam.
 - A jump to the meadow lands on a bare marker above or below it: the lowest on the upright line that's nearest the meadow's middle and has one, and the western of two such lines. Pits and stripping the grass don't move that place.
+- The first jump from the last fault or beyond it may take a moment, while that marker is found. Every other jump on that cliff is as quick as any key.
 - `.` and `,` go straight up and down to the next marker or shell bed in sight, even if it's off the screen. They land on its middle, or the nearest point to that which is in sight and lies that way. A bed that a fault repeats is met twice, and one that grass parts is met once.
 - `>` and `<` follow the marker or shell bed that's in sight under the cursor. They go east or west by the fewest whole strides that reach a line where that bed is in sight, and land as near its middle as shows. A stride is what Shift and an arrow take, but it's never cut short at the end of the cliff.
 - Following passes over a bed that's under grass, as it does one that's worn away or below the sea (rules 5 and 9). So the seam can't be followed past the first fault until a pit or the review bares it.

@@ -102,4 +102,4 @@ These are tried on cliffs with numbers that are drawn at random:
 - A narrow window has the same words under the picture as a wide one.
 - The replay's captions give each tilt, wavelength and throw as it's measured in the rock, and the review says which way each miss was from the seam, and how far.
 
-The other keys, the tape, the signs, the help and windows of any size are tested on a small cliff that's built by hand, or on a few numbered ones. So is the color of the grass in 256 colors.
+The other keys, the tape, the signs, the help and windows of any size are tested on a small cliff that's built by hand, or on a few numbered ones. So is the color of the grass in 256 colors. The keys are timed on one cliff, where the first jump to the meadow is slow.

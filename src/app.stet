@@ -4,7 +4,7 @@ import ./chain { Link, find_chain }
 import ./cliff { Sight }
 import ./game { Game, Refusal }
 import ./generator { generate }
-import ./landing { Heading, Way, landing_along, meadow_landing, next_landing, vivid_bed_at }
+import ./landing { Heading, Way, landing_along, next_landing, vivid_bed_at }
 import ./notebook { Notebook }
 import ./palette { Medium }
 import ./replay { Replay }
@@ -150,14 +150,13 @@ pub fn App.follow(edit self, heading: Heading, stride: Int) {
 }
 
 // Returns where a jump lands at the outcrop, each fault and the meadow, from the west.
-fn App.stops(self) -> List<Point> {
-  cliff = @game.cliff()
-  var stops: List<Point> = [cliff.outcrop]
-  for fault in cliff.history.faults() { stops.push(@stop_on(y => fault.x_at(y))) }
+fn App.stops(edit self) -> List<Point> {
+  var stops: List<Point> = [@game.cliff().outcrop]
+  for fault in @game.cliff().history.faults() { stops.push(@stop_on(y => fault.x_at(y))) }
 
   // The meadow's marker can take a moment to find, so it's left out until it could be next.
   if stops.all(stop => stop.x <= @cursor.x) {
-    stops.push(meadow_landing(cliff) else @stop_on(_ => cliff.meadow.middle()))
+    stops.push(@game.meadow_marker() else @stop_on(_ => @game.cliff().meadow.middle()))
   }
 
   stops

@@ -131,6 +131,17 @@ test "neither a pit nor stripping the grass moves the jump to the meadow" {
   expect player.app.cursor == at_feet(1300, 112)
 }
 
+test "later jumps to the meadow land where the first did, from either side" {
+  set_time_limit(120s)
+  var player = Player.of(App.new(2931))
+  expect player.press("]]]]]]").contains("2.82 mi east, 0 ft up: copper slate")
+  first = player.app.cursor
+  for keys in ["]]", "[][]", "KLLLLLLL["] {
+    _ = player.press(keys)
+    expect player.app.cursor == first
+  }
+}
+
 fn bare_markers(app: App, x: Int) -> List<Showing> {
   showings(app, x).filter(seen => app.game.cliff().bed(seen.bed).rock.kind is :marker)
 }
