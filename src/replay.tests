@@ -1,5 +1,9 @@
+import random
+import ./app { App }
 import ./cliff { cliff_length }
 import ./generator { generate }
+import ./inspector { Cell, cells_of }
+import ./players { Player, dig_somewhere }
 
 fn at_tick(cliff: Cliff, stage: Size, tick: Size) -> Snapshot {
   Replay { ticks: stage * stage_ticks + tick }.snapshot(cliff.history)
@@ -46,4 +50,46 @@ test "skipping goes by whole stages, and stops at the start" {
   expect replay.stage_index() == 2 and replay.percent() == 0
   for _ in 0..3 { replay.skip_back() }
   expect replay.ticks == 0
+}
+
+// Finishes a game in letters, and pauses its replay once the beds have settled.
+fn watcher(seed: u32, size: (Int, Int)) -> Player {
+  var app = App { ..App.new(seed), medium: :ink }, rng = random.new(seed)
+  while not app.game.is_over() { dig_somewhere(edit app, edit rng) }
+  var player = Player.of(app, size)
+  _ = player.press("r h")
+  player
+}
+
+// Returns the rows from the top of the picture to the caption.
+fn Player.picture(edit self) -> List<List<Cell>> {
+  start = @caption().cut(' ').0
+  cells = cells_of(@frame())
+  end = @screen().lines().find_where(line => line.starts_with(start)) else panic("it has a caption")
+  copy cells[2..end]
+}
+
+// Returns the columns that have no seam in them, and no crack or figure that could cover it.
+fn columns_without_seam(picture: [List<Cell>]) -> List<Int> {
+  List.filled_by(picture[0].size, column => column).filter(column => {
+    not picture.any(row => row[column].mark is "@" | "|" or row[column].style.reverse)
+  })
+}
+
+// Returns the height that's written at the side of each row.
+fn ruler(picture: [List<Cell>]) -> List<Int?> {
+  picture.map(row => row[..3].map(cell => cell.mark).join("").trim().to_int())
+}
+
+test "the replay keeps the seam in the picture when the faults drop it far below the sea" {
+  var player = watcher(186, (80, 24))
+  heights = ruler(player.picture())
+  while player.app.phase is :replaying(replay) {
+    if replay.stage(player.app.game.cliff().history) is :settling | :moving(_) {
+      expect columns_without_seam(player.picture()) == []
+    }
+
+    expect ruler(player.picture()) == heights and heights.has(0) and heights.has(300)
+    _ = player.press("l")
+  }
 }
