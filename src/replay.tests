@@ -93,3 +93,33 @@ test "the replay keeps the seam in the picture when the faults drop it far below
     _ = player.press("l")
   }
 }
+
+type Columns = Int where 40 <= it <= 120
+type Rows = Int where 12 <= it <= 30
+
+test "until erosion starts the seam is all in the picture, which holds still and fits today's cliff" (
+  seed: u32,
+  columns: Columns,
+  rows: Rows,
+) {
+  set_time_limit(120s)
+  var player = watcher(seed, (columns, rows)), rng = random.new(seed)
+  history = copy player.app.game.cliff().history
+  heights = ruler(player.picture())
+  for stage in 0..stage_count(history) {
+    for tick in [rng.below(moving_ticks), moving_ticks] {
+      replay = Replay { ticks: stage * stage_ticks + tick, is_paused: true }
+      player.app.phase = :replaying(replay)
+      picture = player.picture()
+      expect ruler(picture) == heights
+      if replay.ticks >= moving_ticks and replay.stage(history) is :settling | :moving(_) {
+        expect columns_without_seam(picture) == []
+      }
+    }
+  }
+
+  // The last frame has sky all along its top, and sea all along its bottom, apart from signs.
+  today = player.picture()
+  expect today[0].all(cell => cell.mark == " " or cell.style.reverse)
+  expect today[today.size - 1].all(cell => cell.mark == "~" or cell.style.reverse)
+}
