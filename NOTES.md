@@ -16,6 +16,7 @@ None.
 10. Following a bed never leaves me on a different one.
 11. Following a bed only moves the cursor. My measurements, my ties and my digs stay as they were.
 12. A sketch labels each marker and shell bed that's in sight on its line, unless another has its row, and never one that's out of sight.
+13. Until erosion starts, the seam never leaves the replay's picture.
 
 ## Other rules
 - She digs only in the fenced meadow beyond the last fault.
@@ -30,6 +31,7 @@ None.
 - A cliff has four or five faults, and each of them moves the seam. Between them, the seam may be below the sea or worn off the top.
 - The seam has two look-alikes, with the same rock, fossils and thickness. Any shell bed that's bare east of the first fault is one of them.
 - The replay starts 5 seconds after the last dig, or sooner at `r`. Space pauses it, the arrows step through it, and Enter skips it.
+- The replay's view holds still. It takes in from 60 ft below the sea to 440 ft above it, and more on a cliff whose seam needs it.
 - A bed that's partly bare gives its whole thickness, and a sketch gives the height of its middle, even if that's under grass or below the sea. Ties use that middle too. A bed that's wholly under grass gives nothing away.
 - A figure on the picture is whole or left out. A tape's reading goes east of its end, or else west, and where readings crowd each other, the latest is kept.
 - A marker's or shell bed's label goes in the row below the sketch's heading where it's bare that's nearest its middle. An inch in sight is enough. A bed that a fault repeats is labeled twice.

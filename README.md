@@ -100,6 +100,7 @@ These are tried on cliffs with numbers that are drawn at random:
 - Until the game is over, landings, ties and the page stay the same if the beds that are out of sight are changed.
 - The review has a chain, and making its ties in a new game wins with the first dig.
 - A narrow window has the same words under the picture as a wide one.
+- From when the seam settles until erosion starts, all of it is within the replay's picture. That picture holds still, and takes in today's cliff from the sea to its top.
 - The replay's captions give each tilt, wavelength and throw as it's measured in the rock, and the review says which way each miss was from the seam, and how far.
 
 The other keys, the tape, the signs, the help and windows of any size are tested on a small cliff that's built by hand, or on a few numbered ones. So is the color of the grass in 256 colors. The keys are timed on one cliff, where the first jump to the meadow is slow.

@@ -1,12 +1,20 @@
 // The replay of the cliff's history. Each frame of it is that same history, cut short.
-import ./cliff { Cliff, Sight, cliff_height }
+import ./cliff { Cliff, Sight, cliff_height, cliff_length }
 import ./history { History, Skyline, traced }
 import ./movement { Percent }
 import ./puzzle { Puzzle }
 import ./units { Point, Span, foot }
 
-// The heights that the replay shows, which take in rock that has since been worn away.
-pub const replay_heights = Span { low: -60 * foot, high: 440 * foot }
+// Every replay shows these heights, which take in rock that has since been worn away.
+const usual_heights = Span { low: -60 * foot, high: 440 * foot }
+
+// The seam's height is taken at this spacing. It slopes by under 1 in 5, so it keeps well within
+// the margin in between.
+const survey_step = 20 * foot
+const seam_margin = 10 * foot
+
+// The picture's last column can reach a little past the end of the cliff.
+const surveyed_length = cliff_length + 100 * foot
 
 // Until erosion starts, the skyline is out of the picture.
 const uneroded_height = 560 * foot
@@ -44,15 +52,41 @@ pub fn Replay.stage(self, history: History) -> Stage {
 
 pub fn Replay.percent(self) -> Percent { min(@ticks % stage_ticks * 100 / moving_ticks, 100) }
 
+// Returns the heights that this cliff's replay shows, which take in everywhere that the seam goes.
+// Partway through a movement, rock is between where it starts and where it ends.
+pub fn replay_heights(cliff: Cliff) -> Span {
+  // Faults carry rock sideways too, so some that settled beyond the end comes into the picture.
+  drift = cliff.history.faults().sum(fault => (fault.x_at(fault.throw) - fault.x).abs())
+  var heights = usual_heights
+  for x in 0..surveyed_length + drift by survey_step {
+    var seam = Point { x, y: cliff.bed(cliff.seam).middle() }
+    heights = widened(heights, seam)
+    for step in cliff.history.movements {
+      seam = step.apply(seam)
+      heights = widened(heights, seam)
+    }
+  }
+
+  heights
+}
+
+fn widened(heights: Span, seam: Point) -> Span {
+  if seam.x >= surveyed_length { return heights }
+  Span {
+    low: min(heights.low, seam.y - seam_margin),
+    high: max(heights.high, seam.y + seam_margin),
+  }
+}
+
 // The cliff at one moment of the replay.
 pub data Snapshot { stage: Stage, percent: Percent, history: History }
 
-pub fn Replay.snapshot(self, history: History) -> Snapshot {
-  claim result.stage == @stage(history) and result.percent == @percent()
-  claim is_cut_short(result.history, history, result.stage, result.percent)
+pub fn Replay.snapshot(self, cliff: Cliff) -> Snapshot {
+  claim result.stage == @stage(cliff.history) and result.percent == @percent()
+  claim is_cut_short(result.history, cliff.history, result.stage, result.percent)
 
-  (stage, percent) = (@stage(history), @percent())
-  Snapshot { stage, percent, history: history_until(history, stage, percent) }
+  (stage, percent) = (@stage(cliff.history), @percent())
+  Snapshot { stage, percent, history: history_until(cliff, stage, percent) }
 }
 
 // Whether `past` has all that had happened by this point in `today`'s history, and nothing else.
@@ -76,11 +110,11 @@ spec fn is_cut_short(past: History, today: History, stage: Stage, percent: Perce
   }
 }
 
-fn history_until(history: History, stage: Stage, percent: Percent) -> History {
-  uneroded = Skyline { heights: [uneroded_height] }
+fn history_until(cliff: Cliff, stage: Stage, percent: Percent) -> History {
+  (history, uneroded) = (cliff.history, Skyline { heights: [uneroded_height] })
   match stage {
     :settling => {
-      level = part_way(replay_heights.low, history.column.top, percent)
+      level = part_way(replay_heights(cliff).low, history.column.top, percent)
       History { column: history.column.up_to(level), movements: [], skyline: uneroded }
     }
     :moving(index) => {
@@ -119,7 +153,7 @@ pub fn Snapshot.sight(self, cliff: Cliff, point: Point) -> Sight {
 // Any bed that the replay shows is one of the cliff's own. Its rock settled within that bed, and
 // was carried to this point by the movements so far.
 pub proof fn replay_shows_the_cliffs_own_rock(cliff: Cliff, replay: Replay, point: Point) {
-  spec snapshot = replay.snapshot(cliff.history)
+  spec snapshot = replay.snapshot(cliff)
   claim if snapshot.sight(cliff, point) is :rock(index) {
     index < cliff.history.column.beds.size
       and cliff.bed(index).base <= snapshot.history.origin(point).y < cliff.bed(index).top
@@ -127,10 +161,11 @@ pub proof fn replay_shows_the_cliffs_own_rock(cliff: Cliff, replay: Replay, poin
 }
 
 // Each stage starts with the rock where the one before left it.
-pub proof fn stages_join_up(history: History, last: Replay, first: Replay, point: Point) {
+pub proof fn stages_join_up(cliff: Cliff, last: Replay, first: Replay, point: Point) {
   require first.ticks == last.ticks + 1, first.stage_index() != last.stage_index()
 
-  spec (before, after) = (last.snapshot(history).history, first.snapshot(history).history)
+  spec history = cliff.history
+  spec (before, after) = (last.snapshot(cliff).history, first.snapshot(cliff).history)
   claim before.bed_at(point) == after.bed_at(point)
 
   prove last.percent() == 100 and first.percent() == 0
@@ -154,5 +189,5 @@ pub proof fn replay_ends_with_the_cliff(puzzle: Puzzle, last: Replay, after: Rep
   require after.ticks == last.ticks + 1
   require after.is_finished(cliff.history), not last.is_finished(cliff.history)
 
-  claim last.snapshot(cliff.history).sight(cliff, point) == cliff.sight(point)
+  claim last.snapshot(cliff).sight(cliff, point) == cliff.sight(point)
 }

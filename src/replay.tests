@@ -6,25 +6,26 @@ import ./inspector { Cell, cells_of }
 import ./players { Player, dig_somewhere }
 
 fn at_tick(cliff: Cliff, stage: Size, tick: Size) -> Snapshot {
-  Replay { ticks: stage * stage_ticks + tick }.snapshot(cliff.history)
+  Replay { ticks: stage * stage_ticks + tick }.snapshot(cliff)
 }
 
 // Returns points all over the replay's picture.
-fn grid() -> List<Point> {
+fn grid(cliff: Cliff) -> List<Point> {
+  heights = replay_heights(cliff)
   var points = List<Point>()
   for x in 0..cliff_length by 211 * foot {
-    for y in replay_heights.low..replay_heights.high by 7 * foot { points.push(Point { x, y }) }
+    for y in heights.low..heights.high by 7 * foot { points.push(Point { x, y }) }
   }
 
   points
 }
 
 test "the replay starts with an empty sea, in which the beds settle flat" {
-  cliff = generate(u32(each(0..5))).cliff
+  cliff = generate(u32(each(0, 1, 2, 3, 4, 186))).cliff
   (start, settled) = (at_tick(cliff, 0, 0), at_tick(cliff, 0, moving_ticks))
-  expect grid().all(point => start.sight(cliff, point) is :sea)
+  expect grid(cliff).all(point => start.sight(cliff, point) is :sea)
   expect settled.history.column == cliff.history.column
-  expect grid()
+  expect grid(cliff)
     .all(point => settled.sight(cliff, point) == settled.sight(cliff, Point { ..point, x: 0 }))
 }
 
@@ -32,7 +33,7 @@ test "each stage starts with the rock where the one before left it" {
   cliff = generate(u32(each(0..5))).cliff
   for stage in 1..stage_count(cliff.history) {
     (before, after) = (at_tick(cliff, stage - 1, stage_ticks - 1), at_tick(cliff, stage, 0))
-    expect grid().all(point => before.history.bed_at(point) == after.history.bed_at(point))
+    expect grid(cliff).all(point => before.history.bed_at(point) == after.history.bed_at(point))
   }
 }
 
@@ -41,7 +42,22 @@ test "the replay ends with the cliff that was played" {
   last = stage_count(cliff.history) - 1
   expect at_tick(cliff, last - 1, moving_ticks).history == cliff.history
   end = at_tick(cliff, last, stage_ticks - 1)
-  expect grid().all(point => end.sight(cliff, point) == cliff.sight(point))
+  expect grid(cliff).all(point => end.sight(cliff, point) == cliff.sight(point))
+}
+
+test "the seam never crosses the lowest or highest of the replay's heights, even beside a crack" (
+  seed: u32,
+) {
+  set_time_limit(120s)
+  cliff = generate(seed).cliff
+  (heights, seam) = (replay_heights(cliff), cliff.bed(cliff.seam))
+  for ticks in 0..(cliff.history.movements.size + 1) * stage_ticks by 10 {
+    history = Replay { ticks }.snapshot(cliff).history
+    for x in 0..cliff_length + 80 * foot by 7 * foot {
+      expect history.origin(Point { x, y: heights.low }).y < seam.base
+      expect history.origin(Point { x, y: heights.high }).y >= seam.top
+    }
+  }
 }
 
 test "skipping goes by whole stages, and stops at the start" {

@@ -40,11 +40,11 @@ test "the picture is true to the history at every zoom, from the start to the re
 test "the replay's picture is true to the history so far" (seed: u32, rows: Rows) {
   set_time_limit(120s)
   var app = App.new(seed), rng = random.new(seed)
-  camera = Camera.fitting(replay_heights, columns, rows)
+  camera = Camera.fitting(replay_heights(app.game.cliff()), columns, rows)
   for stage in 0..stage_count(app.game.cliff().history) {
     app.medium = Medium.all[rng.below(2)]
     cliff = app.game.cliff()
-    snapshot = Replay { ticks: stage * 40 + rng.below(40) }.snapshot(cliff.history)
+    snapshot = Replay { ticks: stage * 40 + rng.below(40) }.snapshot(cliff)
     var frame = Frame.new((columns, rows))
     draw_replay(edit frame, app, snapshot, camera)
     inspector = Inspector {
@@ -101,10 +101,11 @@ test "every figure on the picture is whole, however crowded it is" (seed: u32, r
   }
 
   // The replay has the ruler too, and ends with the signs.
-  history = app.game.cliff().history
-  (last, camera) = (stage_count(history) - 1, Camera.fitting(replay_heights, columns, rows))
+  cliff = app.game.cliff()
+  (last, camera) =
+    (stage_count(cliff.history) - 1, Camera.fitting(replay_heights(cliff), columns, rows))
   var frame = Frame.new((columns, rows))
-  draw_replay(edit frame, app, Replay { ticks: last * 40 }.snapshot(history), camera)
+  draw_replay(edit frame, app, Replay { ticks: last * 40 }.snapshot(cliff), camera)
   expect broken_figures_in(frame, camera, []) == []
 }
 

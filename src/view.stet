@@ -128,8 +128,9 @@ fn key_hints(app: App) -> Str {
 
 // `rows` are for the picture and the line about the outcome.
 fn watch(edit app: App, replay: Replay, columns: Int, rows: Int) {
-  history = app.game.cliff().history
-  (snapshot, camera) = (replay.snapshot(history), Camera.fitting(replay_heights, columns, rows - 1))
+  cliff = app.game.cliff()
+  (history, snapshot) = (cliff.history, replay.snapshot(cliff))
+  camera = Camera.fitting(replay_heights(cliff), columns, rows - 1)
   (done, stages) = (replay.stage_index() + 1, stage_count(history))
   title_bar(app, if replay.is_paused { "replay paused" } else { "replay" }, columns)
   ui.label("● ".repeat(done) + "○ ".repeat(stages - done), style: Style { dim: true })

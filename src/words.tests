@@ -51,7 +51,7 @@ test "the review says which way each miss was from the seam, and how far" (seed:
 
 fn Player.snapshot(self) -> Snapshot {
   :replaying(replay) = @app.phase else panic("the replay is on")
-  replay.snapshot(@app.game.cliff().history)
+  replay.snapshot(@app.game.cliff())
 }
 
 // Returns the height at which the replay shows the seam's base, on a line that's at `x_at(y)`.
