@@ -109,6 +109,22 @@ test "a dig that's refused says why, until the cursor moves" {
   expect after_keys("{to_meadow}dKKKKK\r").refusal == :no_grass
 }
 
+const meadow_is_west = "You may dig only in the meadow, which is to the west. [ jumps to it."
+const meadow_is_east = "You may dig only in the meadow, past the last fault. ] jumps toward it."
+
+test "a dig outside the meadow names the key that leads back to it" {
+  (keys, miles, advice, key) = each(
+    ("]]]]]LLLd", "2.97 mi", meadow_is_west, "["),
+    ("]]]]]JJd--LLLL\r", "3.00 mi", meadow_is_west, "["),
+    ("]]]]]HHHd", "2.76 mi", meadow_is_east, "]"),
+  )
+
+  var player = Player.of(App.new(2))
+  expect player.advice_after(keys) == advice and player.caption().starts_with(miles)
+  expect player.app.game.digs_left() == 3
+  expect player.press(key).contains("2.86 mi east, 244 ft up: ironstone")
+}
+
 test "a miss shows the rock in the pit" {
   screen = screen_after("{to_meadow}d\r")
   expect screen.contains("Dig 1 missed. It found marl.") and screen.contains("digs ●●○")
