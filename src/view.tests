@@ -125,6 +125,34 @@ test "a dig outside the meadow names the key that leads back to it" {
   expect player.press(key).contains("2.86 mi east, 244 ft up: ironstone")
 }
 
+fn distance_to_meadow(app: App) -> Int {
+  meadow = app.game.cliff().meadow
+  (app.cursor.x - app.cursor.x.clamp(meadow.low, meadow.high - 1)).abs()
+}
+
+test "any key that a refused dig names takes her toward the meadow" (seed: u32, is_aiming: Bool) {
+  set_time_limit(120s)
+  var player = Player.of(App.new(seed), (min_columns, min_rows)), rng = random.new(seed)
+  meadow = player.app.game.cliff().meadow
+  var places = List.filled_by(8, _ => somewhere(player.app.game, edit rng))
+  for x in [0, meadow.low - 1, meadow.low, meadow.high - 1, meadow.high, cliff_length - 1] {
+    places.push(Point { x, y: rng.below(cliff_height) })
+  }
+
+  for place in places {
+    if player.app.game.refusal(place) is none { continue }
+    (player.app.cursor, player.app.is_aiming) = (place, is_aiming)
+    advice = player.advice_after(if is_aiming { "\r" } else { "d" })
+    (keys, before) = (advice.words().filter(word => word.size == 1), distance_to_meadow(player.app))
+    expect keys.size == if before > 0 { 1 } else { 0 }
+    for key in keys {
+      _ = player.press(key)
+      expect distance_to_meadow(player.app)
+        < if advice.contains("jumps to it") { 1 } else { before }
+    }
+  }
+}
+
 test "a miss shows the rock in the pit" {
   screen = screen_after("{to_meadow}d\r")
   expect screen.contains("Dig 1 missed. It found marl.") and screen.contains("digs ●●○")
