@@ -17,9 +17,10 @@ None.
 11. Following a bed only moves the cursor. My measurements, my ties and my digs stay as they were.
 12. A sketch labels each marker and shell bed that's in sight on its line, unless another has its row, and never one that's out of sight.
 13. Until erosion starts, the seam never leaves the replay's picture.
+14. When a refused dig names a key, that key takes me toward the meadow.
 
 ## Other rules
-- She digs only in the fenced meadow beyond the last fault.
+- She digs only in the fenced meadow beyond the last fault. A dig that's refused west of it names `]`. One that's refused east of it says that the meadow is to the west, and names `[`.
 - A win ends the digging. The replay follows the first dig that strikes the seam, or the third that misses.
 - A pit is 12 ft wide and 8 ft tall, around the cursor. Any part of the seam inside it wins.
 - The middle of a pit has to be on grass. Bare rock, the sky and an earlier pit are refused.

@@ -93,6 +93,7 @@ These are tried on cliffs with numbers that are drawn at random:
 - A sketch labels each marker and shell bed in the bare row that's nearest its middle, unless another has that row. A bed that's drawn there never loses it to one that isn't.
 - Until the game is over, the whole screen stays the same if the beds that are out of sight are given other rocks and thicknesses.
 - A miss names the beds that the dig found, in full, and in the order in which they lie in the pit.
+- A dig that's refused outside the meadow names a key that leads toward it.
 - The jumps land on the seam, on each fault and in the meadow, once each. In the meadow, that's on the lowest bare marker of the nearest line that has one.
 - `.` and `,` meet each marker and shell bed in sight once, as near its middle as shows.
 - `>` and `<` land where a plain search of each line does, and an inch of the bed is enough to land on. Until the game is over, they do the same if other beds that are out of sight are changed.

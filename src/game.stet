@@ -71,7 +71,7 @@ spec fn is_noted(cliff: Cliff, point: Point, found: Set<Size>) -> Bool {
   }
 }
 
-pub type Refusal = game_over | outside_meadow | no_grass
+pub type Refusal = game_over | west_of_meadow | east_of_meadow | no_grass
 
 type Search = not_made | made(Point?)
 
@@ -142,7 +142,8 @@ pub fn Game.sight(self, point: Point) -> Sight {
 // Returns why there can't be a dig at this point, or none if there can.
 pub fn Game.refusal(self, center: Point) -> Refusal? {
   if @is_over() { return :game_over }
-  if not @cliff().meadow.has(center.x) { return :outside_meadow }
+  if center.x < @cliff().meadow.low { return :west_of_meadow }
+  if center.x >= @cliff().meadow.high { return :east_of_meadow }
   if @sight(center) is not :grass { return :no_grass }
   none
 }

@@ -40,7 +40,8 @@ test "the third dig can still win, and there's no fourth" {
 test "a dig that's refused costs nothing" {
   var game = small_game()
   game.dig(at_feet(1300, 10))
-  expect game.dig(at_feet(each(900, 1199, 1400), 41)) fails :outside_meadow
+  expect game.dig(at_feet(each(900, 1199), 41)) fails :west_of_meadow
+  expect game.dig(at_feet(1400, 41)) fails :east_of_meadow
 
   // These are the sea, the pit, bare rock and the sky.
   for y in [-1, 10, 112, 260] { expect game.dig(at_feet(1300, y)) fails :no_grass }

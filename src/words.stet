@@ -185,7 +185,8 @@ fn sentence(cliff: Cliff, tie: Tie) -> Text {
 
 table explain(reason: Refusal) -> Str {
   :game_over      => "The digging is over."
-  :outside_meadow => "You may dig only in the meadow, past the last fault. ] jumps toward it."
+  :west_of_meadow => "You may dig only in the meadow, past the last fault. ] jumps toward it."
+  :east_of_meadow => "You may dig only in the meadow, which is to the west. [ jumps to it."
   :no_grass       => "There's no grass to dig through here."
 }
 
