@@ -27,6 +27,16 @@ test "with nothing to land on, the advice says so until the cursor moves" {
   expect player.advice_after("mKKKKKK.") == "There's nothing above to land on."
 }
 
+const nothing_down_to_the_sea = "There's nothing to land on between here and the sea."
+
+test "the advice doesn't deny a marker that a pit has bared below the sea" {
+  var player = Player.of(App.new(6))
+  expect player.advice_after("]]]]]]JJJJJJJJd\r")
+    == "Dig 1 missed. It found limestone over copper slate over mudstone."
+  expect player.advice_after("-,") == nothing_down_to_the_sea
+  expect player.caption().contains(" 0 ft up: limestone")
+}
+
 test "a bed under grass is passed over, until a pit or the review bares it" {
   var player = Player()
   player.app.cursor = at_feet(1300, 112)
