@@ -127,6 +127,47 @@ test "landings visit each vivid bed in sight once, as near its middle as shows" 
   }
 }
 
+// Returns the heights that a reader of this advice would take to have nothing to land on.
+fn denied_heights(advice: Str, cursor: Point) -> Span {
+  if advice.contains("between here and the sea") { return Span { low: 0, high: cursor.y } }
+  if advice.contains("below") { return Span { low: -cliff_height, high: cursor.y } }
+  expect advice.contains("above")
+  Span { low: cursor.y, high: 2 * cliff_height }
+}
+
+fn is_vivid_bed(app: App, bed: Size?) -> Bool {
+  bed is some(index) and app.game.cliff().bed(index).rock.kind is not :common
+}
+
+test "when a landing finds nothing, what the advice says is true of all that's in sight" (
+  seed: u32,
+) {
+  set_time_limit(120s)
+  var player = Player.of(App.new(seed), (80, 12)), rng = random.new(seed)
+  cliff = copy player.app.game.cliff()
+
+  // If the meadow has a vivid bed just below the sea, she digs it out.
+  for x in cliff.meadow.low..cliff.meadow.high by foot {
+    if player.app.game.pits.is_empty()
+        and is_vivid_bed(player.app, cliff.history.bed_at(Point { x, y: -3 * foot })) {
+      player.app.cursor = Point { x, y: 0 }
+      player.app.dig()
+    }
+  }
+
+  for place in [player.app.cursor, somewhere(player.app.game, edit rng)] {
+    for key in [",", "."] {
+      (player.app.cursor, player.app.notice) = (place, none)
+      while player.app.notice is none { _ = player.press(key) }
+      (denied, app) = (denied_heights(player.advice(), player.app.cursor), player.app)
+      for y in denied.low..denied.high {
+        :rock(bed) = app.sight(Point { ..place, y }) else continue
+        expect not is_vivid_bed(app, bed) or app.sight(app.cursor) == :rock(bed)
+      }
+    }
+  }
+}
+
 test "the jump to the meadow lands on a marker that the picture shows" {
   var player = Player.of(App { ..App.new(2), medium: :ink })
   screen = player.press("]]]]]")
