@@ -42,6 +42,7 @@ None.
 - A jump to the meadow lands on a bare marker above or below it: the lowest on the upright line that's nearest the meadow's middle and has one, and the western of two such lines. Pits and stripping the grass don't move that place.
 - The first jump from the last fault or beyond it may take a moment, while that marker is found. Every other jump on that cliff is as quick as any key.
 - `.` and `,` go straight up and down to the next marker or shell bed in sight, even if it's off the screen. They land on its middle, or the nearest point to that which is in sight and lies that way. A bed that a fault repeats is met twice, and one that grass parts is met once.
+- The cursor stops at sea level, though a pit can bare rock below it. So when `,` finds nothing, it says that there's nothing to land on between here and the sea.
 - `>` and `<` follow the marker or shell bed that's in sight under the cursor. They go east or west by the fewest whole strides that reach a line where that bed is in sight, and land as near its middle as shows. A stride is what Shift and an arrow take, but it's never cut short at the end of the cliff.
 - Following passes over a bed that's under grass, as it does one that's worn away or below the sea (rules 5 and 9). So the seam can't be followed past the first fault until a pit or the review bares it.
 - If a fault shows the followed bed twice on a line, she gets the landing that's nearer the cursor's height, and the lower of two that are as near.

@@ -13,7 +13,7 @@ It's best in a window of 80 by 24 or more, with 256 colors or more. With fewer, 
 | arrows or `hjkl` | Move the cursor. With Shift, take long strides. |
 | `+` `-` | Zoom in to read the grain, and out to see the folds. |
 | `[` `]` | Jump to the seam's outcrop, each fault and a bare marker by the meadow. |
-| `.` `,` | Land on the next marker or shell bed that's in sight straight above, or below. |
+| `.` `,` | Land on the next marker or shell bed that's in sight straight above, or below as far as the sea. |
 | `>` `<` | Follow the marker or shell bed under the cursor a long stride east, or west, through folds and faults. Where it's out of sight, carry on by whole strides to where it shows. |
 | `m`, `u` | Peg the tape, and then write its reading on the cliff. `u` undoes that. |
 | `b` | Open the notebook, or close it. The arrows scroll it. |
@@ -51,7 +51,7 @@ All bare rock counts as *in sight*, even a sliver that's too thin to be drawn.
 - A tie has its beds' true spacing, middle to middle. If the ends are on markers or shell beds and it's no tie, the reason is a true one.
 - Adding up ties reaches exactly the beds that they connect, and each height in your column is that bed's true height from the seam, to the inch. That the page lists all of those beds is only tested.
 - A height that's given for the cursor or the tape's peg is that of the bed in sight there.
-- The search behind `.` and `,` finds a marker or shell bed that's in sight straight above or below, whenever there is one. It's another bed, or the same one across a fault. That it's the next one, and that the cursor lands on its middle, is only tested.
+- The search behind `.` and `,` finds a marker or shell bed that's in sight straight above or below, whenever there is one at sea level or higher. It passes over any that a pit has bared below the sea. What it finds is another bed, or the same one across a fault. That it's the next one, and that the cursor lands on its middle, is only tested.
 
 **Following a bed**
 - `>` and `<` never take the cursor to another bed, even a look-alike, or to a part of this one that's out of sight. The cursor moves by whole strides, or else stays put with a notice.
@@ -95,7 +95,7 @@ These are tried on cliffs with numbers that are drawn at random:
 - A miss names the beds that the dig found, in full, and in the order in which they lie in the pit.
 - A dig that's refused outside the meadow names a key that leads toward it.
 - The jumps land on the seam, on each fault and in the meadow, once each. In the meadow, that's on the lowest bare marker of the nearest line that has one.
-- `.` and `,` meet each marker and shell bed in sight once, as near its middle as shows.
+- `.` and `,` meet each marker and shell bed that's in sight above the sea once, as near its middle as shows. When they find nothing, the advice denies no bed that's in sight.
 - `>` and `<` land where a plain search of each line does, and an inch of the bed is enough to land on. Until the game is over, they do the same if other beds that are out of sight are changed.
 - After any ties, digs and undoing, the page lists just the beds that the ties connect, with their true heights to the nearest foot.
 - Until the game is over, landings, ties and the page stay the same if the beds that are out of sight are changed.

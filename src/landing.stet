@@ -6,9 +6,9 @@ import ./units { Point, Span, foot }
 // Rounding leaves rock only an inch or two from where its level says, which is well within this.
 const rounding_margin = foot / 2
 
-pub table Way | sign: Int | side: Str {
-  up          | 1         | "above"
-  down        | -1        | "below"
+pub table Way | sign: Int {
+  up          | 1
+  down        | -1
 }
 
 pub table Heading | sign: Int {
@@ -39,7 +39,7 @@ pub fn next_landing(history: History, from: Point, way: Way, sight: fn(Point) ->
       and is_another(history, from, point, sight(from), sight(point))
   }
 
-  // She stays only if there's no such place.
+  // She stays only if there's no such place from sea level up.
   claim if result is none and 0 <= from.y < cliff_height {
     every y in 0..cliff_height {
       not (is_ahead(from, way, y)

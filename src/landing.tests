@@ -5,6 +5,8 @@ import ./players { Player, dig_somewhere, somewhere }
 import ./samples { at_feet, marker, small_cliff }
 import ./units { foot }
 
+const nothing_down_to_the_sea = "There's nothing to land on between here and the sea."
+
 test "the cursor lands on the middle of each vivid bed in turn, at any zoom, pegged or not" {
   var player = Player(), heights = List<Int>()
   player.app.zoom = each(Zoom.all)
@@ -21,13 +23,11 @@ test "the cursor lands on the middle of each vivid bed in turn, at any zoom, peg
 
 test "with nothing to land on, the advice says so until the cursor moves" {
   var player = Player.of(App.new(2))
-  expect player.advice_after(",") == "There's nothing below to land on."
+  expect player.advice_after(",") == nothing_down_to_the_sea
   expect player.app.cursor == player.app.game.cliff().outcrop
   expect player.advice_after("l").starts_with("The gold seam")
   expect player.advice_after("mKKKKKK.") == "There's nothing above to land on."
 }
-
-const nothing_down_to_the_sea = "There's nothing to land on between here and the sea."
 
 test "the advice doesn't deny a marker that a pit has bared below the sea" {
   var player = Player.of(App.new(6))

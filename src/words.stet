@@ -142,7 +142,9 @@ fn wrapped(text: Str, columns: Size) -> Text {
 
 fn tell(cliff: Cliff, notice: Notice) -> Text {
   match notice {
-    :nothing_to_land_on(way) => "There's nothing {way.side} to land on."
+    :nothing_to_land_on(:up) => "There's nothing above to land on."
+    // A pit can bare rock below the sea, where the cursor doesn't go.
+    :nothing_to_land_on(:down) => "There's nothing to land on between here and the sea."
     :nothing_to_follow => "Land on a marker or a shell bed first, with the . or , key."
     :no_further(heading) => "This bed can't be followed further {heading.name}."
     :measured(:tie(tie)) => "Tied. {sentence(cliff, tie)}"
