@@ -38,7 +38,7 @@ None.
 - A marker's or shell bed's label goes in the row below the sketch's heading where it's bare that's nearest its middle. An inch in sight is enough. A bed that a fault repeats is labeled twice.
 - If two beds need one row of a sketch, it goes to the one that's drawn there on the sketch's line, or else elsewhere in the strip. Failing that, it goes to the one whose middle is nearer the row, and then to the lower. The other isn't moved to another row.
 - If a sketch's label doesn't fit, its name is shortened or left out, and its figure is kept whole.
-- A jump to a fault keeps the cursor's height, unless that would leave it in the air. A jump to the outcrop lands on the seam.
+- A jump to a fault keeps the cursor's height, or lowers it as far as it takes to stop 10 ft or more under the top of the cliff. A jump to the outcrop lands on the seam.
 - A jump to the meadow lands on a bare marker above or below it: the lowest on the upright line that's nearest the meadow's middle and has one, and the western of two such lines. Pits and stripping the grass don't move that place.
 - The first jump from the last fault or beyond it may take a moment, while that marker is found. Every other jump on that cliff is as quick as any key.
 - `.` and `,` go straight up and down to the next marker or shell bed in sight, even if it's off the screen. They land on its middle, or the nearest point to that which is in sight and lies that way. A bed that a fault repeats is met twice, and one that grass parts is met once.

@@ -162,7 +162,8 @@ fn App.stops(edit self) -> List<Point> {
   stops
 }
 
-// Returns the point on this line that's at the cursor's height, or as near as keeps out of the air.
+// Returns the point on this line that's at the cursor's height, or as near as is 10 ft or more
+// under the top of the cliff.
 fn App.stop_on(self, x_at: fn(Int) -> Int) -> Point {
   var y = @cursor.y
   while y > @game.cliff().history.skyline.height_at(x_at(y)) - 10 * foot { y -= 1 }

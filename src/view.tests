@@ -46,6 +46,13 @@ test "a jump from high up lands on a fault that leans" {
   expect player.press("]]]]]]KKK[[[[[+++").contains("|")
 }
 
+test "a jump to a fault stops 10 ft under the top of the cliff" {
+  var player = Player.of(App.new(2))
+  expect player.press("Kkkkk+k").contains("130 ft up")
+  expect player.press("]").contains("124 ft up: marl")
+  expect player.app.game.cliff().history.faults()[0].distance(player.app.cursor) == 0
+}
+
 test "a jump to the seam lands on it, from any height" {
   expect screen_after("]]{each("KK", "J")}[[+++").contains("shell bed, packed with ammonites")
 }
