@@ -110,6 +110,11 @@ test "the replay keeps the seam in the picture when the faults drop it far below
   }
 }
 
+test "a look-alike doesn't hide the seam in the replay, where one row of a short window has both" {
+  var player = watcher(9, (40, 12))
+  expect player.press("l").contains("Tilting") and columns_without_seam(player.picture()) == []
+}
+
 type Columns = Int where 40 <= it <= 120
 type Rows = Int where 12 <= it <= 30
 
