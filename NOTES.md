@@ -32,7 +32,7 @@ None.
 - A cliff has four or five faults, and each of them moves the seam. Between them, the seam may be below the sea or worn off the top.
 - The seam has two look-alikes, with the same rock, fossils and thickness. Any shell bed that's bare east of the first fault is one of them.
 - The replay starts 5 seconds after the last dig, or sooner at `r`. Space pauses it, the arrows step through it, and Enter skips it.
-- The replay's view holds still. It takes in from 60 ft below the sea to 440 ft above it, and more on a cliff whose seam needs it.
+- The replay's view holds still. It takes in from 60 ft below the sea to 440 ft above it, and more on a cliff whose seam needs it. If the seam and a look-alike share a pixel there, the seam is drawn.
 - A bed that's partly bare gives its whole thickness, and a sketch gives the height of its middle, even if that's under grass or below the sea. Ties use that middle too. A bed that's wholly under grass gives nothing away.
 - A figure on the picture is whole or left out. A tape's reading goes east of its end, or else west, and where readings crowd each other, the latest is kept.
 - A marker's or shell bed's label goes in the row below the sketch's heading where it's bare that's nearest its middle. An inch in sight is enough. A bed that a fault repeats is labeled twice.

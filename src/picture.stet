@@ -128,6 +128,7 @@ spec fn is_in_sight(seen: Sight, x: Int, heights: Span, sight: fn(Point) -> Sigh
 
 // For a pixel that's tall enough to miss a bed. Common ones blur together, while a marker or
 // a shell bed takes the whole of the pixel that its middle is in, so that it stays a fine line.
+// A shell bed comes before a marker there, and the one in the spotlight before any other.
 fn Painter.from_afar(
   self,
   center: Point,
@@ -161,7 +162,7 @@ fn Painter.from_afar(
     if is_common {
       blurred += part.size()
       blur = blur.toward(@bed_color(index), 100 * part.size() / blurred)
-    } else if standout is none or bed.rock.kind is :fossil {
+    } else if standout is none or (bed.rock.kind is :fossil and standout != @spotlight) {
       standout = index
     }
   }
