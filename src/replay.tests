@@ -77,11 +77,11 @@ fn watcher(seed: u32, size: (Int, Int)) -> Player {
   player
 }
 
-// Returns the rows from the top of the picture to the caption.
+// Returns the rows from the top of the picture to the caption, which is the last with a colon.
 fn Player.picture(edit self) -> List<List<Cell>> {
-  start = @caption().cut(' ').0
-  cells = cells_of(@frame())
-  end = @screen().lines().find_where(line => line.starts_with(start)) else panic("it has a caption")
+  frame = @frame()
+  (cells, text) = (cells_of(frame), frame.text())
+  end = text.lines().find_last_where(line => line.contains(": ")) else panic("it has a caption")
   copy cells[2..end]
 }
 
