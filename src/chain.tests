@@ -1,6 +1,6 @@
 import ./app { App }
 import ./palette { Medium }
-import ./players { Player, ties_on_cliff_2 }
+import ./players { Player, win_on_cliff_2 }
 import ./samples { at_feet }
 import ./units { in_miles }
 
@@ -40,9 +40,6 @@ test "the chain can be made before any dig, and then wins with the first" (seed:
   set_time_limit(120s)
   expect_chain_wins(seed)
 }
-
-// These keys dig 156 ft below the meadow's ironstone.
-const win_on_cliff_2 = "{ties_on_cliff_2}]]]m+{"j".repeat(39)}d\r"
 
 test "the review's page keeps her column, and lists a chain too" {
   var player = Player.of(App.new(2))

@@ -1,22 +1,11 @@
 // Holds a drawn column of cells against what's in sight at every inch of its height.
-import extra/tui { Color, Frame, Style }
+import extra/tui { Color }
 import ./camera { Camera }
 import ./cliff { Sight }
 import ./history { History }
 import ./palette { Medium, Rgb, black, grain_mark, ink_mark, rock_color, shadow }
+import ./screen { Cell }
 import ./units { Point, Span, foot }
-
-pub data Cell { mark: Text, style: Style }
-
-// Returns the frame's cells, row by row.
-pub fn cells_of(frame: Frame) -> List<List<Cell>> {
-  frame.runs().map(row => {
-    var cells = row.flat_map(run => run.text.char_list()
-      .map(char => Cell { mark: "{char}", style: run.style }))
-    cells.grow_to(frame.columns, Cell { mark: " ", style: Style {} })
-    cells
-  })
-}
 
 pub data Inspector {
   medium: Medium,

@@ -1,5 +1,5 @@
-import ./inspector { cells_of }
-import ./players { Player, ties_on_cliff_2 }
+import ./players { Player, ties_on_cliff_2, win_on_cliff_2 }
+import ./screen { cells_of }
 import ./ties { Tie }
 import ./units { Point }
 
@@ -126,4 +126,15 @@ test "all of a full page can be read in the smallest window" {
   }
 
   expect rows.filter(row => row != "").join(" ") == Player.of(app, (120, 50)).page().join(" ")
+}
+
+test "j scrolls the review's page in the smallest window, and k scrolls it back" {
+  var player = Player.of(App.new(2), (40, 12))
+  _ = player.press("{win_on_cliff_2}r\rb")
+  top = player.page_rows()
+  expect player.app.game.is_won and top[0] == "your column"
+  _ = player.press("jj")
+  expect player.page_rows()[0].starts_with("B blue clay")
+  _ = player.press("kk")
+  expect player.page_rows() == top
 }

@@ -1,9 +1,10 @@
 import extra/tui { Color, Run, format_runs }
 import ./camera { Zoom }
 import ./generator { generate }
-import ./inspector { Inspector, cells_of }
+import ./inspector { Inspector }
 import ./rock { Rock }
 import ./samples { at_feet, feet, small_cliff }
+import ./screen { cells_of }
 
 fn picture_at(zoom: Zoom, focus: Point) -> Frame {
   cliff = small_cliff()

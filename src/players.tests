@@ -6,12 +6,16 @@ import ./app { App }
 import ./cliff { cliff_height, cliff_length }
 import ./game { Game }
 import ./samples { small_game }
+import ./screen { Cell, picture_in }
 import ./units { Point, foot }
 import ./view { show }
 
 // On cliff 2, these keys tie pink salt, blue clay and ironstone to the seam, with one measurement
 // on the way that's no tie. They end on pink salt, at the third fault.
 pub const ties_on_cliff_2 = "m.m]],m.mm..m]],m,,m"
+
+// These keys dig 156 ft below the meadow's ironstone.
+pub const win_on_cliff_2 = "{ties_on_cliff_2}]]]m+{"j".repeat(39)}d\r"
 
 pub data Player { app: App, session: ui.Session }
 
@@ -31,6 +35,8 @@ pub fn Player.frame(edit self) -> Frame {
 }
 
 pub fn Player.screen(edit self) -> Text { @frame().text() }
+
+pub fn Player.picture(edit self) -> List<List<Cell>> { picture_in(@frame()) }
 
 // Types some keys, and returns the text on the screen.
 pub fn Player.press(edit self, keys: Str) -> Text {

@@ -2,8 +2,8 @@ import random
 import ./app { App }
 import ./cliff { cliff_length }
 import ./generator { generate }
-import ./inspector { Cell, cells_of }
 import ./players { Player, dig_somewhere }
+import ./screen { Cell, progress_row, title_row }
 
 fn at_tick(cliff: Cliff, stage: Size, tick: Size) -> Snapshot {
   Replay { ticks: stage * stage_ticks + tick }.snapshot(cliff)
@@ -77,14 +77,6 @@ fn watcher(seed: u32, size: (Int, Int)) -> Player {
   player
 }
 
-// Returns the rows from the top of the picture to the caption, which is the last with a colon.
-fn Player.picture(edit self) -> List<List<Cell>> {
-  frame = @frame()
-  (cells, text) = (cells_of(frame), frame.text())
-  end = text.lines().find_last_where(line => line.contains(": ")) else panic("it has a caption")
-  copy cells[2..end]
-}
-
 // Returns the columns that have no seam in them, and no crack or figure that could cover it.
 fn columns_without_seam(picture: [List<Cell>]) -> List<Int> {
   List.filled_by(picture[0].size, column => column).filter(column => {
@@ -143,4 +135,20 @@ test "until erosion starts the seam is all in the picture, which holds still and
   today = player.picture()
   expect today[0].all(cell => cell.mark == " " or cell.style.reverse)
   expect today[today.size - 1].all(cell => cell.mark == "~" or cell.style.reverse)
+}
+
+test "a paused replay fills a dot for each step, ends in the review, and can be started again" {
+  var player = Player.of(App.new(2))
+  expect title_row(player.press("]]]]]Jd\r--Jd\r--Jd\rr ")).contains("replay paused")
+  for done in 1..=10 {
+    dots = progress_row(player.screen())
+    expect dots.count("●") == done and dots.count("○") == 10 - done
+    _ = player.press("l")
+  }
+
+  expect player.app.phase is :reviewing(..)
+  (app, screen) = (copy player.app, player.screen())
+  expect player.press("d") == screen and player.app == app
+  _ = player.press("r")
+  expect player.caption().starts_with("Settling")
 }

@@ -1,12 +1,13 @@
 // Draws generated cliffs at every zoom, and holds the pictures against the history.
 import random
 import ./camera { Zoom }
-import ./inspector { Cell, Inspector, cells_of }
+import ./inspector { Inspector }
 import ./notebook { Notebook }
 import ./palette { Medium }
 import ./players { dig_somewhere, somewhere }
 import ./replay { Replay, replay_heights, stage_count }
 import ./samples { small_game }
+import ./screen { Cell, cells_of }
 
 type Rows = Int where 5 <= it <= 30
 

@@ -2,10 +2,11 @@
 import random { Rng }
 import ./camera { Zoom }
 import ./game { Game, max_digs }
-import ./inspector { Cell, Inspector, cells_of }
+import ./inspector { Inspector }
 import ./palette { Medium, black, ink_mark, rock_color }
 import ./players { Player, dig_somewhere, somewhere }
 import ./rock { Rock }
+import ./screen { Cell, cells_of }
 
 type Width = Int where 40 <= it <= 90
 type Rows = Int where 5 <= it <= 30
@@ -251,4 +252,16 @@ test "a sketch by the meadow labels a marker whose middle is under grass or belo
 test "of two beds that need one row, the label goes to the one that's drawn" {
   row = sketch_after(36, "-]]]s", :ink).last_where(row => row.contains("@")) else ""
   expect has_label([row], "shell bed ↓69 ft")
+}
+
+// Returns the labels below a sketch's heading, from the top.
+fn labels_in(rows: [Text]) -> List<Text> {
+  rows[1..]
+    .map(row => Text(row.char_list()[9..].map(char => "{char}").join("").trim()))
+    .filter(label => label != "")
+}
+
+test "a sketch names common beds too, but only from close by" {
+  expect labels_in(sketch_after(2, "s")) == ["pink salt ↑45 ft", "shell bed ↑0 ft"]
+  expect labels_in(sketch_after(2, "s++")) == ["siltstone", "shale", "shell bed ↑0 ft", "shale"]
 }

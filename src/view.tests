@@ -6,6 +6,7 @@ import ./game { Game, Pit }
 import ./palette { Medium }
 import ./players { Player, dig_somewhere, somewhere }
 import ./samples { at_feet, small_game }
+import ./screen { columns_with, progress_row, text_of, title_row }
 import ./units { Point, foot }
 
 fn after_keys(keys: Str) -> App {
@@ -32,6 +33,27 @@ test "arrows and letters move by a cell, and further with Shift" {
 
 test "the cursor stops at the ends of the cliff" {
   expect after_keys("--HHJJ").cursor == at_feet(0, 0)
+}
+
+test "= and _ zoom as + and - do, as far as the whole cliff" {
+  var player = Player.of(App.new(2))
+  (closer, wider) = each(("=", "_"), ("+", "-"))
+  expect title_row(player.press(closer)).contains(" 480 ft across")
+  expect title_row(player.press(closer)).contains(" 160 ft across")
+  expect title_row(player.press(wider)).contains(" 480 ft across")
+  expect title_row(player.press(wider.repeat(3))).contains(" 15,840 ft across")
+  expect title_row(player.press(wider)).contains(" 15,840 ft across")
+}
+
+test "the line under the title bar maps the cursor, the faults and the meadow, which has signs" {
+  var player = Player.of(App.new(2))
+  map = progress_row(player.screen())
+  expect columns_with(map, '●') == [10] and columns_with(map, '"') == [75, 76, 77, 78]
+  expect columns_with(map, '\\') == [11, 53, 73] and columns_with(map, '/') == [31]
+
+  expect columns_with(progress_row(player.press("]]]]]")), '●') == [77]
+  picture = text_of(player.picture())
+  expect picture.contains("meadow") and picture.count("╥") == 2
 }
 
 test "brackets jump between the outcrop, the faults and the meadow" {
@@ -109,6 +131,28 @@ test "a dig is marked out first, and can be called off" {
   expect player.press("\r").contains("digs ●●●")
 }
 
+test "marking out a pit zooms in to its corners, and digging it zooms in to its grain" {
+  var player = Player.of(App.new(2))
+  marked = player.press("]]]]]Jd")
+  expect title_row(marked).contains(" 160 ft across")
+  for corner in ['┌', '└'] { expect columns_with(marked, corner) == [38] }
+  for corner in ['┐', '┘'] { expect columns_with(marked, corner) == [44] }
+
+  expect title_row(player.press("\r")).contains(" 27 ft across")
+  expect player.advice() == "Dig 1 missed. It found marl over blue clay over shale over marl."
+
+  // The pit's top is 4 ft above the cursor, which is six rows at this zoom.
+  picture = text_of(player.picture())
+  rows = picture.lines()
+  cursor_row = rows.find_where(row => row.contains(">")) else panic("the cursor is drawn")
+  expect columns_with(rows[cursor_row - 7], '1').has(41)
+}
+
+test "marking out a pit doesn't zoom out" {
+  var player = Player.of(App.new(2))
+  expect title_row(player.press("]]]]]J+++d")).contains(" 27 ft across") and player.app.is_aiming
+}
+
 test "a dig that's refused says why, until the cursor moves" {
   expect screen_after("d\r").contains("only in the meadow")
   expect not screen_after("dl").contains("only in the meadow")
@@ -130,6 +174,15 @@ test "a dig outside the meadow names the key that leads back to it" {
   expect player.advice_after(keys) == advice and player.caption().starts_with(miles)
   expect player.app.game.digs_left() == 3
   expect player.press(key).contains("2.86 mi east, 244 ft up: ironstone")
+}
+
+test "a refusal comes back from under a later notice, and outlasts the tape's keys until she moves" {
+  var player = Player.of(App.new(2))
+  expect player.advice_after("d") == meadow_is_east
+  expect player.advice_after(",") == "There's nothing to land on between here and the sea."
+  expect player.advice_after("u") == meadow_is_east
+  expect player.advice_after("m") == meadow_is_east
+  expect player.advice_after("k") == "Tape: ↑8 ft, and 0 ft along. m writes it on the cliff."
 }
 
 fn distance_to_meadow(app: App) -> Int {
@@ -427,6 +480,16 @@ test "a sketch in the review shows the rock that stripping the grass has bared" 
 test "the next cliff starts afresh, but only from the review" {
   expect after_keys(each("n", "{three_misses}n")).seed == 0
   expect after_keys("ms{three_misses}r\rn") == App.new(1)
+}
+
+test "the cliff after the last is cliff 0, and it's still drawn in letters" {
+  var player = Player.of(App { ..App.new(u32.max_value()), medium: :ink })
+  _ = player.press("]]]]]]JJd\r--Jd\r--Jd\r")
+  expect player.app.game.is_over() and not player.app.game.is_won
+
+  screen = player.press("r\rn")
+  expect title_row(screen).contains("cliff 0 ") and title_row(screen).contains("digs ●●●")
+  expect screen.contains(">@<") and not screen.contains("▀")
 }
 
 test "the help fits the screen, and keeps keys from the game until it's closed" {
