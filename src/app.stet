@@ -2,15 +2,16 @@
 import ./camera { Camera, Zoom }
 import ./chain { Link, find_chain }
 import ./cliff { Sight }
+import ./following { is_strides_from, landing_along, vivid_bed_at }
 import ./game { Game, Refusal }
 import ./generator { generate }
-import ./landing { Heading, Way, landing_along, next_landing, vivid_bed_at }
+import ./landing { Way, next_landing }
 import ./notebook { Notebook }
 import ./palette { Medium }
 import ./replay { Replay }
 import ./sums { heights_from }
 import ./ties { Tie, Verdict, judge, makes_tie }
-import ./units { Point, foot }
+import ./units { Heading, Point, foot }
 
 // The replay and the review give the answer away, so they come only once the game is over.
 pub type Phase = searching | replaying(Replay) | reviewing(is_stripped: Bool)
@@ -132,7 +133,7 @@ pub fn App.follow(edit self, heading: Heading, stride: Int) {
 
   // She goes that way by whole strides, or else stays and is told.
   claim if @notice is none {
-    landing.is_strides_from(before.cursor.x, heading.sign * stride, @cursor.x)
+    is_strides_from(before.cursor.x, heading.sign * stride, @cursor.x)
   } else {
     @cursor == before.cursor
   }

@@ -1,7 +1,7 @@
 // Finds a chain of ties from the seam to the meadow, for the review.
 import ./cliff { Cliff, cliff_height }
+import ./exposure { bare_landing }
 import ./game { Game }
-import ./landing { bare_landing }
 import ./puzzle { Puzzle }
 import ./ties { Tie, judge }
 import ./trail { landmarks_at, trail_step }

@@ -2,13 +2,10 @@
 import random { Rng }
 import ./app { App }
 import ./camera { Zoom }
-import ./cliff { cliff_height, cliff_length }
-import ./history { History }
-import ./landing { Heading, landing_along }
 import ./movement { Fault }
 import ./players { Player, dig_somewhere, somewhere }
 import ./samples { at_feet, marker, small_cliff }
-import ./units { Point, Span, foot, in_miles }
+import ./units { Heading, Span, foot, in_miles }
 
 // Types some keys, and checks where they leave the cursor, to within a foot of height.
 fn Player.expect_at(edit self, keys: Str, miles: Str, feet: Int, bed: Str) {

@@ -7,14 +7,13 @@ import ./cliff { Cliff, cliff_height }
 import ./column { Column }
 import ./game { Game, max_digs }
 import ./history { History }
-import ./landing { Heading }
 import ./page { page_lines }
 import ./palette { Medium }
 import ./players { Player, dig_somewhere, somewhere }
 import ./puzzle { Puzzle }
 import ./rock { Grain, Rock }
 import ./sketch { sketch_columns }
-import ./units { Point, Span, foot }
+import ./units { Heading, Point, Span, foot }
 import ./words { advice }
 
 const columns = 60

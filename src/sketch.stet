@@ -3,7 +3,7 @@
 import extra/tui { Frame, Style }
 import ./app { App }
 import ./camera { Camera }
-import ./landing { Exposure, exposure_at, is_vivid }
+import ./exposure { Exposure, exposure_at, is_vivid }
 import ./notebook { Measurement }
 import ./picture { Painter }
 import ./units { Point, Span, foot, in_miles }

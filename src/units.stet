@@ -6,6 +6,11 @@ pub const mile = 5280 * foot
 // A place on the face of the cliff: `x` is east of its west end, and `y` is above the sea.
 pub data Point { x: Int, y: Int }
 
+pub table Heading | sign: Int {
+  west            | -1
+  east            | 1
+}
+
 // Returns a length such as "1,250 ft", to the nearest foot.
 pub fn in_feet(length: Int) -> Text { "{(length + foot / 2).floor_div(foot).with_commas()} ft" }
 
