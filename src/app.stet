@@ -5,13 +5,14 @@ import ./cliff { Sight }
 import ./following { is_strides_from, landing_along, vivid_bed_at }
 import ./game { Game, Refusal }
 import ./generator { generate }
+import ./jumps { MeadowSearch, next_stop }
 import ./landing { Way, next_landing }
 import ./notebook { Notebook }
 import ./palette { Medium }
 import ./replay { Replay }
 import ./sums { heights_from }
 import ./ties { Tie, Verdict, judge, makes_tie }
-import ./units { Heading, Point, foot }
+import ./units { Heading, Point }
 
 // The replay and the review give the answer away, so they come only once the game is over.
 pub type Phase = searching | replaying(Replay) | reviewing(is_stripped: Bool)
@@ -45,6 +46,7 @@ pub data App {
   notice: Notice? = none,
   // The chain that the review shows, which takes too long to find again for each frame.
   chain: List<Link> = [],
+  meadow_search: MeadowSearch = MeadowSearch.new(),
 }
   where ((phase is :searching and chain.is_empty()) or game.is_over())
     and notebook.measurements.all(line => {
@@ -105,13 +107,13 @@ pub fn App.tie_to_seam(self, point: Point) -> Tie? {
 
 // Moves the cursor by some of this camera's cells.
 pub fn App.move(edit self, camera: Camera, east: Int, up: Int) {
-  @jump_to(camera.step(@cursor, east, up))
+  @move_to(camera.step(@cursor, east, up))
 }
 
 // Moves the cursor straight up or down to the next marker or shell bed in sight.
 pub fn App.land(edit self, way: Way) {
   match next_landing(@game.cliff().history, @cursor, way, point => @sight(point)) {
-    some(point) => @jump_to(point)
+    some(point) => @move_to(point)
     none => @notice = :nothing_to_land_on(way)
   }
 }
@@ -145,41 +147,21 @@ pub fn App.follow(edit self, heading: Heading, stride: Int) {
   }
 
   match landing_along(history, bed, @cursor, heading.sign * stride, point => @sight(point)) {
-    some(point) => @jump_to(point)
+    some(point) => @move_to(point)
     none => @notice = :no_further(heading)
   }
 }
 
-// Returns where a jump lands at the outcrop, each fault and the meadow, from the west.
-fn App.stops(edit self) -> List<Point> {
-  var stops: List<Point> = [@game.cliff().outcrop]
-  for fault in @game.cliff().history.faults() { stops.push(@stop_on(y => fault.x_at(y))) }
+// Moves the cursor to the next stop that way, if there is one.
+pub fn App.jump(edit self, heading: Heading) {
+  claim identical(@game, old @game)
 
-  // The meadow's marker can take a moment to find, so it's left out until it could be next.
-  if stops.all(stop => stop.x <= @cursor.x) {
-    stops.push(@game.meadow_marker() else @stop_on(_ => @game.cliff().meadow.middle()))
+  if next_stop(@game.cliff(), @cursor, heading, edit @meadow_search) is some(stop) {
+    @move_to(stop)
   }
-
-  stops
 }
 
-// Returns the point on this line that's at the cursor's height, or as near as is 10 ft or more
-// under the top of the cliff.
-fn App.stop_on(self, x_at: fn(Int) -> Int) -> Point {
-  var y = @cursor.y
-  while y > @game.cliff().history.skyline.height_at(x_at(y)) - 10 * foot { y -= 1 }
-  Point { x: x_at(y), y }
-}
-
-pub fn App.jump_east(edit self) {
-  if @stops().first_where(stop => stop.x > @cursor.x) is some(stop) { @jump_to(stop) }
-}
-
-pub fn App.jump_west(edit self) {
-  if @stops().last_where(stop => stop.x < @cursor.x) is some(stop) { @jump_to(stop) }
-}
-
-fn App.jump_to(edit self, stop: Point) { (@cursor, @refusal, @notice) = (stop, none, none) }
+fn App.move_to(edit self, point: Point) { (@cursor, @refusal, @notice) = (point, none, none) }
 
 // Pegs the tape at the cursor, or finishes the measurement there.
 pub fn App.measure(edit self) {

@@ -1,7 +1,6 @@
 // The three digs, and what they uncover.
 import ./cliff { Cliff, Sight, cliff_height }
 import ./fairness { is_east_of_every_crack }
-import ./landing { meadow_landing }
 import ./puzzle { Puzzle }
 import ./units { Point, Span, foot }
 
@@ -73,23 +72,18 @@ spec fn is_noted(cliff: Cliff, point: Point, found: Set<Size>) -> Bool {
 
 pub type Refusal = game_over | west_of_meadow | east_of_meadow | no_grass
 
-type Search = not_made | made(Point?)
-
 pub type Game {
   pub readonly puzzle: Puzzle,
   pub readonly pits: List<Pit> = [],
   pub readonly is_won: Bool = false,
   // The beds in the latest pit, which take too long to find again for each frame.
   pub readonly latest_beds: List<Size> = [],
-  // Finding the marker by the meadow can take most of a second, so it waits until it's needed.
-  meadow_search: Search = :not_made,
 }
   claim @pits.size <= 3
   claim @is_won == any pit in @pits { has_part_of(@puzzle.cliff, pit, @puzzle.cliff.seam) }
   claim every pit in @pits { @puzzle.cliff.meadow.has(pit.center.x) }
   claim every pit in @pits { 0 <= pit.center.y < cliff_height }
   claim if @pits.last() is some(pit) { @latest_beds == pit.beds(@puzzle.cliff) }
-  claim if @meadow_search is :made(found) { found == meadow_landing(@puzzle.cliff) }
 
 pub fn Game.new(take puzzle: Puzzle) -> Game {
   claim result.pits.is_empty()
@@ -102,17 +96,6 @@ pub fn Game.cliff(self) -> read Cliff { @puzzle.cliff }
 pub fn Game.digs_left(self) -> Int { max_digs - @pits.size }
 
 pub fn Game.is_over(self) -> Bool { @is_won or @digs_left() == 0 }
-
-// Returns where to land on a bare marker by the meadow. Only the first call searches for it.
-pub fn Game.meadow_marker(edit self) -> Point? {
-  claim result == meadow_landing(@puzzle.cliff)
-  claim identical(self, Game { ..old self, meadow_search: :made(result) })
-
-  if @meadow_search is :made(found) { return found }
-  found = meadow_landing(@puzzle.cliff)
-  @meadow_search = :made(found)
-  found
-}
 
 // Returns what can be seen at this point, now that the pits have been dug.
 pub fn Game.sight(self, point: Point) -> Sight {

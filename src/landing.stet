@@ -1,8 +1,6 @@
-// Finds where the cursor lands on a marker or a shell bed. It goes only by what's in sight.
-import ./cliff { Cliff, Sight, cliff_height }
-import ./exposure {
-  bare_landing, block_of, exposure_at, heights_to_search, is_vivid, nearest_middle,
-}
+// Finds where the . and , keys land, straight above or below. It goes only by what's in sight.
+import ./cliff { Sight, cliff_height }
+import ./exposure { block_of, exposure_at, is_vivid, nearest_middle }
 import ./history { History }
 import ./units { Point, Span }
 
@@ -57,29 +55,4 @@ spec fn is_ahead(from: Point, way: Way, y: Int) -> Bool {
 // block.
 spec fn is_another(history: History, from: Point, to: Point, start: Sight, seen: Sight) -> Bool {
   is_vivid(history, seen) and (start != seen or block_of(history, from) != block_of(history, to))
-}
-
-// Returns where to land on the lowest bare marker, on the upright line nearest the meadow's middle
-// that has one.
-pub fn meadow_landing(cliff: Cliff) -> Point? {
-  middle = cliff.meadow.middle()
-  for distance in 0..=cliff.meadow.size() / 2 {
-    for x in [middle - distance, middle + distance] {
-      if cliff.meadow.has(x) and lowest_bare_marker(cliff, x) is some(point) { return point }
-    }
-  }
-
-  none
-}
-
-// No fault crosses the meadow, so its beds lie in the order of the column, and each needs looking
-// for only at its own level.
-fn lowest_bare_marker(cliff: Cliff, x: Int) -> Point? {
-  for index, bed in cliff.history.column.beds {
-    if bed.rock.kind is not :marker { continue }
-    heights = heights_to_search(cliff.history, index, Point { x, y: 0 })
-    if bare_landing(cliff, index, x, heights) is some(point) { return point }
-  }
-
-  none
 }

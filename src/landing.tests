@@ -168,31 +168,6 @@ test "when a landing finds nothing, what the advice says is true of all that's i
   }
 }
 
-test "the jump to the meadow lands on a marker that the picture shows" {
-  var player = Player.of(App { ..App.new(2), medium: :ink })
-  screen = player.press("]]]]]")
-  expect screen.contains("2.86 mi east, 244 ft up: ironstone") and screen.contains(">I<")
-}
-
-test "neither a pit nor stripping the grass moves the jump to the meadow" {
-  var player = Player()
-  _ = player.press(each("]]Jd\r", "]]Jjjjjd\rr\r"))
-  expect not player.app.game.pits.is_empty()
-  _ = player.press("[]")
-  expect player.app.cursor == at_feet(1300, 112)
-}
-
-test "later jumps to the meadow land where the first did, from either side" {
-  set_time_limit(120s)
-  var player = Player.of(App.new(2931))
-  expect player.press("]]]]]]").contains("2.82 mi east, 0 ft up: copper slate")
-  first = player.app.cursor
-  for keys in ["]]", "[][]", "KLLLLLLL["] {
-    _ = player.press(keys)
-    expect player.app.cursor == first
-  }
-}
-
 fn bare_markers(app: App, x: Int) -> List<Showing> {
   showings(app, x).filter(seen => app.game.cliff().bed(seen.bed).rock.kind is :marker)
 }
@@ -200,7 +175,7 @@ fn bare_markers(app: App, x: Int) -> List<Showing> {
 // Looks at every inch of height, on the lines just nearer the middle and at some of the others.
 fn expect_meadow_jump_is_right(seed: u32) {
   var app = App.new(seed), rng = random.new(seed)
-  for _ in 0..6 { app.jump_east() }
+  for _ in 0..6 { app.jump(:east) }
   (meadow, landed) = (app.game.cliff().meadow, app.cursor)
   expect meadow.has(landed.x) and bare_markers(app, landed.x)[0].heights.has(landed.y)
 

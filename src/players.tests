@@ -44,6 +44,18 @@ pub fn Player.press(edit self, keys: Str) -> Text {
   @screen()
 }
 
+// Types some keys in a new game on the cliff in samples.tests.
+pub fn after_keys(keys: Str) -> App {
+  var player = Player()
+  _ = player.press(keys)
+  player.app
+}
+
+pub fn screen_after(keys: Str) -> Text {
+  var player = Player()
+  player.press(keys)
+}
+
 pub fn Player.wait(edit self, time: Duration) -> Text {
   @session.advance(time)
   @screen()

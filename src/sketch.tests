@@ -213,7 +213,7 @@ test "a sketch is true wherever a jump or a landing leaves her, and in a pit at 
   set_time_limit(120s)
   var app = App.new(seed), rng = random.new(seed), places = List<Point>()
   for _ in 0..6 {
-    app.jump_east()
+    app.jump(:east)
     places.push(app.cursor)
     app.land(if rng.below(2) == 0 { :up } else { :down })
     places.push(app.cursor)

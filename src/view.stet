@@ -206,8 +206,8 @@ fn handle_travel_keys(edit app: App, camera: Camera) {
 
   if is_typed("+=") { app.zoom = app.zoom.closer() }
   if is_typed("-_") { app.zoom = app.zoom.wider() }
-  if is_typed("]") { app.jump_east() }
-  if is_typed("[") { app.jump_west() }
+  if is_typed("]") { app.jump(:east) }
+  if is_typed("[") { app.jump(:west) }
   if is_typed(".") { app.land(:up) }
   if is_typed(",") { app.land(:down) }
   if is_typed(">") { app.follow(:east, Direction.east.stride * camera.cell_width) }

@@ -4,21 +4,10 @@ import random
 import ./cliff { cliff_height, cliff_length }
 import ./game { Game, Pit }
 import ./palette { Medium }
-import ./players { Player, dig_somewhere, somewhere }
+import ./players { Player, after_keys, dig_somewhere, screen_after, somewhere }
 import ./samples { at_feet, small_game }
 import ./screen { columns_with, progress_row, text_of, title_row }
 import ./units { Point, foot }
-
-fn after_keys(keys: Str) -> App {
-  var player = Player()
-  _ = player.press(keys)
-  player.app
-}
-
-fn screen_after(keys: Str) -> Text {
-  var player = Player()
-  player.press(keys)
-}
 
 test "the game starts on the seam, whose grain can be read from close by" {
   expect screen_after("").contains("0.17 mi east, 81 ft up: shell bed (zoom in to read its grain)")
@@ -54,64 +43,6 @@ test "the line under the title bar maps the cursor, the faults and the meadow, w
   expect columns_with(progress_row(player.press("]]]]]")), '●') == [77]
   picture = text_of(player.picture())
   expect picture.contains("meadow") and picture.count("╥") == 2
-}
-
-test "brackets jump between the outcrop, the faults and the meadow" {
-  expect after_keys("]").cursor == at_feet(1000, 81)
-  expect after_keys(each("]]", "]]]")).cursor == at_feet(1300, 112)
-  expect after_keys("]][[[").cursor == at_feet(900, 81)
-  expect after_keys("KKKKKK]").cursor == at_feet(1000, 240)
-}
-
-test "a jump from high up lands on a fault that leans" {
-  var player = Player.of(App { ..App.new(9), medium: :ink })
-  expect player.press("]]]]]]KKK[[[[[+++").contains("|")
-}
-
-test "a jump to a fault stops 10 ft under the top of the cliff" {
-  var player = Player.of(App.new(2))
-  expect player.press("Kkkkk+k").contains("130 ft up")
-  expect player.press("]").contains("124 ft up: marl")
-  expect player.app.game.cliff().history.faults()[0].distance(player.app.cursor) == 0
-}
-
-test "a jump to the seam lands on it, from any height" {
-  expect screen_after("]]{each("KK", "J")}[[+++").contains("shell bed, packed with ammonites")
-}
-
-type Height = Int where 0 <= it < cliff_height
-
-test "jumps visit the seam, each fault and the meadow once, from any height" (
-  seed: u32,
-  y: Height,
-  is_eastward: Bool,
-) {
-  set_time_limit(120s)
-  var app = App.new(seed), visits = List<Text>()
-  cliff = copy app.game.cliff()
-  faults = cliff.history.faults()
-  app.cursor = Point { x: if is_eastward { 0 } else { cliff_length - 1 }, y }
-  loop {
-    before = app.cursor
-    if is_eastward { app.jump_east() } else { app.jump_west() }
-    if app.cursor == before { break }
-    expect app.sight(app.cursor) is :grass | :rock(_)
-    if app.sight(app.cursor) == :rock(cliff.seam) and app.cursor.x == cliff.outcrop.x {
-      visits.push("seam")
-    } else if faults.find_where(fault => fault.distance(app.cursor) == 0) is some(index) {
-      visits.push("fault {index}")
-    } else {
-      visits.push(if cliff.meadow.has(app.cursor.x) { "meadow" } else { "nowhere" })
-    }
-
-    // She sets out from the seam at any height, too.
-    if visits.last() == "seam" { app.cursor.y = y }
-  }
-
-  var route = List.filled_by(faults.size, index => "fault {index}")
-  route.insert(0, "seam")
-  route.push("meadow")
-  expect visits == if is_eastward { route } else { route.reversed() }
 }
 
 test "a window that's too small says so, and q still quits" {
