@@ -3,26 +3,20 @@ import ./camera { Camera, Zoom }
 import ./chain { Link, find_chain }
 import ./cliff { Sight }
 import ./following { is_strides_from, landing_along, vivid_bed_at }
-import ./game { Game, Refusal }
+import ./game { Game }
 import ./generator { generate }
 import ./jumps { MeadowSearch, next_stop }
 import ./landing { Way, next_landing }
 import ./notebook { Notebook }
+import ./notices { Notices }
 import ./palette { Medium }
 import ./replay { Replay }
 import ./sums { heights_from }
-import ./ties { Tie, Verdict, judge, makes_tie }
+import ./ties { Tie, judge, makes_tie }
 import ./units { Heading, Point }
 
 // The replay and the review give the answer away, so they come only once the game is over.
 pub type Phase = searching | replaying(Replay) | reviewing(is_stripped: Bool)
-
-// What came of the latest key, if the picture doesn't show it.
-pub type Notice =
-  | nothing_to_land_on(Way)
-  | nothing_to_follow
-  | no_further(Heading)
-  | measured(Verdict)
 
 // Every tie in the notebook is true of the cliff.
 // allow(slow-guard): each frame goes through her measurements anyway.
@@ -40,10 +34,7 @@ pub data App {
   sketch: Point? = none,
   // A dig takes two keys: one to mark out the pit, and one to dig it.
   is_aiming: Bool = false,
-  // Why the dig that was just tried was refused. Moving clears it.
-  refusal: Refusal? = none,
-  // Moving clears this too, and so does measuring or digging.
-  notice: Notice? = none,
+  notices: Notices = Notices.new(),
   // The chain that the review shows, which takes too long to find again for each frame.
   chain: List<Link> = [],
   meadow_search: MeadowSearch = MeadowSearch.new(),
@@ -114,7 +105,7 @@ pub fn App.move(edit self, camera: Camera, east: Int, up: Int) {
 pub fn App.land(edit self, way: Way) {
   match next_landing(@game.cliff().history, @cursor, way, point => @sight(point)) {
     some(point) => @move_to(point)
-    none => @notice = :nothing_to_land_on(way)
+    none => @notices.post(:nothing_to_land_on(way))
   }
 }
 
@@ -131,24 +122,24 @@ pub fn App.follow(edit self, heading: Heading, stride: Int) {
     == before.game.puzzle.cliff.history.bed_at(before.cursor)
 
   // Only the cursor and the advice change.
-  claim identical(self, App { ..before, cursor: @cursor, refusal: @refusal, notice: @notice })
+  claim identical(self, App { ..before, cursor: @cursor, notices: @notices })
 
   // She goes that way by whole strides, or else stays and is told.
-  claim if @notice is none {
+  claim if @notices.showing() is none {
     is_strides_from(before.cursor.x, heading.sign * stride, @cursor.x)
   } else {
-    @cursor == before.cursor
+    @cursor == before.cursor and @notices.showing() is some(:nothing_to_follow | :no_further(_))
   }
 
   history = @game.cliff().history
   bed = vivid_bed_at(history, @cursor, point => @sight(point)) else {
-    @notice = :nothing_to_follow
+    @notices.post(:nothing_to_follow)
     return
   }
 
   match landing_along(history, bed, @cursor, heading.sign * stride, point => @sight(point)) {
     some(point) => @move_to(point)
-    none => @notice = :no_further(heading)
+    none => @notices.post(:no_further(heading))
   }
 }
 
@@ -161,7 +152,10 @@ pub fn App.jump(edit self, heading: Heading) {
   }
 }
 
-fn App.move_to(edit self, point: Point) { (@cursor, @refusal, @notice) = (point, none, none) }
+fn App.move_to(edit self, point: Point) {
+  @cursor = point
+  @notices.expire(:move)
+}
 
 // Pegs the tape at the cursor, or finishes the measurement there.
 pub fn App.measure(edit self) {
@@ -178,11 +172,11 @@ pub fn App.measure(edit self) {
   }
 
   var tie: Tie? = none
-  @notice = none
+  @notices.expire(:measure)
   if @notebook.peg is some(from)
       and from != @cursor
       and judge(@game, from, @cursor, point => @sight(point)) is some(verdict) {
-    @notice = :measured(verdict)
+    @notices.post(:measured(verdict))
     if verdict is :tie(made) { tie = made }
   }
 
@@ -191,30 +185,30 @@ pub fn App.measure(edit self) {
 
 pub fn App.take_back(edit self) {
   @notebook.take_back()
-  @notice = none
+  @notices.expire(:take_back)
 }
 
 // Marks out a pit at the cursor, from close enough to see its edges.
 pub fn App.aim(edit self) {
-  (@refusal, @notice) = (@game.refusal(@cursor), none)
-  if @refusal is not none { return }
+  if @game.refusal(@cursor) is some(reason) { return @notices.post(:refused(reason)) }
+  @notices.expire(:aim)
   @is_aiming = true
   if Int(@zoom) < Int(Zoom.beds) { @zoom = :beds }
 }
 
-pub fn App.stop_aiming(edit self) { (@is_aiming, @refusal, @notice) = (false, none, none) }
+pub fn App.stop_aiming(edit self) {
+  @is_aiming = false
+  @notices.expire(:stop_aiming)
+}
 
 pub fn App.dig(edit self) {
-  @game.dig(@cursor) catch reason {
-    (@refusal, @notice) = (reason, none)
-    return
-  }
+  @game.dig(@cursor) catch reason { return @notices.post(:refused(reason)) }
 
   // A tape that led here has done its job, and neither its reading nor its tie may hide the
   // dig's report.
   if @notebook.peg is not none { @measure() }
-  @stop_aiming()
-  @zoom = :grain
+  @notices.expire(:dig)
+  (@is_aiming, @zoom) = (false, :grain)
 }
 
 pub fn App.start_replay(edit self) {
@@ -229,12 +223,15 @@ pub fn App.continue_replay(edit self, replay: Replay) {
 }
 
 pub fn App.review(edit self) {
-  (@phase, @zoom, @refusal, @notice) = (:reviewing(true), :headland, none, none)
+  (@phase, @zoom) = (:reviewing(true), :headland)
+  @notices.expire(:review)
   @chain = find_chain(@game.puzzle)
 }
 
 pub fn App.toggle_grass(edit self) {
-  if @phase is :reviewing(is_stripped) { (@phase, @notice) = (:reviewing(not is_stripped), none) }
+  :reviewing(is_stripped) = @phase else return
+  @phase = :reviewing(not is_stripped)
+  @notices.expire(:toggle_grass)
 }
 
 pub fn App.next_cliff(edit self) { self = App { ..App.new(@seed +% 1), medium: @medium } }

@@ -24,7 +24,7 @@ fn expect_chain_wins(seed: u32) {
   for x in cliff.meadow.low..cliff.meadow.high by 120 {
     app.cursor = Point { x, y: cliff_height - 1 }
     app.land(:down)
-    while app.notice is none and app.sight(app.cursor) != :rock(bed) { app.land(:down) }
+    while app.notices.showing() is none and app.sight(app.cursor) != :rock(bed) { app.land(:down) }
 
     // She takes care to measure from the bed's middle.
     is_whole = [-16, 16].all(up => app.sight(Point { x, y: app.cursor.y + up }) == :rock(bed))

@@ -166,13 +166,13 @@ fn plain_landing(app: App, bed: Size, x: Int) -> Point? {
 fn expect_follows_as_the_model_does(start: App, heading: Heading, stride: Int, edit rng: Rng) {
   var app = copy start
   app.follow(heading, stride)
-  expect app == App { ..start, cursor: app.cursor, notice: app.notice }
+  expect app == App { ..start, cursor: app.cursor, notices: app.notices }
 
   cliff = start.game.cliff()
   bed = if start.sight(start.cursor) is :rock(seen) and cliff.bed(seen).rock.kind is not :common {
     seen
   } else {
-    expect app.cursor == start.cursor and app.notice == :nothing_to_follow
+    expect app.cursor == start.cursor and app.notices.showing() == :nothing_to_follow
     return
   }
 
@@ -182,9 +182,9 @@ fn expect_follows_as_the_model_does(start: App, heading: Heading, stride: Int, e
     .filter(x => 0 <= x < cliff_length)
   landed = lines.find(app.cursor.x)
   if landed is none {
-    expect app.cursor == start.cursor and app.notice == :no_further(heading)
+    expect app.cursor == start.cursor and app.notices.showing() == :no_further(heading)
   } else {
-    expect app.cursor == plain_landing(start, bed, app.cursor.x) and app.notice is none
+    expect app.cursor == plain_landing(start, bed, app.cursor.x) and app.notices.showing() is none
   }
 
   passed = lines[..landed else lines.size]

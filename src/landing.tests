@@ -1,6 +1,7 @@
 import random
 import ./app { App }
 import ./camera { Zoom }
+import ./notices { Notices }
 import ./players { Player, dig_somewhere, somewhere }
 import ./samples { at_feet, marker, small_cliff }
 import ./units { foot }
@@ -108,7 +109,7 @@ test "landings visit each vivid bed in sight once, as near its middle as shows" 
     app.cursor = Point { x, y: cliff_height - 1 }
     for seen in reverse showings(app, x) {
       app.land(:down)
-      expect app.notice is none and app.cursor.x == x and seen.heights.has(app.cursor.y)
+      expect app.notices.showing() is none and app.cursor.x == x and seen.heights.has(app.cursor.y)
 
       // Rounding can leave a level an inch or two out.
       middle = cliff.history.point_at_level(cliff.bed(seen.bed).middle(), app.cursor).y
@@ -117,13 +118,13 @@ test "landings visit each vivid bed in sight once, as near its middle as shows" 
       // It's the same point on the way back up.
       var back = copy app
       back.land(:down)
-      if back.notice is none { back.land(:up) }
+      if back.notices.showing() is none { back.land(:up) }
       expect back.cursor == app.cursor
     }
 
     last = app.cursor
     app.land(:down)
-    expect app.cursor == last and app.notice == :nothing_to_land_on(:down)
+    expect app.cursor == last and app.notices.showing() == :nothing_to_land_on(:down)
   }
 }
 
@@ -157,8 +158,8 @@ test "when a landing finds nothing, what the advice says is true of all that's i
 
   for place in [player.app.cursor, somewhere(player.app.game, edit rng)] {
     for key in [",", "."] {
-      (player.app.cursor, player.app.notice) = (place, none)
-      while player.app.notice is none { _ = player.press(key) }
+      (player.app.cursor, player.app.notices) = (place, Notices.new())
+      while player.app.notices.showing() is none { _ = player.press(key) }
       (denied, app) = (denied_heights(player.advice(), player.app.cursor), player.app)
       for y in denied.low..denied.high {
         :rock(bed) = app.sight(Point { ..place, y }) else continue

@@ -17,6 +17,11 @@ pub const ties_on_cliff_2 = "m.m]],m.mm..m]],m,,m"
 // These keys dig 156 ft below the meadow's ironstone.
 pub const win_on_cliff_2 = "{ties_on_cliff_2}]]]m+{"j".repeat(39)}d\r"
 
+// On the sample, these keys walk from the outcrop to the middle of the meadow, 65 ft up.
+pub const to_meadow = "]Lllllll+ll-jj"
+
+pub const three_misses = "{to_meadow}d\r--JJd\r--JJJJd\r"
+
 pub data Player { app: App, session: ui.Session }
 
 pub fn Player.new(size: (Int, Int) = (80, 24)) -> Player {

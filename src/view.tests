@@ -4,7 +4,9 @@ import random
 import ./cliff { cliff_height, cliff_length }
 import ./game { Game, Pit }
 import ./palette { Medium }
-import ./players { Player, after_keys, dig_somewhere, screen_after, somewhere }
+import ./players {
+  Player, after_keys, dig_somewhere, screen_after, somewhere, three_misses, to_meadow,
+}
 import ./samples { at_feet, small_game }
 import ./screen { columns_with, progress_row, text_of, title_row }
 import ./units { Point, foot }
@@ -50,9 +52,6 @@ test "a window that's too small says so, and q still quits" {
   expect player.press("q").contains("needs a window") and player.session.has_quit()
 }
 
-// These keys walk from the outcrop to the middle of the meadow, 65 ft up.
-const to_meadow = "]Lllllll+ll-jj"
-
 test "a dig is marked out first, and can be called off" {
   expect screen_after("{to_meadow}d").contains("Enter digs it")
   expect after_keys("{to_meadow}{each("d", "\r", "dd")}").game.pits.is_empty()
@@ -88,7 +87,7 @@ test "a dig that's refused says why, until the cursor moves" {
   expect screen_after("d\r").contains("only in the meadow")
   expect not screen_after("dl").contains("only in the meadow")
   expect screen_after("{to_meadow}d\rd\r").contains("no grass")
-  expect after_keys("{to_meadow}dKKKKK\r").refusal == :no_grass
+  expect after_keys("{to_meadow}dKKKKK\r").notices.showing() == :refused(:no_grass)
 }
 
 const meadow_is_west = "You may dig only in the meadow, which is to the west. [ jumps to it."
@@ -105,15 +104,6 @@ test "a dig outside the meadow names the key that leads back to it" {
   expect player.advice_after(keys) == advice and player.caption().starts_with(miles)
   expect player.app.game.digs_left() == 3
   expect player.press(key).contains("2.86 mi east, 244 ft up: ironstone")
-}
-
-test "a refusal comes back from under a later notice, and outlasts the tape's keys until she moves" {
-  var player = Player.of(App.new(2))
-  expect player.advice_after("d") == meadow_is_east
-  expect player.advice_after(",") == "There's nothing to land on between here and the sea."
-  expect player.advice_after("u") == meadow_is_east
-  expect player.advice_after("m") == meadow_is_east
-  expect player.advice_after("k") == "Tape: ↑8 ft, and 0 ft along. m writes it on the cliff."
 }
 
 fn distance_to_meadow(app: App) -> Int {
@@ -290,8 +280,6 @@ test "a sketch shows nothing that's under the grass" {
   screen = screen_after("{to_meadow}jjj{each("", "+", "++", "+++")}s")
   expect screen.contains("sketch at") and not screen.contains("shell bed")
 }
-
-const three_misses = "{to_meadow}d\r--JJd\r--JJJJd\r"
 
 test "there's no replay before the digging is over" {
   var player = Player()

@@ -1,12 +1,13 @@
 // What the lines of text around the picture say.
 import extra/tui { Run, display_width, wrap }
-import ./app { App, Notice }
+import ./app { App }
 import ./camera { Camera }
 import ./cliff { Cliff, cliff_length }
 import ./column { Bed }
 import ./game { Game, Refusal, max_digs }
 import ./history { History }
 import ./notebook { Measurement }
+import ./notices { Notice }
 import ./replay { Stage }
 import ./ties { Flaw, Tie }
 import ./units { in_feet, in_miles }
@@ -99,7 +100,6 @@ pub fn advice(app: App, columns: Size) -> Text {
   news = latest_news(app) else if heights.is_empty() { standing_advice } else { "" }
   var text = wrapped(news, columns)
   for height in heights {
-    if news.contains(height) { continue }
     if text.lines().last() is some(line) {
       text.add(if display_width("{line} {height}") <= columns { " " } else { "\n" })
     }
@@ -113,15 +113,18 @@ pub fn advice(app: App, columns: Size) -> Text {
 fn marker_heights(app: App) -> List<Text> {
   var heights = List<Text>()
   for point in [app.notebook.peg else app.cursor, app.cursor] {
-    if app.tie_to_seam(point) is some(tie) { heights.push_unique(sentence(app.game.cliff(), tie)) }
+    tie = app.tie_to_seam(point) else continue
+
+    // If she has just tied this marker to the seam, the notice gives its height already.
+    if app.notices.showing() == :measured(:tie(tie)) { continue }
+    heights.push_unique(sentence(app.game.cliff(), tie))
   }
 
   heights
 }
 
 fn latest_news(app: App) -> Text? {
-  if app.notice is some(notice) { return tell(app.game.cliff(), notice) }
-  if app.refusal is some(reason) { return explain(reason) }
+  if app.notices.showing() is some(notice) { return tell(app.game.cliff(), notice) }
   if app.is_aiming {
     return "Move the pit if you like. Enter digs it, and Esc thinks again."
   }
@@ -142,6 +145,7 @@ fn wrapped(text: Str, columns: Size) -> Text {
 
 fn tell(cliff: Cliff, notice: Notice) -> Text {
   match notice {
+    :refused(reason) => explain(reason)
     :nothing_to_land_on(:up) => "There's nothing above to land on."
     // A pit can bare rock below the sea, where the cursor doesn't go.
     :nothing_to_land_on(:down) => "There's nothing to land on between here and the sea."
