@@ -1,8 +1,11 @@
 // Reads the parts of a screen. The tests have their own idea of the layout, which is here.
 import extra/tui { Frame, Style }
+import ./view { min_columns }
 
 // The title bar and the progress row.
 const rows_above_picture = 2
+
+pub type Width = Int where min_columns <= it <= 120
 
 pub data Cell { mark: Text, style: Style }
 

@@ -11,8 +11,8 @@ import ./sketch { draw_sketch, sketch_columns }
 import ./units { in_feet }
 import ./words
 
-const min_columns = 40
-const min_rows = 12
+pub const min_columns = 40
+pub const min_rows = 12
 
 const title = "Follow the Lost Seam"
 

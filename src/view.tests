@@ -1,15 +1,12 @@
 // A Session runs the view with no terminal. Unless it has a number, the cliff is the one in
 // samples.tests.
 import random
-import ./cliff { cliff_height, cliff_length }
-import ./game { Game, Pit }
 import ./palette { Medium }
 import ./players {
   Player, after_keys, dig_somewhere, screen_after, somewhere, three_misses, to_meadow,
 }
 import ./samples { at_feet, small_game }
-import ./screen { columns_with, progress_row, text_of, title_row }
-import ./units { Point, foot }
+import ./screen { Width, columns_with, progress_row, text_of, title_row }
 
 test "the game starts on the seam, whose grain can be read from close by" {
   expect screen_after("").contains("0.17 mi east, 81 ft up: shell bed (zoom in to read its grain)")
@@ -50,184 +47,6 @@ test "the line under the title bar maps the cursor, the faults and the meadow, w
 test "a window that's too small says so, and q still quits" {
   var player = Player((39, 24))
   expect player.press("q").contains("needs a window") and player.session.has_quit()
-}
-
-test "a dig is marked out first, and can be called off" {
-  expect screen_after("{to_meadow}d").contains("Enter digs it")
-  expect after_keys("{to_meadow}{each("d", "\r", "dd")}").game.pits.is_empty()
-
-  var player = Player()
-  _ = player.press("{to_meadow}d\x1b")
-  expect player.press("\r").contains("digs ●●●")
-}
-
-test "marking out a pit zooms in to its corners, and digging it zooms in to its grain" {
-  var player = Player.of(App.new(2))
-  marked = player.press("]]]]]Jd")
-  expect title_row(marked).contains(" 160 ft across")
-  for corner in ['┌', '└'] { expect columns_with(marked, corner) == [38] }
-  for corner in ['┐', '┘'] { expect columns_with(marked, corner) == [44] }
-
-  expect title_row(player.press("\r")).contains(" 27 ft across")
-  expect player.advice() == "Dig 1 missed. It found marl over blue clay over shale over marl."
-
-  // The pit's top is 4 ft above the cursor, which is six rows at this zoom.
-  picture = text_of(player.picture())
-  rows = picture.lines()
-  cursor_row = rows.find_where(row => row.contains(">")) else panic("the cursor is drawn")
-  expect columns_with(rows[cursor_row - 7], '1').has(41)
-}
-
-test "marking out a pit doesn't zoom out" {
-  var player = Player.of(App.new(2))
-  expect title_row(player.press("]]]]]J+++d")).contains(" 27 ft across") and player.app.is_aiming
-}
-
-test "a dig that's refused says why, until the cursor moves" {
-  expect screen_after("d\r").contains("only in the meadow")
-  expect not screen_after("dl").contains("only in the meadow")
-  expect screen_after("{to_meadow}d\rd\r").contains("no grass")
-  expect after_keys("{to_meadow}dKKKKK\r").notices.showing() == :refused(:no_grass)
-}
-
-const meadow_is_west = "You may dig only in the meadow, which is to the west. [ jumps to it."
-const meadow_is_east = "You may dig only in the meadow, past the last fault. ] jumps toward it."
-
-test "a dig outside the meadow names the key that leads back to it" {
-  (keys, miles, advice, key) = each(
-    ("]]]]]LLLd", "2.97 mi", meadow_is_west, "["),
-    ("]]]]]JJd--LLLL\r", "3.00 mi", meadow_is_west, "["),
-    ("]]]]]HHHd", "2.76 mi", meadow_is_east, "]"),
-  )
-
-  var player = Player.of(App.new(2))
-  expect player.advice_after(keys) == advice and player.caption().starts_with(miles)
-  expect player.app.game.digs_left() == 3
-  expect player.press(key).contains("2.86 mi east, 244 ft up: ironstone")
-}
-
-fn distance_to_meadow(app: App) -> Int {
-  meadow = app.game.cliff().meadow
-  (app.cursor.x - app.cursor.x.clamp(meadow.low, meadow.high - 1)).abs()
-}
-
-test "any key that a refused dig names takes her toward the meadow" (seed: u32, is_aiming: Bool) {
-  set_time_limit(120s)
-  var player = Player.of(App.new(seed), (min_columns, min_rows)), rng = random.new(seed)
-  meadow = player.app.game.cliff().meadow
-  var places = List.filled_by(8, _ => somewhere(player.app.game, edit rng))
-  for x in [0, meadow.low - 1, meadow.low, meadow.high - 1, meadow.high, cliff_length - 1] {
-    places.push(Point { x, y: rng.below(cliff_height) })
-  }
-
-  for place in places {
-    if player.app.game.refusal(place) is none { continue }
-    (player.app.cursor, player.app.is_aiming) = (place, is_aiming)
-    advice = player.advice_after(if is_aiming { "\r" } else { "d" })
-    (keys, before) = (advice.words().filter(word => word.size == 1), distance_to_meadow(player.app))
-    expect keys.size == if before > 0 { 1 } else { 0 }
-    for key in keys {
-      _ = player.press(key)
-      expect distance_to_meadow(player.app)
-        < if advice.contains("jumps to it") { 1 } else { before }
-    }
-  }
-}
-
-test "a miss shows the rock in the pit" {
-  screen = screen_after("{to_meadow}d\r")
-  expect screen.contains("Dig 1 missed. It found marl.") and screen.contains("digs ●●○")
-  expect screen.contains("marl, full of burrows")
-}
-
-fn report_at(seed: u32, cursor: Point) -> Text {
-  var player = Player.of(App { ..App.new(seed), cursor })
-  player.advice_after("d\r")
-}
-
-test "a miss names its beds from the uppermost to the lowest" {
-  (seed, x, y, found) = each(
-    (188, 182_340, 1559, "siltstone over ironstone over shale"),
-    (187, 180_036, 523, "marl over shale over marl"),
-    (556, 179_676, 1946, "sandstone over white ash over shale over sandstone"),
-    (35, 175_740, 629, "limestone over sandstone over mudstone over sandstone"),
-    (142, 177_960, 2390, "siltstone over shale"),
-    (2, 181_524, 649, "shale over limestone"),
-  )
-
-  expect report_at(u32(seed), Point { x, y }) == "Dig 1 missed. It found {found}."
-}
-
-test "a sliver that touches neither side of the pit is reported too" {
-  expect report_at(3, Point { x: 175_939, y: 1024 })
-    == "Dig 1 missed. It found limestone over sandstone over siltstone."
-  expect report_at(475, Point { x: 170_721, y: 297 }) == "Ammonites! Dig 1 struck the lost seam."
-  expect report_at(48, Point { x: 172_517, y: 1597 })
-    == "Dig 1 struck a shell bed, but it's only a look-alike."
-}
-
-test "a miss that's longer than the window is wide goes on to another row" {
-  var player = Player.of(App { ..App.new(144), cursor: Point { x: 178_644, y: 926 } })
-  expect player.press("d\r").lines()[21..23].map(line => line.trim()) == [
-    "Dig 1 missed. It found limestone over mudstone over limestone over siltstone",
-    "over limestone.",
-  ]
-}
-
-// Returns the beds that show anywhere in a pit. They're in the order in which a shaft through its
-// middle would meet them, had none been worn away.
-fn beds_as_they_lie(game: Game, pit: Pit) -> List<Size> {
-  var shown = Set<Size>(), downward = List<Size>()
-  for x in pit.across().low..pit.across().high {
-    for y in pit.up().low..pit.up().high {
-      if game.sight(Point { x, y }) is :rock(bed) { shown.add(bed) }
-    }
-  }
-
-  history = game.cliff().history
-  for depth in -20 * foot..20 * foot by foot / 2 {
-    level = history.origin(Point { ..pit.center, y: pit.center.y - depth }).y
-    if history.column.bed_at(level) is some(bed) and shown.has(bed) { downward.push_unique(bed) }
-  }
-
-  expect downward.size == shown.size
-  downward
-}
-
-fn true_report(game: Game) -> Text {
-  (cliff, dig) = (game.cliff(), game.pits.size)
-  beds = beds_as_they_lie(game, game.pits[dig - 1])
-  rocks = beds.map(bed => cliff.bed(bed).rock)
-  if beds.has(cliff.seam) { return "Ammonites! Dig {dig} struck the lost seam." }
-  if rocks.has(:shell_bed) {
-    return "Dig {dig} struck a shell bed, but it's only a look-alike."
-  }
-
-  "Dig {dig} missed. It found {rocks.map(rock => rock.title).join(" over ")}."
-}
-
-type Width = Int where min_columns <= it <= 120
-
-test "each dig's report is true of its pit, in any meadow and window" (seed: u32, columns: Width) {
-  set_time_limit(120s)
-  var player = Player.of(App.new(seed), (columns, min_rows)), rng = random.new(seed)
-  meadow = player.app.game.cliff().meadow
-  while not player.app.game.is_over() {
-    cursor = Point { x: meadow.low + rng.below(meadow.size()), y: rng.below(cliff_height) }
-    if player.app.game.refusal(cursor) is not none { continue }
-    player.app.cursor = cursor
-    report = player.advice_after("d\r")
-    expect report == true_report(player.app.game)
-  }
-}
-
-test "the seam and its look-alike read the same, but only one wins" {
-  (seam, look_alike) = (screen_after("{to_meadow}jjjd\r"), screen_after("{to_meadow}KKdjj\r"))
-  for screen in [seam, look_alike] {
-    expect screen.contains("shell bed, packed with ammonites, 2 ft thick")
-  }
-
-  expect seam.contains("struck the lost seam") and look_alike.contains("only a look-alike")
 }
 
 test "the tape measures a fault's offset, and the reading stays on the cliff" {
