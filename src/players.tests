@@ -1,4 +1,5 @@
-// Plays the game in a Session, which runs the view with no terminal.
+// Plays the game in a Session, which runs the view with no terminal. Unless it has a number, the
+// cliff is the one in samples.tests.
 import random { Rng }
 import extra/term_ui as ui
 import extra/tui { Frame, Style }
@@ -49,7 +50,6 @@ pub fn Player.press(edit self, keys: Str) -> Text {
   @screen()
 }
 
-// Types some keys in a new game on the cliff in samples.tests.
 pub fn after_keys(keys: Str) -> App {
   var player = Player()
   _ = player.press(keys)

@@ -2,8 +2,9 @@ import random
 import ./app { App }
 import ./cliff { cliff_length }
 import ./generator { generate }
-import ./players { Player, dig_somewhere }
+import ./players { Player, dig_somewhere, three_misses, to_meadow }
 import ./screen { Cell, progress_row, title_row }
+import ./view { min_rows, replay_tick, verdict_time }
 
 fn at_tick(cliff: Cliff, stage: Size, tick: Size) -> Snapshot {
   Replay { ticks: stage * stage_ticks + tick }.snapshot(cliff)
@@ -151,4 +152,42 @@ test "a paused replay fills a dot for each step, ends in the review, and can be 
   expect player.press("d") == screen and player.app == app
   _ = player.press("r")
   expect player.caption().starts_with("Settling")
+}
+
+test "there's no replay before the digging is over" {
+  var player = Player()
+  _ = player.press("{to_meadow}d\rr")
+  _ = player.wait(1m)
+  expect player.app.phase is :searching
+}
+
+test "after the last dig, the history plays from start to end by itself" {
+  var player = Player(), captions = List<Text>()
+  expect player.press(each(three_misses, "{to_meadow}jjjd\r")).contains("r replay")
+  _ = player.wait(verdict_time)
+  while player.app.phase is :replaying(_) {
+    captions.push_unique(player.screen().lines()[21].cut(':').0)
+    _ = player.wait(replay_tick)
+  }
+
+  expect captions == ["Settling", "Breaking", "Erosion", "Today"]
+  expect player.app.phase is :reviewing(..)
+}
+
+test "the replay can be paused, stepped through and skipped" {
+  var player = Player()
+  expect player.press("{three_misses}r l")
+    .contains("a fault at 0.19 mi slips the east down by 40 ft")
+  expect player.screen() == player.wait(1m) and player.screen().contains("All three digs missed")
+  expect player.press("h").contains("Settling")
+  _ = player.press(each("\r", "llll"))
+  expect player.app.phase is :reviewing(..)
+}
+
+test "the replay shows the seam settling, even where it's low and the window is short" {
+  var app = App { ..App.new(5008), medium: :ink }, rng = random.new(0)
+  while not app.game.is_over() { dig_somewhere(edit app, edit rng) }
+  var player = Player.of(app, (80, min_rows))
+  screen = player.press("r h")
+  expect screen.contains("The seam is gold.") and screen.contains("@@@@")
 }

@@ -28,6 +28,10 @@ pub fn title_row(screen: Str) -> Text { screen.lines()[0] }
 // Returns the map of the whole cliff, or in the replay a dot for each stage.
 pub fn progress_row(screen: Str) -> Text { screen.lines()[1] }
 
+pub fn line_with(screen: Str, text: Str) -> Text {
+  screen.lines().first_where(line => line.contains(text)) else ""
+}
+
 // Returns the rows from the top of the picture to the caption, which is the last to start in bold
 // and have a colon.
 pub fn picture_in(frame: Frame) -> List<List<Cell>> {

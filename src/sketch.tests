@@ -4,9 +4,10 @@ import ./camera { Zoom }
 import ./game { Game, max_digs }
 import ./inspector { Inspector }
 import ./palette { Medium, black, ink_mark, rock_color }
-import ./players { Player, dig_somewhere, somewhere }
+import ./players { Player, dig_somewhere, screen_after, somewhere, three_misses, to_meadow }
 import ./rock { Rock }
-import ./screen { Cell, cells_of }
+import ./samples { at_feet }
+import ./screen { Cell, cells_of, line_with }
 
 type Width = Int where 40 <= it <= 90
 type Rows = Int where 5 <= it <= 30
@@ -264,4 +265,25 @@ fn labels_in(rows: [Text]) -> List<Text> {
 test "a sketch names common beds too, but only from close by" {
   expect labels_in(sketch_after(2, "s")) == ["pink salt ↑45 ft", "shell bed ↑0 ft"]
   expect labels_in(sketch_after(2, "s++")) == ["siltstone", "shale", "shell bed ↑0 ft", "shale"]
+}
+
+test "a sketch is carried along, level with the cursor, until it's put away" {
+  var player = Player((80, 30))
+  screen = player.press("s{to_meadow}j")
+  expect screen.contains("sketch at 0.17 mi") and screen.contains("coal ↑71 ft")
+  expect line_with(screen, "> <").contains("shell bed ↑0 ft")
+  expect not player.press("x").contains("sketch at")
+}
+
+test "a sketch shows nothing that's under the grass" {
+  screen = screen_after("{to_meadow}jjj{each("", "+", "++", "+++")}s")
+  expect screen.contains("sketch at") and not screen.contains("shell bed")
+}
+
+test "a sketch in the review shows the rock that stripping the grass has bared" {
+  var player = Player()
+  _ = player.press("{three_misses}r\r")
+  player.app.cursor = at_feet(1250, 41)
+  expect player.press("s").contains("shell bed ↑0 ft")
+  expect not player.press("g").contains("shell bed")
 }

@@ -22,10 +22,10 @@ const fixed_rows = 3
 // The longest caption, or line about the cursor, fits in this many columns.
 const caption_columns = 72
 
-const replay_tick = 70ms
+pub const replay_tick = 70ms
 
 // How long the last pit stays on the screen before the replay starts by itself.
-const verdict_time = 5s
+pub const verdict_time = 5s
 
 // Each direction has an arrow and a letter, and with Shift they take a long stride.
 table Direction | arrow: Key | letter: Char | capital: Char | columns: Int | rows: Int
