@@ -1,6 +1,6 @@
 import ./app { App }
 import ./palette { Medium }
-import ./players { Player, win_on_cliff_2 }
+import ./players { Player, on_cliff, win_on_cliff_2 }
 import ./samples { at_feet }
 import ./units { in_miles }
 
@@ -42,7 +42,7 @@ test "the chain can be made before any dig, and then wins with the first" (seed:
 }
 
 test "the review's page keeps her column, and lists a chain too" {
-  var player = Player.of(App.new(2))
+  var player = on_cliff(2)
   _ = player.press(win_on_cliff_2)
   column = player.page()
   expect column.size == 5 and column[1] == "I ironstone 156 ft above the seam"
@@ -59,7 +59,7 @@ test "the review's page keeps her column, and lists a chain too" {
 }
 
 test "the cliff shows the chain's ties only in the review, and differently from hers" {
-  var player = Player.of(App { ..App.new(2), medium: each(Medium.all) }, (120, 30))
+  var player = on_cliff(2, (120, 30), each(Medium.all))
   expect not player.press("{win_on_cliff_2}-----").contains("║")
   screen = player.press("r\r-")
   expect screen.contains("║") and screen.contains("│")

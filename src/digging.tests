@@ -2,7 +2,7 @@
 import random
 import ./app { App }
 import ./cliff { cliff_height, cliff_length }
-import ./players { Player, after_keys, screen_after, somewhere, to_meadow }
+import ./players { Player, after_keys, on_cliff, screen_after, somewhere, to_meadow }
 import ./screen { columns_with, text_of, title_row }
 import ./units { Point }
 import ./view { min_columns, min_rows }
@@ -17,7 +17,7 @@ test "a dig is marked out first, and can be called off" {
 }
 
 test "marking out a pit zooms in to its corners, and digging it zooms in to its grain" {
-  var player = Player.of(App.new(2))
+  var player = on_cliff(2)
   marked = player.press("]]]]]Jd")
   expect title_row(marked).contains(" 160 ft across")
   for corner in ['┌', '└'] { expect columns_with(marked, corner) == [38] }
@@ -34,7 +34,7 @@ test "marking out a pit zooms in to its corners, and digging it zooms in to its 
 }
 
 test "marking out a pit doesn't zoom out" {
-  var player = Player.of(App.new(2))
+  var player = on_cliff(2)
   expect title_row(player.press("]]]]]J+++d")).contains(" 27 ft across") and player.app.is_aiming
 }
 
@@ -55,7 +55,7 @@ test "a dig outside the meadow names the key that leads back to it" {
     ("]]]]]HHHd", "2.76 mi", meadow_is_east, "]"),
   )
 
-  var player = Player.of(App.new(2))
+  var player = on_cliff(2)
   expect player.advice_after(keys) == advice and player.caption().starts_with(miles)
   expect player.app.game.digs_left() == 3
   expect player.press(key).contains("2.86 mi east, 244 ft up: ironstone")
@@ -68,7 +68,7 @@ fn distance_to_meadow(app: App) -> Int {
 
 test "any key that a refused dig names takes her toward the meadow" (seed: u32, is_aiming: Bool) {
   set_time_limit(120s)
-  var player = Player.of(App.new(seed), (min_columns, min_rows)), rng = random.new(seed)
+  var player = on_cliff(seed, (min_columns, min_rows)), rng = random.new(seed)
   meadow = player.app.game.cliff().meadow
   var places = List.filled_by(8, _ => somewhere(player.app.game, edit rng))
   for x in [0, meadow.low - 1, meadow.low, meadow.high - 1, meadow.high, cliff_length - 1] {

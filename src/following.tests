@@ -3,7 +3,7 @@ import random { Rng }
 import ./app { App }
 import ./camera { Zoom }
 import ./movement { Fault }
-import ./players { Player, dig_somewhere, somewhere }
+import ./players { Player, dig_and_perhaps_review, lose_on_cliff_2, on_cliff, somewhere }
 import ./samples { at_feet, marker, small_cliff }
 import ./units { Heading, Span, foot, in_miles }
 
@@ -26,38 +26,38 @@ const no_further_east = "This bed can't be followed further east."
 const land_first = "Land on a marker or a shell bed first, with the . or , key."
 
 test "the seam is followed west, and back" {
-  var player = Player.of(App.new(2))
+  var player = on_cliff(2)
   player.expect_at("<<", "0.27 mi", 56, "the seam")
   player.expect_at(">>", "0.34 mi", 54, "the seam")
 }
 
 test "with less than a stride of cliff left, the cursor stays" {
-  var player = Player.of(App.new(2))
+  var player = on_cliff(2)
   player.expect_at("<".repeat(9), "0.01 mi", 118, "the seam")
   player.expect_to_stay("<", no_further_west)
 }
 
 test "a marker is followed across a fault, and back" {
-  var player = Player.of(App.new(2))
+  var player = on_cliff(2)
   player.expect_at(".", "0.34 mi", 99, "pink salt")
   player.expect_at(">", "0.37 mi", 59, "pink salt")
   player.expect_at("<", "0.34 mi", 99, "pink salt")
 }
 
 test "a bed that's worn off the top can't be followed further" {
-  var player = Player.of(App.new(2))
+  var player = on_cliff(2)
   player.expect_at(".<<<", "0.23 mi", 112, "pink salt")
   player.expect_to_stay("<", no_further_west)
 }
 
 test "a wider view takes a longer stride" {
-  var player = Player.of(App.new(2))
+  var player = on_cliff(2)
   player.expect_at("-.>", "0.45 mi", 88, "pink salt")
   player.expect_at(">", "0.56 mi", 103, "pink salt")
 }
 
 test "a pegged tape stays pegged, and following ties nothing" {
-  var player = Player.of(App.new(2))
+  var player = on_cliff(2)
   advice = player.advice_after("m.mm>")
   expect advice.starts_with("Tape: ↓40 ft, and 192 ft along.")
   expect advice.ends_with("Pink salt is 45 ft above the seam.")
@@ -67,15 +67,15 @@ test "a pegged tape stays pegged, and following ties nothing" {
 }
 
 test "off a marker or a shell bed, the advice says to land on one first" {
-  var player = Player.of(App.new(2))
+  var player = on_cliff(2)
   expect player.press("k").contains("up: shale")
   player.expect_to_stay(each(">", "<"), land_first)
   expect player.advice_after("l").starts_with("The gold seam")
 }
 
 test "in the review, the seam is followed on past where it's below the sea" {
-  var player = Player.of(App.new(2))
-  expect player.press("]]]]]Jd\r--Jd\r--Jd\rr\r").contains("3,840 ft across")
+  var player = on_cliff(2)
+  expect player.press("{lose_on_cliff_2}r\r").contains("3,840 ft across")
   expect player.app.phase is :reviewing(true)
   player.expect_at("[[[[[[", "0.34 mi", 54, "the seam")
   player.expect_at(">>>>>", "0.88 mi", 11, "the seam")
@@ -203,8 +203,7 @@ test "following lands where a plain model does, and changes nothing else" (seed:
     app.land(:up)
   }
 
-  for _ in 0..rng.below(4) { dig_somewhere(edit app, edit rng) }
-  if app.game.is_over() { app.phase = :reviewing(rng.below(2) == 0) }
+  dig_and_perhaps_review(edit app, edit rng)
   for _ in 0..8 {
     // She sets out one stride from a place that's often by a fault or a pit.
     heading = Heading.all[rng.below(2)]

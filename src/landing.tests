@@ -2,8 +2,9 @@ import random
 import ./app { App }
 import ./camera { Zoom }
 import ./notices { Notices }
-import ./players { Player, dig_somewhere, somewhere }
+import ./players { Player, dig_and_perhaps_review, on_cliff, somewhere }
 import ./samples { at_feet, marker, small_cliff }
+import ./showings { above_the_sea, showings }
 import ./units { foot }
 
 const nothing_down_to_the_sea = "There's nothing to land on between here and the sea."
@@ -23,7 +24,7 @@ test "the cursor lands on the middle of each vivid bed in turn, at any zoom, peg
 }
 
 test "with nothing to land on, the advice says so until the cursor moves" {
-  var player = Player.of(App.new(2))
+  var player = on_cliff(2)
   expect player.advice_after(",") == nothing_down_to_the_sea
   expect player.app.cursor == player.app.game.cliff().outcrop
   expect player.advice_after("l").starts_with("The gold seam")
@@ -31,7 +32,7 @@ test "with nothing to land on, the advice says so until the cursor moves" {
 }
 
 test "the advice doesn't deny a marker that a pit has bared below the sea" {
-  var player = Player.of(App.new(6))
+  var player = on_cliff(6)
   expect player.advice_after("]]]]]]JJJJJJJJd\r")
     == "Dig 1 missed. It found limestone over copper slate over mudstone."
   expect player.advice_after("-,") == nothing_down_to_the_sea
@@ -56,7 +57,7 @@ test "a bed under grass is passed over, until a pit or the review bares it" {
 }
 
 test "a bed that a fault repeats is met twice" {
-  var player = Player.of(App.new(2))
+  var player = on_cliff(2)
   expect player.press(".]]],").contains("89 ft up: coal")
   expect player.press(".").contains("127 ft up: coal")
 }
@@ -77,37 +78,15 @@ test "a bed that grass parts is met once, and no landing goes backward" {
   })
 }
 
-// A vivid bed as she sees it on an upright line: the heights where it shows, between two faults.
-data Showing { bed: Size, faults_below: Int, heights: List<Int> }
-
-fn showings(app: App, x: Int) -> List<Showing> {
-  cliff = app.game.cliff()
-  faults = cliff.history.faults()
-  var found = List<Showing>(), faults_below = 0
-  for y in 0..cliff_height {
-    faults_below += faults.count(fault => (fault.x_at(y - 1) <= x) != (fault.x_at(y) <= x))
-    :rock(bed) = app.sight(Point { x, y }) else continue
-    if cliff.bed(bed).rock.kind is :common { continue }
-    if not found.any(seen => (seen.bed, seen.faults_below) == (bed, faults_below)) {
-      found.push(Showing { bed, faults_below, heights: [] })
-    }
-
-    found[found.size - 1].heights.push(y)
-  }
-
-  found
-}
-
 test "landings visit each vivid bed in sight once, as near its middle as shows" (seed: u32) {
   set_time_limit(120s)
   var app = App.new(seed), rng = random.new(seed)
-  for _ in 0..rng.below(4) { dig_somewhere(edit app, edit rng) }
-  if app.game.is_over() { app.phase = :reviewing(rng.below(2) == 0) }
+  dig_and_perhaps_review(edit app, edit rng)
   cliff = copy app.game.cliff()
   for _ in 0..6 {
     x = somewhere(app.game, edit rng).x
     app.cursor = Point { x, y: cliff_height - 1 }
-    for seen in reverse showings(app, x) {
+    for seen in reverse showings(app, x, above_the_sea) {
       app.land(:down)
       expect app.notices.showing() is none and app.cursor.x == x and seen.heights.has(app.cursor.y)
 
@@ -144,7 +123,7 @@ test "when a landing finds nothing, what the advice says is true of all that's i
   seed: u32,
 ) {
   set_time_limit(120s)
-  var player = Player.of(App.new(seed), (80, 12)), rng = random.new(seed)
+  var player = on_cliff(seed, (80, 12)), rng = random.new(seed)
   cliff = copy player.app.game.cliff()
 
   // If the meadow has a vivid bed just below the sea, she digs it out.
@@ -167,34 +146,4 @@ test "when a landing finds nothing, what the advice says is true of all that's i
       }
     }
   }
-}
-
-fn bare_markers(app: App, x: Int) -> List<Showing> {
-  showings(app, x).filter(seen => app.game.cliff().bed(seen.bed).rock.kind is :marker)
-}
-
-// Looks at every inch of height, on the lines just nearer the middle and at some of the others.
-fn expect_meadow_jump_is_right(seed: u32) {
-  var app = App.new(seed), rng = random.new(seed)
-  for _ in 0..6 { app.jump(:east) }
-  (meadow, landed) = (app.game.cliff().meadow, app.cursor)
-  expect meadow.has(landed.x) and bare_markers(app, landed.x)[0].heights.has(landed.y)
-
-  distance = (landed.x - meadow.middle()).abs()
-  if distance == 0 { return }
-  for nearer in [0, distance - 1] + List.filled_by(20, _ => rng.below(distance)) {
-    expect [-nearer, nearer].all(east => bare_markers(app, meadow.middle() + east).is_empty())
-  }
-}
-
-test "the jump to the meadow finds the lowest bare marker on the nearest line" (seed: u32) {
-  set_time_limit(120s)
-  expect_meadow_jump_is_right(seed)
-}
-
-test "the jump looks to either side if grass hides every marker in the middle of the meadow" {
-  set_time_limit(120s)
-
-  // On cliff 427 the marker is a corner at the waterline.
-  expect_meadow_jump_is_right(u32(each(26, 427, 527, 581)))
 }

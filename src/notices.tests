@@ -1,11 +1,10 @@
-import ./app { App }
-import ./players { Player, three_misses, to_meadow }
+import ./players { Player, on_cliff, three_misses, to_meadow }
 
 const refusal = "You may dig only in the meadow, past the last fault. ] jumps toward it."
 const no_landing = "There's nothing to land on between here and the sea."
 
 test "a refusal comes back from under a later notice, and outlasts the tape's keys until she moves" {
-  var player = Player.of(App.new(2))
+  var player = on_cliff(2)
   expect player.advice_after("d") == refusal
   expect player.advice_after(",") == no_landing
   expect player.advice_after("u") == refusal

@@ -1,10 +1,10 @@
-import ./players { Player, ties_on_cliff_2, win_on_cliff_2 }
+import ./players { Player, on_cliff, ties_on_cliff_2, win_on_cliff_2 }
 import ./screen { cells_of }
 import ./ties { Tie }
 import ./units { Point }
 
 test "the page follows her ties along cliff 2" {
-  var player = Player.of(App.new(2))
+  var player = on_cliff(2)
   expect player.page()[..2] == ["your column", "@ the seam"]
 
   _ = player.press("m.m")
@@ -33,18 +33,18 @@ test "the page follows her ties along cliff 2" {
 }
 
 test "the page rounds the sum, and leaves out a measurement to a shell bed" {
-  var player = Player.of(App.new(4))
+  var player = on_cliff(4)
   _ = player.press("m.m]]].m..m")
   expect player.page()[1..]
     == ["K copper slate 120 ft above the seam", "L lava 38 ft above the seam", "@ the seam"]
 
-  player = Player.of(App.new(4))
+  player = on_cliff(4)
   _ = player.press("m.m]]]..m..m")
   expect player.page()[1..] == ["L lava 38 ft above the seam", "@ the seam"]
 }
 
 test "a bed stands on its own color" {
-  var player = Player.of(App.new(2))
+  var player = on_cliff(2)
   _ = player.press("m.mb")
   cells = cells_of(player.frame())
   expect cells[2][1].style.background == rock_color(:salt).color()
@@ -62,9 +62,9 @@ test "the page keeps keys from the game, and holds back the replay, until it's c
 }
 
 test "a new cliff starts the notebook empty" {
-  var player = Player.of(App.new(2))
+  var player = on_cliff(2)
   expect player.press("{ties_on_cliff_2}]]]+{"j".repeat(39)}d\rr\rn").contains("cliff 3")
-  expect player.page() == Player.of(App.new(3)).page()
+  expect player.page() == on_cliff(3).page()
 }
 
 // Returns cliff 2 with a true tie between each of these pairs of beds, counting the seam and the
@@ -129,7 +129,7 @@ test "all of a full page can be read in the smallest window" {
 }
 
 test "j scrolls the review's page in the smallest window, and k scrolls it back" {
-  var player = Player.of(App.new(2), (40, 12))
+  var player = on_cliff(2, (40, 12))
   _ = player.press("{win_on_cliff_2}r\rb")
   top = player.page_rows()
   expect player.app.game.is_won and top[0] == "your column"

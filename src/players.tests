@@ -5,7 +5,8 @@ import extra/term_ui as ui
 import extra/tui { Frame, Style }
 import ./app { App }
 import ./cliff { cliff_height, cliff_length }
-import ./game { Game }
+import ./game { Game, max_digs }
+import ./palette { Medium }
 import ./samples { small_game }
 import ./screen { Cell, picture_in }
 import ./units { Point, foot }
@@ -17,6 +18,8 @@ pub const ties_on_cliff_2 = "m.m]],m.mm..m]],m,,m"
 
 // These keys dig 156 ft below the meadow's ironstone.
 pub const win_on_cliff_2 = "{ties_on_cliff_2}]]]m+{"j".repeat(39)}d\r"
+
+pub const lose_on_cliff_2 = "]]]]]Jd\r--Jd\r--Jd\r"
 
 // On the sample, these keys walk from the outcrop to the middle of the meadow, 65 ft up.
 pub const to_meadow = "]Lllllll+ll-jj"
@@ -33,6 +36,17 @@ pub fn Player.of(take app: App, size: (Int, Int) = (80, 24)) -> Player {
   var player = Player { app, session: ui.Session.new(size) }
   _ = player.screen()
   player
+}
+
+pub fn on_cliff(seed: u32, size: (Int, Int) = (80, 24), medium: Medium = :paint) -> Player {
+  Player.of(App { ..App.new(seed), medium }, size)
+}
+
+// Returns a player who has just made her last dig, so that the replay is still to come.
+pub fn finished_game(seed: u32, size: (Int, Int), medium: Medium = :paint) -> Player {
+  var app = App { ..App.new(seed), medium }, rng = random.new(seed)
+  dig_until_over(edit app, edit rng)
+  Player.of(app, size)
 }
 
 pub fn Player.frame(edit self) -> Frame {
@@ -114,6 +128,16 @@ pub fn dig_somewhere(edit app: App, edit rng: Rng) {
     app.cursor = some_height(app.game, meadow.low + rng.below(meadow.size()), edit rng)
     app.dig()
   }
+}
+
+pub fn dig_until_over(edit app: App, edit rng: Rng) {
+  while not app.game.is_over() { dig_somewhere(edit app, edit rng) }
+}
+
+// Makes any number of digs. If they end the game, it goes to the review, with the grass on or off.
+pub fn dig_and_perhaps_review(edit app: App, edit rng: Rng) {
+  for _ in 0..rng.below(max_digs + 1) { dig_somewhere(edit app, edit rng) }
+  if app.game.is_over() { app.phase = :reviewing(rng.below(2) == 0) }
 }
 
 // Returns a place that the cursor could be, which is often by a fault, a pit or a shell bed.

@@ -1,8 +1,7 @@
 import random
-import ./app { App }
 import ./cliff { cliff_length }
 import ./generator { generate }
-import ./players { Player, dig_somewhere, three_misses, to_meadow }
+import ./players { Player, finished_game, lose_on_cliff_2, on_cliff, three_misses, to_meadow }
 import ./screen { Cell, progress_row, title_row }
 import ./view { min_rows, replay_tick, verdict_time }
 
@@ -69,11 +68,9 @@ test "skipping goes by whole stages, and stops at the start" {
   expect replay.ticks == 0
 }
 
-// Finishes a game in letters, and pauses its replay once the beds have settled.
-fn watcher(seed: u32, size: (Int, Int)) -> Player {
-  var app = App { ..App.new(seed), medium: :ink }, rng = random.new(seed)
-  while not app.game.is_over() { dig_somewhere(edit app, edit rng) }
-  var player = Player.of(app, size)
+// Returns a replay in letters, which is paused once the beds have settled.
+fn settled_replay(seed: u32, size: (Int, Int)) -> Player {
+  var player = finished_game(seed, size, :ink)
   _ = player.press("r h")
   player
 }
@@ -91,7 +88,7 @@ fn ruler(picture: [List<Cell>]) -> List<Int?> {
 }
 
 test "the replay keeps the seam in the picture when the faults drop it far below the sea" {
-  var player = watcher(186, (80, 24))
+  var player = settled_replay(186, (80, 24))
   heights = ruler(player.picture())
   while player.app.phase is :replaying(replay) {
     if replay.stage(player.app.game.cliff().history) is :settling | :moving(_) {
@@ -104,7 +101,7 @@ test "the replay keeps the seam in the picture when the faults drop it far below
 }
 
 test "a look-alike doesn't hide the seam in the replay, where one row of a short window has both" {
-  var player = watcher(9, (40, 12))
+  var player = settled_replay(9, (40, 12))
   expect player.press("l").contains("Tilting") and columns_without_seam(player.picture()) == []
 }
 
@@ -117,7 +114,7 @@ test "until erosion starts the seam is all in the picture, which holds still and
   rows: Rows,
 ) {
   set_time_limit(120s)
-  var player = watcher(seed, (columns, rows)), rng = random.new(seed)
+  var player = settled_replay(seed, (columns, rows)), rng = random.new(seed)
   history = copy player.app.game.cliff().history
   heights = ruler(player.picture())
   for stage in 0..stage_count(history) {
@@ -139,8 +136,8 @@ test "until erosion starts the seam is all in the picture, which holds still and
 }
 
 test "a paused replay fills a dot for each step, ends in the review, and can be started again" {
-  var player = Player.of(App.new(2))
-  expect title_row(player.press("]]]]]Jd\r--Jd\r--Jd\rr ")).contains("replay paused")
+  var player = on_cliff(2)
+  expect title_row(player.press("{lose_on_cliff_2}r ")).contains("replay paused")
   for done in 1..=10 {
     dots = progress_row(player.screen())
     expect dots.count("●") == done and dots.count("○") == 10 - done
@@ -185,9 +182,7 @@ test "the replay can be paused, stepped through and skipped" {
 }
 
 test "the replay shows the seam settling, even where it's low and the window is short" {
-  var app = App { ..App.new(5008), medium: :ink }, rng = random.new(0)
-  while not app.game.is_over() { dig_somewhere(edit app, edit rng) }
-  var player = Player.of(app, (80, min_rows))
-  screen = player.press("r h")
+  var player = settled_replay(5008, (80, min_rows))
+  screen = player.screen()
   expect screen.contains("The seam is gold.") and screen.contains("@@@@")
 }

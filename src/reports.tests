@@ -3,7 +3,7 @@ import random
 import ./app { App }
 import ./cliff { cliff_height }
 import ./game { Game, Pit }
-import ./players { Player, screen_after, to_meadow }
+import ./players { Player, on_cliff, screen_after, to_meadow }
 import ./screen { Width }
 import ./units { Point, foot }
 import ./view { min_rows }
@@ -82,7 +82,7 @@ fn true_report(game: Game) -> Text {
 
 test "each dig's report is true of its pit, in any meadow and window" (seed: u32, columns: Width) {
   set_time_limit(120s)
-  var player = Player.of(App.new(seed), (columns, min_rows)), rng = random.new(seed)
+  var player = on_cliff(seed, (columns, min_rows)), rng = random.new(seed)
   meadow = player.app.game.cliff().meadow
   while not player.app.game.is_over() {
     cursor = Point { x: meadow.low + rng.below(meadow.size()), y: rng.below(cliff_height) }

@@ -1,6 +1,6 @@
 // Walks the review, and goes on to the next cliff. Its chain of ties is in chain.tests.
 import ./app { App }
-import ./players { Player, after_keys, screen_after, three_misses, to_meadow }
+import ./players { Player, after_keys, on_cliff, screen_after, three_misses, to_meadow }
 import ./samples { at_feet }
 import ./screen { title_row }
 
@@ -27,7 +27,7 @@ test "the next cliff starts afresh, but only from the review" {
 }
 
 test "the cliff after the last is cliff 0, and it's still drawn in letters" {
-  var player = Player.of(App { ..App.new(u32.max_value()), medium: :ink })
+  var player = on_cliff(u32.max_value(), medium: :ink)
   _ = player.press("]]]]]]JJd\r--Jd\r--Jd\r")
   expect player.app.game.is_over() and not player.app.game.is_won
 

@@ -4,7 +4,7 @@ import ./camera { Zoom }
 import ./inspector { Inspector }
 import ./notebook { Notebook }
 import ./palette { Medium }
-import ./players { dig_somewhere, somewhere }
+import ./players { dig_and_perhaps_review, dig_somewhere, somewhere }
 import ./replay { Replay, replay_heights, stage_count }
 import ./samples { small_game }
 import ./screen { Cell, cells_of }
@@ -19,8 +19,7 @@ test "the picture is true to the history at every zoom, from the start to the re
 ) {
   set_time_limit(120s)
   var app = App.new(seed), rng = random.new(seed)
-  for _ in 0..rng.below(4) { dig_somewhere(edit app, edit rng) }
-  if app.game.is_over() { app.phase = :reviewing(rng.below(2) == 0) }
+  dig_and_perhaps_review(edit app, edit rng)
   spotlight: Size? = if app.phase is :reviewing(true) { app.game.cliff().seam } else { none }
   for zoom in Zoom.all {
     for medium in Medium.all {

@@ -1,13 +1,16 @@
 // Sketches generated cliffs at every zoom, and holds the strip and its labels against the history.
 import random { Rng }
 import ./camera { Zoom }
-import ./game { Game, max_digs }
+import ./game { Game }
 import ./inspector { Inspector }
 import ./palette { Medium, black, ink_mark, rock_color }
-import ./players { Player, dig_somewhere, screen_after, somewhere, three_misses, to_meadow }
+import ./players {
+  Player, dig_somewhere, dig_until_over, on_cliff, screen_after, somewhere, three_misses, to_meadow,
+}
 import ./rock { Rock }
 import ./samples { at_feet }
 import ./screen { Cell, cells_of, line_with }
+import ./showings { Showing, showings }
 
 type Width = Int where 40 <= it <= 90
 type Rows = Int where 5 <= it <= 30
@@ -97,28 +100,12 @@ fn sketch_errors(app: App, made_at: Point, columns: Int, rows: Int) -> List<Text
   errors + label_errors(app, made_at, camera, cells)
 }
 
-// A marker or a shell bed as it shows in one block, and each height on the line where it does.
-data Showing { bed: Size, block: Int, heights: List<Int> }
-
-// Looks at every inch of the line, in the rows below the heading.
-fn showings(app: App, x: Int, camera: Camera) -> List<Showing> {
-  var found = Map<(Size, Int), Showing>()
-  for y in camera.heights_of(camera.rows - 1).low..camera.heights_of(1).high {
-    :rock(bed) = app.sight(Point { x, y }) else continue
-    if app.game.cliff().bed(bed).rock.kind is :common { continue }
-    block = app.game.cliff().history.block_at(Point { x, y })
-    found.get_or_insert((bed, block), Showing { bed, block, heights: [] }).heights.push(y)
-  }
-
-  found.values()
-}
-
 // Returns the row where the bed is bare that's nearest its middle. Rounding can leave that middle
 // an inch or two out, so there may be two.
-fn Showing.due_rows(self, app: App, x: Int, camera: Camera) -> List<Int> {
-  (cliff, base) = (app.game.cliff(), Point { x, y: @heights[0] })
-  middle = base.y + cliff.bed(@bed).middle() - cliff.history.origin(base).y
-  rows = Set.of(@heights.map(y => camera.row_of(y))).keys()
+fn due_rows(showing: Showing, app: App, x: Int, camera: Camera) -> List<Int> {
+  (cliff, base) = (app.game.cliff(), Point { x, y: showing.heights[0] })
+  middle = base.y + cliff.bed(showing.bed).middle() - cliff.history.origin(base).y
+  rows = Set.of(showing.heights.map(y => camera.row_of(y))).keys()
   rows.filter(row => {
     rows.all(
       other => gap(camera.heights_of(row), middle) <= gap(camera.heights_of(other), middle) + 4
@@ -144,8 +131,9 @@ fn is_drawn(rock: Rock, cells: [Cell]) -> Bool {
 // that row. Then it isn't the better drawn of the two, either on the line or across the strip.
 fn label_errors(app: App, made_at: Point, camera: Camera, cells: [List<Cell>]) -> List<Text> {
   var errors = List<Text>(), owners = Map<Int, Rock>(), unlabeled = List<Showing>()
-  for showing in showings(app, made_at.x, camera) {
-    rows = showing.due_rows(app, made_at.x, camera).filter(row => {
+  heights = Span { low: camera.heights_of(camera.rows - 1).low, high: camera.heights_of(1).high }
+  for showing in showings(app, made_at.x, heights) {
+    rows = due_rows(showing, app, made_at.x, camera).filter(row => {
       read_label(cells[row][9..]).fits(app, made_at, Point { ..made_at, y: showing.heights[0] })
     })
 
@@ -156,7 +144,7 @@ fn label_errors(app: App, made_at: Point, camera: Camera, cells: [List<Cell>]) -
 
   for showing in unlabeled {
     rock = app.game.cliff().bed(showing.bed).rock
-    is_displaced = showing.due_rows(app, made_at.x, camera).any(row => {
+    is_displaced = due_rows(showing, app, made_at.x, camera).any(row => {
       owners.get(row) is some(owner)
         and [cells[row][5..6], cells[row][2..8]].all(
           part => is_drawn(owner, part) or not is_drawn(rock, part)
@@ -201,7 +189,7 @@ test "a sketch is true to the place where it was made, at every zoom and in the 
   for _ in 0..rng.below(4) { dig_somewhere(edit app, edit rng) }
   expect_true_sketches(edit app, edit rng, columns, rows)
 
-  for _ in 0..max_digs { dig_somewhere(edit app, edit rng) }
+  dig_until_over(edit app, edit rng)
   app.review()
   expect_true_sketches(edit app, edit rng, columns, rows)
 }
@@ -231,7 +219,7 @@ test "a sketch is true wherever a jump or a landing leaves her, and in a pit at 
 
 // Returns the rows of the sketch that these keys make in a new game.
 fn sketch_after(seed: u32, keys: Str, medium: Medium = :paint) -> List<Text> {
-  var player = Player.of(App { ..App.new(seed), medium })
+  var player = on_cliff(seed, medium: medium)
   _ = player.press(keys)
   cells_of(player.frame())[2..21].map(row => row[52..].map(cell => cell.mark).join(""))
 }

@@ -1,8 +1,5 @@
-import ./app { App }
-import ./players { Player, ties_on_cliff_2 }
+import ./players { Player, on_cliff, ties_on_cliff_2 }
 import ./samples { at_feet, look_alike, marker, seam }
-
-fn on_cliff(seed: u32) -> Player { Player.of(App.new(seed)) }
 
 // Measures between two points, and returns the advice.
 fn Player.measure(edit self, from: Point, to: Point) -> Text {
@@ -115,7 +112,7 @@ test "her column gives the height of the meadow's marker, and a dig that far bel
 }
 
 test "the peg and the cursor each give their marker's height, even in the smallest window" {
-  var player = Player.of(App.new(2), (40, 12))
+  var player = on_cliff(2, (40, 12))
   advice = player.advice_after("{ties_on_cliff_2}m..{each("", "d")}")
   expect advice.ends_with(
     ". Pink salt is 45 ft above the seam. Blue clay is 117 ft above the seam."

@@ -2,7 +2,7 @@
 import random
 import ./palette { Medium }
 import ./players {
-  Player, after_keys, dig_somewhere, screen_after, somewhere, three_misses, to_meadow,
+  Player, after_keys, dig_somewhere, on_cliff, screen_after, somewhere, three_misses, to_meadow,
 }
 import ./samples { at_feet }
 import ./screen { Width, columns_with, line_with, progress_row, text_of, title_row }
@@ -23,7 +23,7 @@ test "the cursor stops at the ends of the cliff" {
 }
 
 test "= and _ zoom as + and - do, as far as the whole cliff" {
-  var player = Player.of(App.new(2))
+  var player = on_cliff(2)
   (closer, wider) = each(("=", "_"), ("+", "-"))
   expect title_row(player.press(closer)).contains(" 480 ft across")
   expect title_row(player.press(closer)).contains(" 160 ft across")
@@ -33,7 +33,7 @@ test "= and _ zoom as + and - do, as far as the whole cliff" {
 }
 
 test "the line under the title bar maps the cursor, the faults and the meadow, which has signs" {
-  var player = Player.of(App.new(2))
+  var player = on_cliff(2)
   map = progress_row(player.screen())
   expect columns_with(map, '●') == [10] and columns_with(map, '"') == [75, 76, 77, 78]
   expect columns_with(map, '\\') == [11, 53, 73] and columns_with(map, '/') == [31]
@@ -79,7 +79,7 @@ fn expect_all_words(edit player: Player) {
 
 test "a window of any width says all that a wide one does" (seed: u32, columns: Width) {
   set_time_limit(120s)
-  var player = Player.of(App.new(seed), (columns, min_rows)), rng = random.new(seed)
+  var player = on_cliff(seed, (columns, min_rows)), rng = random.new(seed)
   for keys in ["", "--", "+++", "d", "m", "KL", "m"] {
     player.app.cursor = somewhere(player.app.game, edit rng)
     _ = player.press(keys)
@@ -116,7 +116,7 @@ test "without colors, the beds, the grass and the fault are drawn in letters" {
 
 test "the picture shows the same marker on both sides of each fault" {
   // This number once gave a cliff whose last fault had only a sliver of lava at the waterline.
-  var player = Player.of(App { ..App.new(9178), medium: :ink }, (80, 46))
+  var player = on_cliff(9178, (80, 46), :ink)
   for _ in player.app.game.cliff().history.faults() {
     var west = "", east = ""
     for row in player.press("]").lines()[2..43] {

@@ -2,7 +2,7 @@
 import random
 import ./camera { Zoom }
 import ./cliff { Sight, cliff_height }
-import ./players { Player, dig_somewhere, somewhere }
+import ./players { Player, dig_somewhere, finished_game, on_cliff, somewhere }
 import ./replay { Snapshot }
 import ./units { Point, foot, mile }
 
@@ -21,15 +21,9 @@ fn number_after(text: Str, words: Str) -> F64 {
   rest.cut(' ').0.to_float() else panic("{text} has no number after {words}")
 }
 
-fn finished_game(seed: u32) -> Player {
-  var app = App.new(seed), rng = random.new(seed)
-  for _ in 0..max_digs { dig_somewhere(edit app, edit rng) }
-  Player.of(app, (90, 12))
-}
-
 test "the review says which way each miss was from the seam, and how far" (seed: u32) {
   set_time_limit(120s)
-  var player = finished_game(seed)
+  var player = finished_game(seed, (90, 12))
   scores = player.advice_after("r\r").split_text(". ").list()
   app = player.app
   expect scores.size == app.game.pits.size
@@ -74,7 +68,7 @@ fn wavelength(before: History, after: History) -> Int {
 
 test "each caption tells of what the replay has just done to the rock" (seed: u32) {
   set_time_limit(120s)
-  var player = finished_game(seed)
+  var player = finished_game(seed, (90, 12))
   history = player.app.game.cliff().history
   expect player.press("r ").contains("Settling")
   _ = player.press("h")
@@ -112,7 +106,7 @@ test "each caption tells of what the replay has just done to the rock" (seed: u3
 
 test "the line under the picture says what's in sight at the cursor, at every zoom" (seed: u32) {
   set_time_limit(120s)
-  var player = Player.of(App.new(seed), (100, 12)), rng = random.new(seed)
+  var player = on_cliff(seed, (100, 12)), rng = random.new(seed)
   for _ in 0..rng.below(max_digs) { dig_somewhere(edit player.app, edit rng) }
   for zoom in Zoom.all {
     // Half of the time, the cursor goes on to the first shell bed that's bare on its line.
