@@ -122,7 +122,7 @@ test "all of a full page can be read in the smallest window" {
   for _ in 0..30 {
     before = small.page_rows()
     _ = small.press(key)
-    if small.page_rows() != before { rows.push(small.page_rows()[9]) }
+    if small.page_rows() != before { rows.push(small.page_rows()[before.size - 1]) }
   }
 
   expect rows.filter(row => row != "").join(" ") == Player.of(app, (120, 50)).page().join(" ")

@@ -21,7 +21,7 @@ const uneroded_height = 560 * foot
 
 // Each stage moves for a while, and then holds still so that its result can be seen.
 const moving_ticks = 30
-const stage_ticks = 40
+pub const stage_ticks = 40
 
 // `moving` holds a position in the history's movements.
 pub type Stage = settling | moving(Size) | eroding | greening

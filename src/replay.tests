@@ -2,7 +2,7 @@ import random
 import ./cliff { cliff_length }
 import ./generator { generate }
 import ./players { Player, finished_game, lose_on_cliff_2, on_cliff, three_misses, to_meadow }
-import ./screen { Cell, progress_row, title_row }
+import ./screen { Cell, Width, marks_of, progress_row, ruler_columns, title_row }
 import ./view { min_rows, replay_tick, verdict_time }
 
 fn at_tick(cliff: Cliff, stage: Size, tick: Size) -> Snapshot {
@@ -84,7 +84,7 @@ fn columns_without_seam(picture: [List<Cell>]) -> List<Int> {
 
 // Returns the height that's written at the side of each row.
 fn ruler(picture: [List<Cell>]) -> List<Int?> {
-  picture.map(row => row[..3].map(cell => cell.mark).join("").trim().to_int())
+  picture.map(row => marks_of(row[..ruler_columns]).trim().to_int())
 }
 
 test "the replay keeps the seam in the picture when the faults drop it far below the sea" {
@@ -105,12 +105,11 @@ test "a look-alike doesn't hide the seam in the replay, where one row of a short
   expect player.press("l").contains("Tilting") and columns_without_seam(player.picture()) == []
 }
 
-type Columns = Int where 40 <= it <= 120
-type Rows = Int where 12 <= it <= 30
+type Rows = Int where min_rows <= it <= 30
 
 test "until erosion starts the seam is all in the picture, which holds still and fits today's cliff" (
   seed: u32,
-  columns: Columns,
+  columns: Width,
   rows: Rows,
 ) {
   set_time_limit(120s)
@@ -163,7 +162,7 @@ test "after the last dig, the history plays from start to end by itself" {
   expect player.press(each(three_misses, "{to_meadow}jjjd\r")).contains("r replay")
   _ = player.wait(verdict_time)
   while player.app.phase is :replaying(_) {
-    captions.push_unique(player.screen().lines()[21].cut(':').0)
+    captions.push_unique(player.caption().cut(':').0)
     _ = player.wait(replay_tick)
   }
 

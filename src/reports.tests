@@ -4,7 +4,7 @@ import ./app { App }
 import ./cliff { cliff_height }
 import ./game { Game, Pit }
 import ./players { Player, on_cliff, screen_after, to_meadow }
-import ./screen { Width }
+import ./screen { Width, rows_under_picture }
 import ./units { Point, foot }
 import ./view { min_rows }
 
@@ -42,7 +42,8 @@ test "a sliver that touches neither side of the pit is reported too" {
 
 test "a miss that's longer than the window is wide goes on to another row" {
   var player = Player.of(App { ..App.new(144), cursor: Point { x: 178_644, y: 926 } })
-  expect player.press("d\r").lines()[21..23].map(line => line.trim()) == [
+  _ = player.press("d\r")
+  expect rows_under_picture(player.frame()).last_items(2) == [
     "Dig 1 missed. It found limestone over mudstone over limestone over siltstone",
     "over limestone.",
   ]

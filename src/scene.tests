@@ -5,9 +5,9 @@ import ./inspector { Inspector }
 import ./notebook { Notebook }
 import ./palette { Medium }
 import ./players { dig_and_perhaps_review, dig_somewhere, somewhere }
-import ./replay { Replay, replay_heights, stage_count }
+import ./replay { Replay, replay_heights, stage_count, stage_ticks }
 import ./samples { small_game }
-import ./screen { Cell, cells_of }
+import ./screen { Cell, cells_of, ruler_columns }
 
 type Rows = Int where 5 <= it <= 30
 
@@ -44,7 +44,7 @@ test "the replay's picture is true to the history so far" (seed: u32, rows: Rows
   for stage in 0..stage_count(app.game.cliff().history) {
     app.medium = Medium.all[rng.below(2)]
     cliff = app.game.cliff()
-    snapshot = Replay { ticks: stage * 40 + rng.below(40) }.snapshot(cliff)
+    snapshot = Replay { ticks: stage * stage_ticks + rng.below(stage_ticks) }.snapshot(cliff)
     var frame = Frame.new((columns, rows))
     draw_replay(edit frame, app, snapshot, camera)
     inspector = Inspector {
@@ -66,10 +66,10 @@ fn broken_figures(cells: [Cell], camera: Camera, row: Int, readings: [Text]) -> 
   var text =
     cells.map(cell => if cell.style == cursor_style { "#" } else { cell.mark[..] }).join("")
   for reading in readings { text = text.replace(reading, "#") }
-  if text.first_bytes(3).trim_start().to_int() is some(feet)
-      and text.first_bytes(3).size == 3
+  if text.first_bytes(ruler_columns).trim_start().to_int() is some(feet)
+      and text.first_bytes(ruler_columns).size == ruler_columns
       and camera.heights_of(row).has(feet * foot) {
-    text = text[3..]
+    text = text[ruler_columns..]
   }
 
   if text.chars.any(char => char is '0'..='9' | '↑' | '↓') { [text] } else { [] }
@@ -105,7 +105,7 @@ test "every figure on the picture is whole, however crowded it is" (seed: u32, r
   (last, camera) =
     (stage_count(cliff.history) - 1, Camera.fitting(replay_heights(cliff), columns, rows))
   var frame = Frame.new((columns, rows))
-  draw_replay(edit frame, app, Replay { ticks: last * 40 }.snapshot(cliff), camera)
+  draw_replay(edit frame, app, Replay { ticks: last * stage_ticks }.snapshot(cliff), camera)
   expect broken_figures_in(frame, camera, []) == []
 }
 

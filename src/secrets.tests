@@ -12,12 +12,16 @@ import ./palette { Medium }
 import ./players { Player, dig_somewhere, somewhere }
 import ./puzzle { Puzzle }
 import ./rock { Grain, Rock }
+import ./screen { hint_rows, rows_above_picture }
 import ./sketch { sketch_columns }
 import ./units { Heading, Point, Span, foot }
 import ./words { advice }
 
 const columns = 60
 const rows = 13
+
+// A window this narrow has two rows for its caption.
+const caption_rows = 2
 
 // Adds each bed that's bare on this upright line, within the camera's rows.
 fn note_beds(edit beds: Set<Size>, game: Game, camera: Camera, x: Int) {
@@ -34,7 +38,8 @@ fn note_beds(edit beds: Set<Size>, game: Game, camera: Camera, x: Int) {
 // Returns the beds that she can see in the picture or the sketch, or has been told of by a dig.
 fn known_beds(app: App) -> Set<Size> {
   game = app.game
-  picture_rows = rows - 5 - advice(app, columns).lines().size
+  rows_below_picture = caption_rows + advice(app, columns).lines().size + hint_rows
+  picture_rows = rows - rows_above_picture - rows_below_picture
   beside = if app.sketch is none { 0 } else { sketch_columns(columns) }
   view = Camera.new(app.zoom, app.cursor, columns - beside, picture_rows)
   var beds = Set.of(game.latest_beds)

@@ -9,24 +9,34 @@ import ./players {
 }
 import ./rock { Rock }
 import ./samples { at_feet }
-import ./screen { Cell, cells_of, line_with }
+import ./screen { Cell, cells_of, line_with, marks_of }
 import ./showings { Showing, showings }
 
-type Width = Int where 40 <= it <= 90
+// The columns of a sketch where these tests expect its strip, its upright line and its labels.
+const strip_at = Span { low: 2, high: 8 }
+const line_at = 5
+const labels_at = 9
+
+// A sketch takes this many columns at the right of a window that has 80.
+const usual_width = 28
+
+type Columns = Int where 40 <= it <= 90
 type Rows = Int where 5 <= it <= 30
 
 // A label such as "coal ↑71 ft". `rise` is in inches.
 data Label { name: Text, rise: Int? }
 
-fn read_label(cells: [Cell]) -> Label {
-  text = cells.map(cell => cell.mark).join("")
+fn label_text(row: [Cell]) -> Text { marks_of(row[labels_at..]).trim() }
+
+fn read_label(row: [Cell]) -> Label {
+  text = label_text(row)
   for (arrow, sign) in [("↑", 1), ("↓", -1)] {
     (name, some(reading)) = text.cut_text(arrow) else continue
     feet = reading.trim().strip_suffix(" ft")?.to_int() else panic("{text} is cut short")
     return Label { name: name.trim(), rise: sign * feet * foot }
   }
 
-  Label { name: text.trim(), rise: none }
+  Label { name: text, rise: none }
 }
 
 // Returns the heights of the bed's base and top on the upright line through a point that's in it.
@@ -67,24 +77,24 @@ fn sketch_errors(app: App, made_at: Point, columns: Int, rows: Int) -> List<Text
   draw_sketch(edit frame, app, made_at, view)
   cells = cells_of(frame)
 
-  // The point where it was made is in the frame's column 5, level with the cursor.
+  // The point where it was made is on the sketch's line, level with the cursor.
   camera = Camera {
     ..view,
-    left: view.left + view.column_of(made_at.x) - 5,
+    left: view.left + view.column_of(made_at.x) - line_at,
     top: view.top + view.row_of(app.cursor.y) - view.row_of(made_at.y),
   }
 
   inspector = Inspector { medium: app.medium, camera, history: game.cliff().history }
-  var errors = inspector.errors(5, cells.map(row => row[5]), point => app.sight(point))
+  var errors = inspector.errors(line_at, cells.map(row => row[line_at]), point => app.sight(point))
   if not frame.text().lines()[0].trim_end().ends_with(in_miles(made_at.x)) {
     errors.push("it doesn't say where it was made")
   }
 
-  labels = cells.map(row => Text(row[9..].map(cell => cell.mark).join("").trim()))
+  labels = cells.map(row => label_text(row))
   for row in 1..rows {
     heights = camera.heights_of(row)
     points = List.filled_by(heights.size(), up => Point { ..made_at, y: heights.low + up })
-    label = read_label(cells[row][9..])
+    label = read_label(cells[row])
     if labels[row] != "" and not points.any(point => label.fits(app, made_at, point)) {
       errors.push("{labels[row]} isn't in row {row}")
     }
@@ -134,7 +144,7 @@ fn label_errors(app: App, made_at: Point, camera: Camera, cells: [List<Cell>]) -
   heights = Span { low: camera.heights_of(camera.rows - 1).low, high: camera.heights_of(1).high }
   for showing in showings(app, made_at.x, heights) {
     rows = due_rows(showing, app, made_at.x, camera).filter(row => {
-      read_label(cells[row][9..]).fits(app, made_at, Point { ..made_at, y: showing.heights[0] })
+      read_label(cells[row]).fits(app, made_at, Point { ..made_at, y: showing.heights[0] })
     })
 
     if rows.size > 1 { errors.push("bed {showing.bed} is labeled in rows {rows}") }
@@ -146,7 +156,7 @@ fn label_errors(app: App, made_at: Point, camera: Camera, cells: [List<Cell>]) -
     rock = app.game.cliff().bed(showing.bed).rock
     is_displaced = due_rows(showing, app, made_at.x, camera).any(row => {
       owners.get(row) is some(owner)
-        and [cells[row][5..6], cells[row][2..8]].all(
+        and [cells[row][line_at..line_at + 1], cells[row][strip_at.low..strip_at.high]].all(
           part => is_drawn(owner, part) or not is_drawn(rock, part)
         )
     })
@@ -155,7 +165,7 @@ fn label_errors(app: App, made_at: Point, camera: Camera, cells: [List<Cell>]) -
   }
 
   for row in 1..camera.rows {
-    if read_label(cells[row][9..]).rise is not none and not owners.has(row) {
+    if read_label(cells[row]).rise is not none and not owners.has(row) {
       errors.push("the reading in row {row} isn't due there")
     }
   }
@@ -181,7 +191,7 @@ fn expect_true_sketches(edit app: App, edit rng: Rng, columns: Int, rows: Int) {
 
 test "a sketch is true to the place where it was made, at every zoom and in the review" (
   seed: u32,
-  columns: Width,
+  columns: Columns,
   rows: Rows,
 ) {
   set_time_limit(120s)
@@ -196,7 +206,7 @@ test "a sketch is true to the place where it was made, at every zoom and in the 
 
 test "a sketch is true wherever a jump or a landing leaves her, and in a pit at sea level" (
   seed: u32,
-  columns: Width,
+  columns: Columns,
   rows: Rows,
 ) {
   set_time_limit(120s)
@@ -218,36 +228,33 @@ test "a sketch is true wherever a jump or a landing leaves her, and in a pit at 
 }
 
 // Returns the rows of the sketch that these keys make in a new game.
-fn sketch_after(seed: u32, keys: Str, medium: Medium = :paint) -> List<Text> {
+fn sketch_after(seed: u32, keys: Str, medium: Medium = :paint) -> List<List<Cell>> {
   var player = on_cliff(seed, medium: medium)
   _ = player.press(keys)
-  cells_of(player.frame())[2..21].map(row => row[52..].map(cell => cell.mark).join(""))
+  player.picture().map(row => copy row.last_items(usual_width))
 }
 
-fn has_label(rows: [Text], text: Str) -> Bool { rows.any(row => row.trim_end().ends_with(text)) }
+// Returns the labels below a sketch's heading, from the top.
+fn labels_in(sketch: [List<Cell>]) -> List<Text> {
+  sketch[1..].map(row => label_text(row)).filter(label => label != "")
+}
 
 test "a sketch labels the partly bare marker that she's on, however far she zooms in" {
   keys = "]]]]]llllllll,,s"
   label = each("ironstone ↑38 ft", "shell bed ↑25 ft", "blue clay ↓1 ft")
-  expect has_label(sketch_after(2, keys), label)
-  expect has_label(sketch_after(2, keys + each("+", "++", "+++")), "blue clay ↓1 ft")
+  expect labels_in(sketch_after(2, keys)).has(label)
+  expect labels_in(sketch_after(2, keys + each("+", "++", "+++"))).has("blue clay ↓1 ft")
 }
 
 test "a sketch by the meadow labels a marker whose middle is under grass or below the sea" {
   (seed, label) = each((1, "red jasper ↑2 ft"), (1, "shell bed ↓13 ft"), (26, "lava ↓2 ft"))
-  expect has_label(sketch_after(u32(seed), "]]]]]]s"), label)
+  expect labels_in(sketch_after(u32(seed), "]]]]]]s")).has(label)
 }
 
 test "of two beds that need one row, the label goes to the one that's drawn" {
-  row = sketch_after(36, "-]]]s", :ink).last_where(row => row.contains("@")) else ""
-  expect has_label([row], "shell bed ↓69 ft")
-}
-
-// Returns the labels below a sketch's heading, from the top.
-fn labels_in(rows: [Text]) -> List<Text> {
-  rows[1..]
-    .map(row => Text(row.char_list()[9..].map(char => "{char}").join("").trim()))
-    .filter(label => label != "")
+  sketch = sketch_after(36, "-]]]s", :ink)
+  drawn = sketch.last_where(row => marks_of(row).contains("@")) else panic("a shell bed is drawn")
+  expect label_text(drawn) == "shell bed ↓69 ft"
 }
 
 test "a sketch names common beds too, but only from close by" {

@@ -1,6 +1,7 @@
 // Measures with the tape, and reads what it writes on the cliff. Ties are in ties.tests.
 import ./palette { Medium }
 import ./players { Player, screen_after, to_meadow }
+import ./screen { marks_of }
 
 test "the tape measures a fault's offset, and the reading stays on the cliff" {
   var player = Player()
@@ -27,8 +28,8 @@ test "two readings in one row don't cut each other short" {
 test "neither the tape, its reading nor the cursor cuts the seam's sign" {
   var player = Player()
   player.app.medium = each(Medium.all)
-  picture = player.press(each("mK", "mKm", "mk", "hKmJJ", "hhhhmk", "k")).lines()[2..21]
-  expect picture.count(row => row.contains("seam")) == 1
+  _ = player.press(each("mK", "mKm", "mk", "hKmJJ", "hhhhmk", "k"))
+  expect player.picture().count(row => marks_of(row).contains("seam")) == 1
 }
 
 test "a dig at the end of the tape writes its reading down, and is reported" {

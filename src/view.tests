@@ -5,11 +5,21 @@ import ./players {
   Player, after_keys, dig_somewhere, on_cliff, screen_after, somewhere, three_misses, to_meadow,
 }
 import ./samples { at_feet }
-import ./screen { Width, columns_with, line_with, progress_row, text_of, title_row }
+import ./screen {
+  Width, columns_with, hint_row, line_with, marks_of, progress_row, rows_under_picture, text_of,
+  title_row,
+}
 
 test "the game starts on the seam, whose grain can be read from close by" {
   expect screen_after("").contains("0.17 mi east, 81 ft up: shell bed (zoom in to read its grain)")
   expect screen_after("+").contains("shell bed, packed with ammonites, 2 ft thick")
+}
+
+test "at 80 by 24 the picture has 19 rows, above a row each for the caption and the advice" {
+  var player = Player()
+  _ = player.press(each("", "s", "{three_misses}r"))
+  expect player.picture().size == 19
+  expect rows_under_picture(player.frame()) == [player.caption(), player.advice()]
 }
 
 test "arrows and letters move by a cell, and further with Shift" {
@@ -73,7 +83,7 @@ fn expect_all_words(edit player: Player) {
 
   screen = player.screen()
   expect not screen.contains("…") and screen.contains("q quit")
-  expect screen.lines()[0].contains("cliff {player.app.seed} ")
+  expect title_row(screen).contains("cliff {player.app.seed} ")
   expect screen.contains(words.digs_left(player.app.game)) or player.app.phase is :replaying(_)
 }
 
@@ -101,7 +111,9 @@ test "a window of any width says all that a wide one does" (seed: u32, columns: 
 }
 
 test "every key hint fits in 80 columns" {
-  hints = screen_after(each("", three_misses, "{three_misses}r\r")).lines()[23]
+  var player = Player()
+  _ = player.press(each("", three_misses, "{three_misses}r\r"))
+  hints = hint_row(player.frame())
   expect hints.starts_with("←↑↓→") and hints.contains("b book") and hints.contains("q quit")
   expect screen_after("").contains(",. land")
 }
@@ -119,7 +131,9 @@ test "the picture shows the same marker on both sides of each fault" {
   var player = on_cliff(9178, (80, 46), :ink)
   for _ in player.app.game.cliff().history.faults() {
     var west = "", east = ""
-    for row in player.press("]").lines()[2..43] {
+    _ = player.press("]")
+    for cells in player.picture() {
+      row = marks_of(cells)
       (before, some(after)) = row.cut('|') else continue
       west.add(before.last_bytes(5))
       east.add(after.first_bytes(5))

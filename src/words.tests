@@ -74,7 +74,8 @@ test "each caption tells of what the replay has just done to the rock" (seed: u3
   _ = player.press("h")
   for step in history.movements {
     before = player.snapshot().history
-    caption = player.press("l").lines()[9].trim()
+    _ = player.press("l")
+    caption = player.caption()
     match step {
       :tilt(_) => {
         rise = player.seam_height(_ => mile) - player.seam_height(_ => 0)
