@@ -28,41 +28,41 @@ pub data Painter {
 // In paint, the top or bottom half of a cell, and in ink the whole of it.
 data Pixel { sight: Sight, color: Rgb, is_cracked: Bool }
 
+// What's put in one cell of the screen. In paint it has the pixels that gave it its colors.
+pub type Tile { mark: Str, style: Style, halves: [Pixel; 2]? = none }
+
+// Whether this has the rock's letter, or either half of it has the rock's unfaded color.
+pub fn Tile.shows(self, rock: Rock) -> Bool {
+  halves = @halves else return @mark == ink_mark(rock)
+  halves.any(pixel => pixel.color == shaded(rock_color(rock), pixel.is_cracked))
+}
+
 pub fn Painter.paint(self, edit frame: Frame, sight: fn(Point) -> Sight) {
   for row in 0..@camera.rows {
     for column in 0..@camera.columns {
-      (mark, style) = match @medium {
-        :paint => @painted_cell(column, row, sight)
-        :ink => @inked_cell(@pixel(@camera.x_of(column), @camera.heights_of(row), sight))
-      }
-
-      frame.put(column, row, mark, style)
+      tile = @tile(column, row, sight)
+      frame.put(column, row, tile.mark, tile.style)
     }
   }
 }
 
-// Whether this cell has the rock's letter, or either half of it has the rock's unfaded color.
-pub fn Painter.draws(self, rock: Rock, column: Int, row: Int, sight: fn(Point) -> Sight) -> Bool {
+pub fn Painter.tile(self, column: Int, row: Int, sight: fn(Point) -> Sight) -> Tile {
+  (x, heights) = (@camera.x_of(column), @camera.heights_of(row))
   match @medium {
     :paint => {
-      (upper, lower) = @halves(column, row, sight)
-      [upper, lower].any(pixel => pixel.color == shaded(rock_color(rock), pixel.is_cracked))
+      upper = @pixel(x, Span { ..heights, low: heights.middle() }, sight)
+      lower = @pixel(x, Span { ..heights, high: heights.middle() }, sight)
+      (mark, style) = @painted_cell(column, row, upper, lower)
+      Tile { mark, style, halves: [upper, lower] }
     }
-    :ink =>
-      @inked_cell(@pixel(@camera.x_of(column), @camera.heights_of(row), sight)).0 == ink_mark(rock)
+    :ink => {
+      (mark, style) = @inked_cell(@pixel(x, heights, sight))
+      Tile { mark, style }
+    }
   }
 }
 
-// Returns a cell's upper pixel, and its lower one.
-fn Painter.halves(self, column: Int, row: Int, sight: fn(Point) -> Sight) -> (Pixel, Pixel) {
-  (x, heights) = (@camera.x_of(column), @camera.heights_of(row))
-  upper = @pixel(x, Span { ..heights, low: heights.middle() }, sight)
-  lower = @pixel(x, Span { ..heights, high: heights.middle() }, sight)
-  (upper, lower)
-}
-
-fn Painter.painted_cell(self, column: Int, row: Int, sight: fn(Point) -> Sight) -> (Str, Style) {
-  (upper, lower) = @halves(column, row, sight)
+fn Painter.painted_cell(self, column: Int, row: Int, upper: Pixel, lower: Pixel) -> (Str, Style) {
   is_uniform = upper.sight == lower.sight and not (upper.is_cracked or lower.is_cracked)
   chance = speckle(0, @camera.left + column, @camera.top - row)
   if is_uniform and @texture(upper.sight, chance) is some(mark) {

@@ -12,6 +12,10 @@ const strip_columns = 6
 const line_column = strip_columns / 2
 const label_column = strip_columns + 3
 
+// Unlike a marker, a common bed isn't promised a label for every inch that shows. So it's looked
+// for at this spacing, which is quicker, and can miss only a sliver.
+const common_step = foot / 4
+
 pub fn sketch_columns(screen_columns: Int) -> Int { min(28, screen_columns * 2 / 5) }
 
 pub fn draw_sketch(edit frame: Frame, app: App, made_at: Point, view: Camera) {
@@ -74,10 +78,7 @@ fn vivid_labels(app: App, x: Int, painter: Painter) -> Map<Int, Sighting> {
     invariant every done in sightings[..at] { labels.has(camera.row_of(done.bare.y)) }
 
     row = painter.camera.row_of(seen.bare.y)
-    if labels.get(row) is some(rival) and rival.rank(app, painter) <= seen.rank(app, painter) {
-      continue
-    }
-
+    if labels.get(row) is some(rival) and not seen.displaces(rival, app, painter) { continue }
     labels[row] = seen
   }
 
@@ -124,21 +125,47 @@ fn best_sightings(app: App, x: Int, camera: Camera) -> Map<Exposure, Sighting> {
   best
 }
 
-// Returns how far the bed's middle is from this sighting's row, and then from its very point.
-fn Sighting.distance(self, camera: Camera) -> (Int, Int) {
+// How far a bed's middle is from a sighting of it. These compare by the row first.
+data Distance { from_row: Int, from_point: Int }
+
+Distance is Ordered
+
+fn Sighting.distance(self, camera: Camera) -> Distance {
   row = camera.heights_of(camera.row_of(@bare.y))
-  (max(max(row.low - @middle.y, @middle.y - (row.high - 1)), 0), (@bare.y - @middle.y).abs())
+  Distance {
+    from_row: max(max(row.low - @middle.y, @middle.y - (row.high - 1)), 0),
+    from_point: (@bare.y - @middle.y).abs(),
+  }
 }
 
-// Of two beds that need one row, the lower rank gets it. That's the one that's drawn there on the
-// sketch's line, or else elsewhere in the strip, or else the one whose middle is nearer.
-fn Sighting.rank(self, app: App, painter: Painter) -> (Bool, Bool, Int) {
+// Where a row of the strip draws a bed. The higher priority has first call on that row's label.
+table Drawn       | priority: Int {
+  on_the_line     | 2
+  beside_the_line | 1
+  nowhere         | 0
+}
+
+fn Sighting.drawn(self, app: App, painter: Painter) -> Drawn {
   (rock, row) = (app.game.cliff().bed(@bed).rock, painter.camera.row_of(@bare.y))
-  drawn = List.filled_by(
+  shown = List.filled_by(
     strip_columns,
-    column => painter.draws(rock, column, row, point => app.sight(point)),
+    column => painter.tile(column, row, point => app.sight(point)).shows(rock),
   )
-  (not drawn[line_column], not drawn.has(true), @distance(painter.camera).0)
+  if shown[line_column] {
+    :on_the_line
+  } else if shown.has(true) {
+    :beside_the_line
+  } else {
+    :nowhere
+  }
+}
+
+// Of two beds that need one row, it goes to the one that's better drawn there, or else to the one
+// whose middle is nearer. Failing that the rival keeps it, which was met first and so is the lower.
+fn Sighting.displaces(self, rival: Sighting, app: App, painter: Painter) -> Bool {
+  (own, other) = (@drawn(app, painter), rival.drawn(app, painter))
+  if own != other { return own.priority > other.priority }
+  @distance(painter.camera).from_row < rival.distance(painter.camera).from_row
 }
 
 // Finds a bare common bed whose middle is between these heights.
@@ -147,7 +174,7 @@ fn common_bed(app: App, x: Int, heights: Span) -> Size? {
 
   history = app.game.cliff().history
   var named: Size? = none
-  for y in heights.low..heights.high by foot / 4 {
+  for y in heights.low..heights.high by common_step {
     point = Point { x, y }
     :rock(index) = app.sight(point) else continue
     bed = app.game.cliff().bed(index)
