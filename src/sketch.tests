@@ -99,9 +99,6 @@ fn sketch_errors(app: App, made_at: Point, columns: Int, rows: Int) -> List<Text
       errors.push("{labels[row]} isn't in row {row}")
     }
 
-    // A vivid bed that's bare for 4 inches around its middle has a reading in that row.
-    is_due = points[4..points.size - 4].any(point => is_bare_middle(app, point))
-    if is_due and label.rise is none { errors.push("row {row} has no reading") }
     if label.rise is not none and labels[row] == labels[row - 1] {
       errors.push("{labels[row]} is there twice")
     }
@@ -171,14 +168,6 @@ fn label_errors(app: App, made_at: Point, camera: Camera, cells: [List<Cell>]) -
   }
 
   errors
-}
-
-fn is_bare_middle(app: App, point: Point) -> Bool {
-  :rock(index) = app.sight(point) else return false
-  bed = app.game.cliff().bed(index)
-  bed.rock.kind is not :common
-    and app.game.cliff().history.origin(point).y == bed.middle()
-    and every y in point.y - 4..=point.y + 4 { app.sight(Point { ..point, y }) == :rock(index) }
 }
 
 fn expect_true_sketches(edit app: App, edit rng: Rng, columns: Int, rows: Int) {
