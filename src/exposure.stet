@@ -16,7 +16,7 @@ pub fn exposure_at(history: History, point: Point, sight: fn(Point) -> Sight) ->
   }
 
   :rock(bed) = sight(point) else return none
-  if history.column.beds[bed].rock.kind is :common { return none }
+  if not history.column.beds[bed].rock.is_vivid() { return none }
   Exposure { bed, block: history.block_at(point) }
 }
 
@@ -27,9 +27,11 @@ spec fn shows(history: History, exposure: Exposure, point: Point, seen: Sight) -
     and block_of(history, point) == exposure.block
 }
 
+// Whether a marker or a shell bed is seen. Claims check `Rock.is_vivid` against this, so it mustn't
+// call that.
 pub spec fn is_vivid(history: History, seen: Sight) -> Bool {
   beds = history.column.beds
-  seen is :rock(bed) and bed < beds.size and beds[bed].rock.kind is :marker | :fossil
+  seen is :rock(bed) and bed < beds.size and beds[bed].rock.kind is :marker | :shell_bed
 }
 
 pub spec fn block_of(history: History, point: Point) -> Int {

@@ -86,8 +86,8 @@ fn Painter.inked_cell(self, pixel: Pixel) -> (Str, Style) {
       match rock.kind {
         :common => (ink_mark(rock), Style { dim: true })
         :marker => (ink_mark(rock), Style { bold: not is_faded })
-        :fossil if is_faded => ("o", Style {})
-        :fossil => (ink_mark(rock), Style { color: :yellow, bold: true })
+        :shell_bed if is_faded => ("o", Style {})
+        :shell_bed => (ink_mark(rock), Style { color: :yellow, bold: true })
       }
     }
   }
@@ -149,20 +149,20 @@ fn Painter.from_afar(
     bed = beds[index]
     part = Span { low: max(bed.base + lift, heights.low), high: min(bed.top + lift, heights.high) }
     if part.size() <= 0 { break }
-    is_common = bed.rock.kind is :common
-    matters = if is_common {
-      seen is :rock(_) and heights.size() > blur_height
-    } else {
+    is_vivid = bed.rock.is_vivid()
+    matters = if is_vivid {
       @history.has_level_within(bed.middle(), center, heights)
+    } else {
+      seen is :rock(_) and heights.size() > blur_height
     }
 
     shows = matters
       and (seen == :rock(index) or sight(Point { ..center, y: part.middle() }) == :rock(index))
     if not shows { continue }
-    if is_common {
+    if not is_vivid {
       blurred += part.size()
       blur = blur.toward(@bed_color(index), 100 * part.size() / blurred)
-    } else if standout is none or (bed.rock.kind is :fossil and standout != @spotlight) {
+    } else if standout is none or (bed.rock.kind is :shell_bed and standout != @spotlight) {
       standout = index
     }
   }
@@ -190,7 +190,7 @@ fn Painter.color_of(self, seen: Sight, point: Point) -> Rgb {
 fn Painter.bed_color(self, index: Size) -> Rgb {
   rock = @history.column.beds[index].rock
   if @spotlight is none or @spotlight == index { return rock_color(rock) }
-  rock_color(rock).toward(palette.shadow, if rock.kind is :fossil { 62 } else { 42 })
+  rock_color(rock).toward(palette.shadow, if rock.kind is :shell_bed { 62 } else { 42 })
 }
 
 // Returns the mark for a cell that shows just one thing. `chance` scatters them.

@@ -2,7 +2,7 @@
 
 // Common rocks repeat all through a cliff, so only their order tells them apart. A marker is laid
 // down once at most. The seam is a shell bed, and so are its look-alikes.
-pub type Kind = common | marker | fossil
+pub type Kind = common | marker | shell_bed
 
 pub table Rock | kind: Kind | title: Str {
   sandstone    | :common    | "sandstone"
@@ -21,8 +21,11 @@ pub table Rock | kind: Kind | title: Str {
   copper_slate | :marker    | "copper slate"
   lava         | :marker    | "lava"
   flint        | :marker    | "flint"
-  shell_bed    | :fossil    | "shell bed"
+  shell_bed    | :shell_bed | "shell bed"
 }
+
+// A vivid bed is a marker or a shell bed. Only those can be landed on, followed or tied.
+pub fn Rock.is_vivid(self) -> Bool { @kind is not :common }
 
 pub table Grain | title: Str {
   massive       | "even-grained"

@@ -178,7 +178,7 @@ fn common_bed(app: App, x: Int, heights: Span) -> Size? {
     point = Point { x, y }
     :rock(index) = app.sight(point) else continue
     bed = app.game.cliff().bed(index)
-    if bed.rock.kind is :common and history.has_level_within(bed.middle(), point, heights) {
+    if not bed.rock.is_vivid() and history.has_level_within(bed.middle(), point, heights) {
       named = index
     }
   }

@@ -1,6 +1,7 @@
 // Ties, which are the measurements that give the true spacing of two beds.
 import ./cliff { Sight }
 import ./column { Column }
+import ./exposure { is_vivid }
 import ./game { Game }
 import ./units { Point }
 
@@ -21,14 +22,16 @@ pub type Verdict = tie(Tie) | no_tie(Flaw)
 
 // Returns none unless both ends are on markers or shell beds that are in sight.
 pub fn judge(game: Game, from: Point, to: Point, sight: fn(Point) -> Sight) -> Verdict? {
+  spec history = game.puzzle.cliff.history
+
   claim (result is some(:tie(_))) == makes_tie(game, from, to, sight(from), sight(to))
-  claim (result is not none) == (is_vivid(game, sight(from)) and is_vivid(game, sight(to)))
+  claim (result is not none) == (is_vivid(history, sight(from)) and is_vivid(history, sight(to)))
 
   // A tie is of the beds at its ends, and has their true spacing wherever in them those were.
   claim if result is some(:tie(tie)) {
     sight(from) == :rock(tie.from)
       and sight(to) == :rock(tie.to)
-      and game.puzzle.cliff.history.column.has_spacing(tie.from, tie.to, tie.rise)
+      and history.column.has_spacing(tie.from, tie.to, tie.rise)
   }
 
   // The reason that's given for no tie is true.
@@ -44,7 +47,7 @@ pub fn judge(game: Game, from: Point, to: Point, sight: fn(Point) -> Sight) -> V
 
   cliff = game.cliff()
   (:rock(start), :rock(end)) = (sight(from), sight(to)) else return none
-  if cliff.bed(start).rock.kind is :common or cliff.bed(end).rock.kind is :common { return none }
+  if not (cliff.bed(start).rock.is_vivid() and cliff.bed(end).rock.is_vivid()) { return none }
 
   // In this order, no verdict says whether two shell beds that she doesn't know are the same one.
   if from.x != to.x { return :no_tie(:not_upright) }
@@ -67,7 +70,9 @@ fn has_fault_between(game: Game, one: Point, other: Point) -> Bool {
 // Whether she can tell which bed this is, when it's in sight at this point. West of the first fault
 // she can trace the seam from its sign.
 fn is_known(game: Game, bed: Size, point: Point) -> Bool {
-  claim if is_vivid(game, :rock(bed)) { result == can_name(game, point, :rock(bed)) }
+  claim if is_vivid(game.puzzle.cliff.history, :rock(bed)) {
+    result == can_name(game, point, :rock(bed))
+  }
 
   cliff = game.cliff()
   cliff.bed(bed).rock.kind is :marker
@@ -83,11 +88,6 @@ pub spec fn makes_tie(game: Game, from: Point, to: Point, start: Sight, end: Sig
     and are_in_one_block(game, from, to)
 }
 
-spec fn is_vivid(game: Game, seen: Sight) -> Bool {
-  beds = game.puzzle.cliff.history.column.beds
-  seen is :rock(bed) and bed < beds.size and beds[bed].rock.kind is :marker | :fossil
-}
-
 // Whether this is a marker, or is the seam, either west of every fault or once the game is over.
 spec fn can_name(game: Game, point: Point, seen: Sight) -> Bool {
   cliff = game.puzzle.cliff
@@ -95,7 +95,7 @@ spec fn can_name(game: Game, point: Point, seen: Sight) -> Bool {
     if step is :fault(fault) { point.x < fault.crack_at(point.y) }
   }
 
-  is_vivid(game, seen)
+  is_vivid(cliff.history, seen)
     and seen is :rock(bed)
     and (cliff.history.column.beds[bed].rock.kind is :marker
       or (bed == cliff.seam and (is_west or game.is_won or game.pits.size == 3)))
