@@ -40,8 +40,12 @@ pub data App {
   meadow_search: MeadowSearch = MeadowSearch.new(),
 }
   where ((phase is :searching and chain.is_empty()) or game.is_over())
-    and notebook.measurements.all(line => {
-      if line.tie is some(tie) { tie.is_true_of(game.puzzle.cliff.history.column) } else { true }
+    and notebook.measurements.all(measurement => {
+      if measurement.tie is some(tie) {
+        tie.is_true_of(game.puzzle.cliff.history.column)
+      } else {
+        true
+      }
     })
 
 pub fn App.new(seed: u32) -> App { App.of(seed, Game.new(generate(seed))) }
@@ -163,9 +167,9 @@ pub fn App.measure(edit self) {
 
   // A finished measurement is written down, and has a tie exactly if its ends make one.
   claim if before.notebook.peg is some(from) and from != @cursor {
-    @notebook.measurements.last() is some(line)
-      and @notebook.measurements == before.notebook.measurements + [line]
-      and (line.tie is not none)
+    @notebook.measurements.last() is some(measurement)
+      and @notebook.measurements == before.notebook.measurements + [measurement]
+      and (measurement.tie is not none)
         == makes_tie(@game, from, @cursor, before.sight(from), before.sight(@cursor))
   } else {
     @notebook.measurements == before.notebook.measurements

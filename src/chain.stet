@@ -10,19 +10,19 @@ import ./units { Point, Span }
 // A tie, and where to make it.
 pub data Link { from: Point, to: Point, tie: Tie }
 
-// An upright line, and the known beds that are bare right through on it.
-data Line { x: Int, beds: Set<Size> }
+// A section is an upright line, and the known beds that are bare right through on it.
+data Section { x: Int, beds: Set<Size> }
 
 // Returns ties that could have been made before any dig, from the seam to a marker that's bare
 // above or below the meadow. There are none if the cliff's only trail is by a common rock that
 // happens to occur just once, since that's no marker.
 pub fn find_chain(puzzle: Puzzle) -> List<Link> {
   (cliff, fresh) = (puzzle.cliff, Game.new(puzzle))
-  lines = survey(cliff)
-  route = shortest_route(cliff, lines) else return []
+  sections = survey(cliff)
+  route = shortest_route(cliff, sections) else return []
   var links = List<Link>()
   for step in 1..route.size {
-    x = clearest_place(lines, route[step - 1], route[step])
+    x = clearest_place(sections, route[step - 1], route[step])
     (from, to) = (middle_of(cliff, route[step - 1], x), middle_of(cliff, route[step], x))
     some(:tie(tie)) = judge(fresh, from, to, point => fresh.sight(point))
       else panic("two known beds on an unfaulted line can be tied")
@@ -33,30 +33,30 @@ pub fn find_chain(puzzle: Puzzle) -> List<Link> {
 }
 
 // These are the lines on which the cliff was found to have a trail, before it was played.
-fn survey(cliff: Cliff) -> List<Line> {
-  var lines = List<Line>()
+fn survey(cliff: Cliff) -> List<Section> {
+  var sections = List<Section>()
   for x in 0..cliff.meadow.high by trail_step {
     var beds = landmarks_at(cliff, x)
     beds.retain(bed => bed == cliff.seam or cliff.bed(bed).rock.kind is :marker)
-    lines.push(Line { x, beds })
+    sections.push(Section { x, beds })
   }
 
-  lines
+  sections
 }
 
-// Returns the fewest beds that lead from the seam to the meadow, each sharing a line with the next.
-fn shortest_route(cliff: Cliff, lines: [Line]) -> List<Size>? {
+// Returns the fewest beds that lead from the seam to the meadow, each in a section with the next.
+fn shortest_route(cliff: Cliff, sections: [Section]) -> List<Size>? {
   var routes = Deque<List<Size>>(), reached = Set.of([cliff.seam])
   routes.push_back([cliff.seam])
   while routes.pop_front() is some(route) {
-    for line in lines {
-      if not line.beds.has(route[route.size - 1]) { continue }
-      if cliff.meadow.has(line.x) { return route }
-      for bed in line.beds {
+    for section in sections {
+      if not section.beds.has(route[route.size - 1]) { continue }
+      if cliff.meadow.has(section.x) { return route }
+      for bed in section.beds {
         if not reached.has(bed) { routes.push_back(route + [bed]) }
       }
 
-      reached.add_all(line.beds)
+      reached.add_all(section.beds)
     }
   }
 
@@ -64,9 +64,10 @@ fn shortest_route(cliff: Cliff, lines: [Line]) -> List<Size>? {
 }
 
 // Returns the middle of the longest stretch that has both beds, so that the place is easy to find.
-fn clearest_place(lines: [Line], one: Size, other: Size) -> Int {
-  stretches = lines.split_where(line => not (line.beds.has(one) and line.beds.has(other)))
-  longest = stretches.max_by(stretch => stretch.size) else panic("the beds share a line")
+fn clearest_place(sections: [Section], one: Size, other: Size) -> Int {
+  stretches =
+    sections.split_where(section => not (section.beds.has(one) and section.beds.has(other)))
+  longest = stretches.max_by(stretch => stretch.size) else panic("the beds share a section")
   longest[longest.size / 2].x
 }
 

@@ -18,7 +18,7 @@ pub type Notebook {
 
 pub fn Notebook.new() -> Notebook { Notebook {} }
 
-pub fn Notebook.ties(self) -> List<Tie> { @measurements.filter_map(line => line.tie) }
+pub fn Notebook.ties(self) -> List<Tie> { @measurements.filter_map(measurement => measurement.tie) }
 
 // Pegs the tape here, or if it's pegged already, writes down its reading and any tie that it makes.
 pub fn Notebook.measure(edit self, at: Point, tie: Tie? = none) {
@@ -40,7 +40,7 @@ pub fn Notebook.take_back(edit self) {
 test "a measurement takes two marks, and is taken back in the same order" {
   var notebook = Notebook.new()
   for feet in [50, 16, 20] { notebook.measure(Point { x: 0, y: feet * 12 }) }
-  expect notebook.measurements.map(line => line.reading()) == ["↓34 ft"]
+  expect notebook.measurements.map(measurement => measurement.reading()) == ["↓34 ft"]
   notebook.take_back()
   expect notebook.peg is none and notebook.measurements.size == 1
   notebook.take_back()

@@ -94,7 +94,7 @@ fn Player.words_in(edit self, style: Style) -> Text {
   rows.join(" ")
 }
 
-// Returns the line about the cursor, or the replay's caption.
+// The caption is about the cursor, or the replay's stage.
 pub fn Player.caption(edit self) -> Text { @words_in(Style { bold: true }) }
 
 pub fn Player.advice(edit self) -> Text { @words_in(Style { color: :yellow }) }

@@ -13,19 +13,19 @@ const common_rocks = Rock.all.filter(rock => rock.kind is :common)
 const marker_rocks = Rock.all.filter(rock => rock.kind is :marker)
 const common_grains = Grain.all.filter(grain => grain is not :ammonites)
 
-// A bed that's due to settle once the column has reached `level`.
-data Landmark { level: Int, rock: Rock }
+// A vivid bed that's due to settle once the column has reached `level`.
+data PlannedBed { level: Int, rock: Rock }
 
 // Returns a column whose seam starts at `seam_level`, and the seam's position in it.
 pub fn propose_column(edit rng: Rng, seam_level: Int) -> (Column, Size) {
   var column = Column.new(seam_level - half_depth)
   var formation = Formation.new(edit rng, :marl, column.top)
-  for landmark in plan_landmarks(edit rng, seam_level) {
-    settle_common_beds(edit rng, edit column, edit formation, landmark.level)
-    if landmark.rock is :shell_bed {
+  for planned in plan_vivid_beds(edit rng, seam_level) {
+    settle_common_beds(edit rng, edit column, edit formation, planned.level)
+    if planned.rock is :shell_bed {
       column.settle(:shell_bed, :ammonites, shell_bed_thickness)
     } else {
-      column.settle(landmark.rock, :massive, rng.between(3, 5) * foot)
+      column.settle(planned.rock, :massive, rng.between(3, 5) * foot)
     }
   }
 
@@ -35,22 +35,22 @@ pub fn propose_column(edit rng: Rng, seam_level: Int) -> (Column, Size) {
 
 // Spreads the markers above and below the seam. Each side also has a look-alike, midway between two
 // markers, which differs from the seam only in its neighbors.
-fn plan_landmarks(edit rng: Rng, seam_level: Int) -> List<Landmark> {
+fn plan_vivid_beds(edit rng: Rng, seam_level: Int) -> List<PlannedBed> {
   var rocks = copy marker_rocks
-  var plan: List<Landmark> = [Landmark { level: seam_level, rock: :shell_bed }]
+  var plan: List<PlannedBed> = [PlannedBed { level: seam_level, rock: :shell_bed }]
   rng.shuffle(edit rocks)
   for index, rock in rocks {
     side = if index % 2 == 0 { 1 } else { -1 }
     distance = (index / 2 + 1) * marker_spacing + rng.between(-9, 9) * foot
-    plan.push(Landmark { level: seam_level + side * distance, rock })
+    plan.push(PlannedBed { level: seam_level + side * distance, rock })
   }
 
   for side in [1, -1] {
     distance = rng.between(2, 3) * marker_spacing + marker_spacing / 2 + rng.between(-3, 3) * foot
-    plan.push(Landmark { level: seam_level + side * distance, rock: :shell_bed })
+    plan.push(PlannedBed { level: seam_level + side * distance, rock: :shell_bed })
   }
 
-  plan.sorted_by(landmark => landmark.level)
+  plan.sorted_by(planned => planned.level)
 }
 
 // A run of beds that are mostly one rock. From afar it's a broad stripe, which shows the folds.

@@ -19,7 +19,7 @@ const title = "Follow the Lost Seam"
 // The title bar, the line below it and the key hints.
 const fixed_rows = 3
 
-// The longest caption, or line about the cursor, fits in this many columns.
+// The longest caption fits in this many columns.
 const caption_columns = 72
 
 pub const replay_tick = 70ms
@@ -104,7 +104,7 @@ fn explore(edit app: App, columns: Int, rows: Int) {
     }
   })
 
-  caption(words.lens(app, camera), columns)
+  caption_bar(words.cursor_caption(app, camera), columns)
   for line in advice.lines() { ui.label(line, style: Style { color: :yellow }) }
   hint_bar(key_hints(app), columns)
 
@@ -135,7 +135,7 @@ fn watch(edit app: App, replay: Replay, columns: Int, rows: Int) {
   title_bar(app, if replay.is_paused { "replay paused" } else { "replay" }, columns)
   ui.label("● ".repeat(done) + "○ ".repeat(stages - done), style: Style { dim: true })
   ui.canvas((edit frame) => scene.draw_replay(edit frame, app, snapshot, camera))
-  caption(words.caption(history, snapshot.stage), columns)
+  caption_bar(words.stage_caption(history, snapshot.stage), columns)
   ui.label(words.outcome(app.game), style: Style { color: :yellow })
   hint_bar("space pause  ←→ step  Enter skip  q quit", columns)
 
@@ -169,7 +169,7 @@ fn caption_rows(columns: Int) -> Size {
   if columns < caption_columns { 2 } else { 1 }
 }
 
-fn caption(text: Str, columns: Int) {
+fn caption_bar(text: Str, columns: Int) {
   ui.column(height: :fixed(caption_rows(columns)), () => ui.text(text, style: Style { bold: true }))
 }
 

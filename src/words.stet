@@ -1,4 +1,5 @@
-// What the lines of text around the picture say.
+// What the lines of text around the picture say. The caption is the bold line just under it, which
+// is about the cursor or the replay's stage. The advice comes below that.
 import extra/tui { Run, display_width, wrap }
 import ./app { App }
 import ./camera { Camera }
@@ -21,7 +22,7 @@ pub fn describe_bed(bed: Bed) -> Text {
 }
 
 // Says where the cursor is, and what's under it.
-pub fn lens(app: App, camera: Camera) -> Text {
+pub fn cursor_caption(app: App, camera: Camera) -> Text {
   "{in_miles(app.cursor.x)} east, {in_feet(app.cursor.y)} up: {under_cursor(app, camera)}"
 }
 
@@ -215,7 +216,7 @@ fn dig_report(game: Game) -> Text? {
 }
 
 // Says what happens in a stage of the replay.
-pub fn caption(history: History, stage: Stage) -> Text {
+pub fn stage_caption(history: History, stage: Stage) -> Text {
   match stage {
     :settling => "Settling: mud, sand and shells sink to the sea floor. The seam is gold."
     :moving(index) => match history.movements[index] {
