@@ -218,7 +218,7 @@ pub fn App.dig(edit self) {
 pub fn App.start_replay(edit self) {
   require @game.is_over()
 
-  @phase = :replaying(Replay {})
+  @phase = :replaying(Replay.new(@game.cliff()))
 }
 
 // Carries on from this point in the replay, or goes on to the review if that's its end.

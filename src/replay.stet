@@ -26,7 +26,10 @@ pub const stage_ticks = 40
 // `moving` holds a position in the history's movements.
 pub type Stage = settling | moving(Size) | eroding | greening
 
-pub data Replay { ticks: Size = 0, is_paused: Bool = false }
+// `heights` are those that its picture takes in, from start to end.
+pub data Replay { heights: Span, ticks: Size = 0, is_paused: Bool = false }
+
+pub fn Replay.new(cliff: Cliff) -> Replay { Replay { heights: survey_heights(cliff) } }
 
 pub fn stage_count(history: History) -> Int { history.movements.size + 3 }
 
@@ -54,7 +57,7 @@ pub fn Replay.percent(self) -> Percent { min(@ticks % stage_ticks * 100 / moving
 
 // Returns the heights that this cliff's replay shows, which take in everywhere that the seam goes.
 // Partway through a movement, rock is between where it starts and where it ends.
-pub fn replay_heights(cliff: Cliff) -> Span {
+fn survey_heights(cliff: Cliff) -> Span {
   // Faults carry rock sideways too, so some that settled beyond the end comes into the picture.
   drift = cliff.history.faults().sum(fault => (fault.x_at(fault.throw) - fault.x).abs())
   var heights = usual_heights
@@ -86,7 +89,11 @@ pub fn Replay.snapshot(self, cliff: Cliff) -> Snapshot {
   claim is_cut_short(result.history, cliff.history, result.stage, result.percent)
 
   (stage, percent) = (@stage(cliff.history), @percent())
-  Snapshot { stage, percent, history: history_until(cliff, stage, percent) }
+
+  // Settling starts at the bottom of the picture, so that she doesn't wait for beds that are below
+  // it.
+  sea_floor = part_way(@heights.low, cliff.history.column.top, percent)
+  Snapshot { stage, percent, history: history_until(cliff.history, stage, percent, sea_floor) }
 }
 
 // Whether `past` has all that had happened by this point in `today`'s history, and nothing else.
@@ -110,12 +117,14 @@ spec fn is_cut_short(past: History, today: History, stage: Stage, percent: Perce
   }
 }
 
-fn history_until(cliff: Cliff, stage: Stage, percent: Percent) -> History {
-  (history, uneroded) = (cliff.history, Skyline { heights: [uneroded_height] })
+// While the beds are settling, `sea_floor` is the level that they've reached.
+fn history_until(history: History, stage: Stage, percent: Percent, sea_floor: Int) -> History {
+  uneroded = Skyline { heights: [uneroded_height] }
   match stage {
-    :settling => {
-      level = part_way(replay_heights(cliff).low, history.column.top, percent)
-      History { column: history.column.up_to(level), movements: [], skyline: uneroded }
+    :settling => History {
+      column: history.column.up_to(sea_floor),
+      movements: [],
+      skyline: uneroded,
     }
     :moving(index) => {
       var movements = copy history.movements[..index]

@@ -6,12 +6,12 @@ import ./screen { Cell, Width, marks_of, progress_row, ruler_columns, title_row 
 import ./view { min_rows, replay_tick, verdict_time }
 
 fn at_tick(cliff: Cliff, stage: Size, tick: Size) -> Snapshot {
-  Replay { ticks: stage * stage_ticks + tick }.snapshot(cliff)
+  Replay { ..Replay.new(cliff), ticks: stage * stage_ticks + tick }.snapshot(cliff)
 }
 
 // Returns points all over the replay's picture.
 fn grid(cliff: Cliff) -> List<Point> {
-  heights = replay_heights(cliff)
+  heights = Replay.new(cliff).heights
   var points = List<Point>()
   for x in 0..cliff_length by 211 * foot {
     for y in heights.low..heights.high by 7 * foot { points.push(Point { x, y }) }
@@ -50,9 +50,10 @@ test "the seam never crosses the lowest or highest of the replay's heights, even
 ) {
   set_time_limit(120s)
   cliff = generate(seed).cliff
-  (heights, seam) = (replay_heights(cliff), cliff.bed(cliff.seam))
+  start = Replay.new(cliff)
+  (heights, seam) = (start.heights, cliff.bed(cliff.seam))
   for ticks in 0..(cliff.history.movements.size + 1) * stage_ticks by 10 {
-    history = Replay { ticks }.snapshot(cliff).history
+    history = Replay { ..start, ticks }.snapshot(cliff).history
     for x in 0..cliff_length + 80 * foot by 7 * foot {
       expect history.origin(Point { x, y: heights.low }).y < seam.base
       expect history.origin(Point { x, y: heights.high }).y >= seam.top
@@ -61,7 +62,7 @@ test "the seam never crosses the lowest or highest of the replay's heights, even
 }
 
 test "skipping goes by whole stages, and stops at the start" {
-  var replay = Replay { ticks: stage_ticks + 5 }
+  var replay = Replay { heights: usual_heights, ticks: stage_ticks + 5 }
   replay.skip_forward()
   expect replay.stage_index() == 2 and replay.percent() == 0
   for _ in 0..3 { replay.skip_back() }
@@ -115,10 +116,11 @@ test "until erosion starts the seam is all in the picture, which holds still and
   set_time_limit(120s)
   var player = settled_replay(seed, (columns, rows)), rng = random.new(seed)
   history = copy player.app.game.cliff().history
+  :replaying(start) = player.app.phase else panic("the replay is on")
   heights = ruler(player.picture())
   for stage in 0..stage_count(history) {
     for tick in [rng.below(moving_ticks), moving_ticks] {
-      replay = Replay { ticks: stage * stage_ticks + tick, is_paused: true }
+      replay = Replay { ..start, ticks: stage * stage_ticks + tick, is_paused: true }
       player.app.phase = :replaying(replay)
       picture = player.picture()
       expect ruler(picture) == heights

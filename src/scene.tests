@@ -5,7 +5,7 @@ import ./inspector { Inspector }
 import ./notebook { Notebook }
 import ./palette { Medium }
 import ./players { dig_and_perhaps_review, dig_somewhere, somewhere }
-import ./replay { Replay, replay_heights, stage_count, stage_ticks }
+import ./replay { Replay, stage_count, stage_ticks }
 import ./samples { small_game }
 import ./screen { Cell, cells_of, ruler_columns }
 
@@ -40,11 +40,13 @@ test "the picture is true to the history at every zoom, from the start to the re
 test "the replay's picture is true to the history so far" (seed: u32, rows: Rows) {
   set_time_limit(120s)
   var app = App.new(seed), rng = random.new(seed)
-  camera = Camera.fitting(replay_heights(app.game.cliff()), columns, rows)
+  start = Replay.new(app.game.cliff())
+  camera = Camera.fitting(start.heights, columns, rows)
   for stage in 0..stage_count(app.game.cliff().history) {
     app.medium = Medium.all[rng.below(2)]
     cliff = app.game.cliff()
-    snapshot = Replay { ticks: stage * stage_ticks + rng.below(stage_ticks) }.snapshot(cliff)
+    snapshot =
+      Replay { ..start, ticks: stage * stage_ticks + rng.below(stage_ticks) }.snapshot(cliff)
     var frame = Frame.new((columns, rows))
     draw_replay(edit frame, app, snapshot, camera)
     inspector = Inspector {
@@ -102,10 +104,15 @@ test "every figure on the picture is whole, however crowded it is" (seed: u32, r
 
   // The replay has the ruler too, and ends with the signs.
   cliff = app.game.cliff()
-  (last, camera) =
-    (stage_count(cliff.history) - 1, Camera.fitting(replay_heights(cliff), columns, rows))
+  start = Replay.new(cliff)
+  (last, camera) = (stage_count(cliff.history) - 1, Camera.fitting(start.heights, columns, rows))
   var frame = Frame.new((columns, rows))
-  draw_replay(edit frame, app, Replay { ticks: last * stage_ticks }.snapshot(cliff), camera)
+  draw_replay(
+    edit frame,
+    app,
+    Replay { ..start, ticks: last * stage_ticks }.snapshot(cliff),
+    camera,
+  )
   expect broken_figures_in(frame, camera, []) == []
 }
 

@@ -5,7 +5,7 @@ import ./app { App }
 import ./camera { Camera }
 import ./help { help_text }
 import ./page { page_lines }
-import ./replay { Replay, replay_heights, stage_count }
+import ./replay { Replay, stage_count }
 import ./scene
 import ./sketch { draw_sketch, sketch_columns }
 import ./units { in_feet }
@@ -130,7 +130,7 @@ fn key_hints(app: App) -> Str {
 fn watch(edit app: App, replay: Replay, columns: Int, rows: Int) {
   cliff = app.game.cliff()
   (history, snapshot) = (cliff.history, replay.snapshot(cliff))
-  camera = Camera.fitting(replay_heights(cliff), columns, rows - 1)
+  camera = Camera.fitting(replay.heights, columns, rows - 1)
   (done, stages) = (replay.stage_index() + 1, stage_count(history))
   title_bar(app, if replay.is_paused { "replay paused" } else { "replay" }, columns)
   ui.label("● ".repeat(done) + "○ ".repeat(stages - done), style: Style { dim: true })
@@ -139,16 +139,8 @@ fn watch(edit app: App, replay: Replay, columns: Int, rows: Int) {
   ui.label(words.outcome(app.game), style: Style { color: :yellow })
   hint_bar("space pause  ←→ step  Enter skip  q quit", columns)
 
-  var next = replay
-  if not (replay.is_paused or app.shows_help) and ui.every("replay", replay_tick) {
-    next.ticks += 1
-  }
-
-  if is_typed(" ") { next.is_paused = not next.is_paused }
-  if ui.is_pressed(:right) or is_typed("l") { next.skip_forward() }
-  if ui.is_pressed(:left) or is_typed("h") { next.skip_back() }
-  if next != replay { app.continue_replay(next) }
-  if ui.is_pressed(:enter) { app.review() }
+  handle_replay_timer(edit app, replay)
+  handle_replay_keys(edit app, replay)
 }
 
 // A narrow window goes without the game's title, and then without the first of the details.
@@ -233,4 +225,19 @@ fn handle_ending(edit app: App) {
   if is_typed("r") or (app.phase is :searching and ui.after("verdict", verdict_time)) {
     app.start_replay()
   }
+}
+
+fn handle_replay_timer(edit app: App, replay: Replay) {
+  if not (replay.is_paused or app.shows_help) and ui.every("replay", replay_tick) {
+    app.continue_replay(Replay { ..replay, ticks: replay.ticks + 1 })
+  }
+}
+
+fn handle_replay_keys(edit app: App, replay: Replay) {
+  var next = replay
+  if is_typed(" ") { next.is_paused = not next.is_paused }
+  if ui.is_pressed(:right) or is_typed("l") { next.skip_forward() }
+  if ui.is_pressed(:left) or is_typed("h") { next.skip_back() }
+  if next != replay { app.continue_replay(next) }
+  if ui.is_pressed(:enter) { app.review() }
 }
