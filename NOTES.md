@@ -20,45 +20,21 @@ None.
 14. When a refused dig names a key, that key takes me toward the meadow.
 
 ## Other rules
-- She digs only in the fenced meadow beyond the last fault. A dig that's refused west of it names `]`. One that's refused east of it says that the meadow is to the west, and names `[`.
-- A win ends the digging. The replay follows the first dig that strikes the seam, or the third that misses.
-- A pit is 12 ft wide and 8 ft tall, around the cursor. Any part of the seam inside it wins.
-- The middle of a pit has to be on grass. Bare rock, the sky and an earlier pit are refused.
-- A miss names each bed that has any part in the pit, once, from the uppermost to the lowest. Two separate beds of the same rock are both named, and so is a sliver that's too thin to be drawn.
-- If any part of a look-alike is in the pit, a miss says only that. No miss says which way the seam is until the review.
-- Words under the picture that are too long for the window go on to more rows, which are taken from the picture.
-- A narrow window leaves out the game's title, the first of the key hints and, last of all, the scale. The cliff's number and the digs left always show.
-- A dig that's made while the tape is pegged ends that measurement, and writes it on the cliff. It's a tie if it would be one with the pit dug, but the advice gives the dig's report.
-- A cliff has four or five faults, and each of them moves the seam. Between them, the seam may be below the sea or worn off the top.
-- The seam has two look-alikes, with the same rock, fossils and thickness. Any shell bed that's bare east of the first fault is one of them.
-- The replay starts 5 seconds after the last dig, or sooner at `r`. Space pauses it, the arrows step through it, and Enter skips it.
-- The replay's view holds still. It takes in from 60 ft below the sea to 440 ft above it, and more on a cliff whose seam needs it. If the seam and a look-alike share a pixel there, the seam is drawn.
-- A bed that's partly bare gives its whole thickness, and a sketch gives the height of its middle, even if that's under grass or below the sea. Ties use that middle too. A bed that's wholly under grass gives nothing away.
-- A figure on the picture is whole or left out. A tape's reading goes east of its end, or else west, and where readings crowd each other, the latest is kept.
-- A marker's or shell bed's label goes in the row below the sketch's heading where it's bare that's nearest its middle. An inch in sight is enough. A bed that a fault repeats is labeled twice.
-- If two beds need one row of a sketch, it goes to the one that's drawn there on the sketch's line, or else elsewhere in the strip. Failing that, it goes to the one whose middle is nearer the row, and then to the lower. The other isn't moved to another row.
-- If a sketch's label doesn't fit, its name is shortened or left out, and its figure is kept whole.
-- A jump to a fault keeps the cursor's height, or lowers it as far as it takes to stop 10 ft or more under the top of the cliff. A jump to the outcrop lands on the seam.
-- A jump to the meadow lands on a bare marker above or below it: the lowest on the upright line that's nearest the meadow's middle and has one, and the western of two such lines. Pits and stripping the grass don't move that place.
-- The first jump from the last fault or beyond it may take a moment, while that marker is found. Every other jump on that cliff is as quick as any key.
-- `.` and `,` go straight up and down to the next marker or shell bed in sight, even if it's off the screen. They land on its middle, or the nearest point to that which is in sight and lies that way. A bed that a fault repeats is met twice, and one that grass parts is met once.
-- The cursor stops at sea level, though a pit can bare rock below it. So when `,` finds nothing, it says that there's nothing to land on between here and the sea.
-- `>` and `<` follow the marker or shell bed that's in sight under the cursor. They go east or west by the fewest whole strides that reach a line where that bed is in sight, and land as near its middle as shows. A stride is what Shift and an arrow take, but it's never cut short at the end of the cliff.
-- Following passes over a bed that's under grass, as it does one that's worn away or below the sea (rules 5 and 9). So the seam can't be followed past the first fault until a pit or the review bares it.
-- If a fault shows the followed bed twice on a line, she gets the landing that's nearer the cursor's height, and the lower of two that are as near.
-- If the bed can't be followed further, the cursor stays, and the advice says so without saying why. If no marker or shell bed is in sight under the cursor, it says to land on one first.
-- A shell bed is followed as itself, and never onto one that looks like it. That shows her that two shell beds in sight are the same, but doesn't make either a known bed.
-- A measurement is a tie if its ends are in sight on two different known beds, on one upright line, with no fault between them. Known beds are the markers, and the seam west of the first fault, or anywhere once the game is over. A tie records their true spacing, middle to middle.
-- Whether a measurement is a tie is settled when it's finished. `u` undoes a tie with its measurement.
-- If both ends were on markers or shell beds and it's no tie, the advice gives the first reason of these: it isn't upright, a fault is between them, a shell bed isn't known, they're the same bed. So a measurement never says whether two shell beds are the same.
-- What the advice says of a tie, a landing or following a bed stays until she moves, measures, digs or changes the grass.
-- The notebook's column has the seam and each marker that her ties connect to it, uppermost first. Sums are exact, and rounded only when shown. A new cliff starts it empty.
-- Markers that are tied only to each other stand apart in groups, with the spacing between neighbors. The groups are in the order of their uppermost markers' names, since she doesn't know which group is higher.
-- The notebook's page takes the whole window, and scrolls if it's too long. The game and the replay wait while it's open, and the 5 seconds before the replay start again when it's closed.
-- While the cursor or the tape's peg is on a marker that's in her column and in sight, the advice gives its height from the seam. The game never marks the spot.
-- In the review, the page also lists a chain of ties from the seam to a marker that's bare above or below the meadow. She could have made each before digging. The cliff shows them as numbered double lines.
-- The seam's sign is whole or left out. A tape passes behind it, and it goes below the seam if the cursor or a figure is in its way.
-- Grass is green in 256 colors too.
-- The wide views stretch heights, so folds and faults look steeper than they are. Only the closest is true to shape.
-- A cliff's number is from 0 to 4,294,967,295. `n` goes to the next number. Nothing is saved.
-- Below 40 by 12, the window asks for more room, and the game waits.
+- **Cliffs.** A cliff has four or five faults, and each moves the seam, which may be below the sea or worn off between them. The look-alikes have the seam's rock, fossils and thickness.
+- **Numbers.** They run from 0 to 4,294,967,295, and `n` goes to the next, or from the last to 0. Nothing is saved, and each cliff starts with an empty notebook.
+- **Pits.** A pit is 12 ft wide and 8 ft tall, around the cursor, which has to be on grass. Any part of the seam inside it wins, and ends the digging. Marking one out zooms in far enough to show its edges, and digging it zooms all the way in.
+- **A miss** names each bed with any part in the pit once, from the uppermost down, even a sliver or a second bed of the same rock. If a look-alike is among them, it says only that. It never says which way the seam is until the review.
+- **Jumps.** One to the outcrop lands on the seam, and one to a fault keeps the cursor's height, but stays 10 ft or more under the top of the cliff. One to the meadow lands on the lowest bare marker of the line nearest its middle that has one, or the western of two, whatever has been dug or stripped. Only a cliff's first jump from the last fault or beyond may take a moment.
+- **Landing** goes to the bed's middle, or the nearest point to it that's in sight and lies that way, even off the screen. A bed that a fault repeats is met twice, and one that grass parts is met once. When `,` finds nothing, it speaks only of what's between here and the sea.
+- **Following** lands as near the bed's middle as shows. If a fault repeats the bed, it takes the landing nearer the cursor's height, or else the lower. A stride is never cut short, and if none will do, the cursor stays and the advice says so, but not why. Off a vivid bed, the advice says to land on one first. Following a shell bed doesn't make it one that can be tied.
+- **Ties** run from middle to middle, and both ends have to be in sight. Once the game is over, the seam can be tied anywhere. A tie is settled when its measurement is finished, and undone with it. A dig finishes a pegged measurement, with the pit dug, but the advice gives the dig's report. If two vivid ends make no tie, the advice gives the first reason of these: it isn't upright, a fault is between them, a shell bed isn't known, they're the same bed.
+- **Notices.** What the advice says of a tie, a landing or following stays until she moves, uses the tape or a pit, starts the review or changes the grass. A refused dig's reason outlasts the tape's keys, and comes back when a notice that covered it ends.
+- **The notebook's column** has the seam and the markers that are tied to it, uppermost first, with exact sums that are rounded only when shown. Markers that are tied only to each other stand apart in groups, with their spacing, in the order of their uppermost markers' names. A marker in her column gives its height under the tape's peg, as it does under the cursor.
+- **The review's chain** leads from the seam to a marker that's bare above or below the meadow, by ties that she could have made before digging. The notebook lists them, and the cliff shows them as numbered double lines.
+- **A partly bare bed** gives its whole thickness and its true middle, even if that's under grass or below the sea.
+- **A sketch's label** goes in the row where its bed is bare, if only by an inch, that's nearest its middle, and is never moved to another. A bed that a fault repeats is labeled twice. A row goes to the bed that's drawn on the sketch's line, then to one that's drawn elsewhere in the strip, then to the one whose middle is nearer, and then to the lower. From close enough to read the grain, spare rows name common beds.
+- **The replay** starts by itself 5 seconds after the last dig. Its view holds still, from 60 ft below the sea to 440 ft above it, or further if the seam needs it. If the seam and a look-alike share a pixel there, the seam is drawn.
+- **Figures and the seam's sign** are whole or left out. A tape's reading goes east of its end, or else west, and the latest is kept where they crowd. A tape passes behind the sign, which goes below the seam if the cursor or a figure is in its way.
+- **The picture** stretches heights in the wide views, and only the closest is true to shape. Its grass is green in 256 colors too.
+- **A narrow window** wraps the words under the picture, in rows that are taken from the picture. It leaves out the game's title, the first of the key hints and, last of all, the scale. The cliff's number and the digs left always show.
+- **The game waits** below 40 by 12, where it asks for more room, and while the notebook's page fills the window. Closing that page starts the 5 seconds before the replay again.
