@@ -22,7 +22,7 @@ None.
 ## Other rules
 - **Cliffs.** A cliff has four or five faults, and each moves the seam, which may be below the sea or worn off between them. The look-alikes have the seam's rock, fossils and thickness.
 - **Numbers.** They run from 0 to 4,294,967,295, and `n` goes to the next, or from the last to 0. Nothing is saved, and each cliff starts with an empty notebook.
-- **Pits.** A pit is 12 ft wide and 8 ft tall, around the cursor, which has to be on grass. Any part of the seam inside it wins, and ends the digging. Marking one out zooms in far enough to show its edges, and digging it zooms all the way in.
+- **Pits.** A pit is 12 ft wide and 8 ft tall, around the cursor, which has to be on grass between the meadow's fences. A dig that's refused west of them names `]`, and one east of them names `[`. Any part of the seam inside it wins, and ends the digging. Marking one out zooms in far enough to show its edges, and digging it zooms all the way in.
 - **A miss** names each bed with any part in the pit once, from the uppermost down, even a sliver or a second bed of the same rock. If a look-alike is among them, it says only that. It never says which way the seam is until the review.
 - **Jumps.** One to the outcrop lands on the seam, and one to a fault keeps the cursor's height, but stays 10 ft or more under the top of the cliff. One to the meadow lands on the lowest bare marker of the line nearest its middle that has one, or the western of two, whatever has been dug or stripped. Only a cliff's first jump from the last fault or beyond may take a moment.
 - **Landing** goes to the bed's middle, or the nearest point to it that's in sight and lies that way, even off the screen. A bed that a fault repeats is met twice, and one that grass parts is met once. When `,` finds nothing, it speaks only of what's between here and the sea.

@@ -51,7 +51,7 @@ Run `tmp/main --cliff 2` in a window of 80 by 24, and type these keys.
 `stet prove` proves these rules for every cliff that's played. Any bare rock counts as *in sight*, even a sliver that's too thin to be drawn.
 
 - Any bed that's in sight, on the cliff, in a pit, in the review or in the replay, is the one that the cliff's history carried there.
-- Each fault has a bed, of a rock that occurs nowhere else in the cliff, that's bare on both sides of it. A chain of such beds can be measured from the seam to the meadow, and the seam lies under the grass all along the meadow.
+- A cliff is played only if it passes checks, which ensure that it's fair. Each fault has a bed, of a rock that occurs nowhere else in the cliff, that's bare on both sides of it. A chain of such beds can be measured from the seam to the meadow, and the seam lies under the grass all along the meadow.
 - East of the first fault, the seam is never in sight until the game is over.
 - You win exactly when a pit holds part of the seam itself. There are three digs at most, and a refused one costs nothing.
 - A tie has its beds' true spacing, and adding ties up gives each bed's true height from the seam. The sums rest on a check, made as the game runs, that each tie in the notebook is true.
